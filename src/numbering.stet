@@ -1,0 +1,83 @@
+// The rules that give a draft its number, or refuse it. Nothing here touches a file.
+//
+// A series is a list of entries in which invoice 1 comes first, so it has no way to hold a hole.
+import codec
+import sha256
+import time { Date }
+import ./drafts { Draft }
+
+pub type Number = Int where it >= 1
+
+// The first 128 bits of a SHA-256, in hex. It can go in a file name, whatever it's a hash of.
+pub type Fingerprint = Text where it.size == 32
+
+// All that the rules need to know about an invoice or a draft.
+pub data Entry { date: Date, order: Fingerprint, contents: Fingerprint }
+
+pub type Verdict =
+  | next(Number)      // The order is new, and may take this number.
+  | repeat(Number)    // This very draft has been issued, under this number.
+  | conflict(Number)  // This invoice has the same reference and different contents.
+  | backdated(latest: Date)
+
+pub fn fingerprint(bytes: [u8]) -> Fingerprint { codec.hex(sha256.sha256(bytes)[..16]) }
+
+pub fn Entry.of(draft: Draft) -> Entry {
+  Entry { date: draft.date, order: fingerprint(draft.order), contents: fingerprint(draft.contents) }
+}
+
+pub fn judge(issued: [Entry], draft: Entry) -> Verdict {
+  claim match result {
+    :next(number) => number == issued.size + 1
+      and is_new(issued, draft)
+      and (issued.is_empty() or issued[issued.size - 1].date <= draft.date)
+    :repeat(number) =>
+      is_first_of_order(issued, number, draft) and issued[number - 1].contents == draft.contents
+    :conflict(number) =>
+      is_first_of_order(issued, number, draft) and issued[number - 1].contents != draft.contents
+    :backdated(latest) => is_new(issued, draft)
+      and not issued.is_empty()
+      and latest == issued[issued.size - 1].date
+      and draft.date < latest
+  }
+
+  // The order comes before the date, since a retry may arrive after later invoices.
+  if issued.find_where(entry => entry.order == draft.order) is some(at) {
+    return if issued[at].contents == draft.contents { :repeat(at + 1) } else { :conflict(at + 1) }
+  }
+
+  if issued.last() is some(latest) and draft.date < latest.date { return :backdated(latest.date) }
+  :next(issued.size + 1)
+}
+
+spec fn is_new(issued: [Entry], draft: Entry) -> Bool {
+  every entry in issued { entry.order != draft.order }
+}
+
+spec fn is_first_of_order(issued: [Entry], number: Int, draft: Entry) -> Bool {
+  1 <= number <= issued.size
+    and issued[number - 1].order == draft.order
+    and is_new(issued[..number - 1], draft)
+}
+
+// What an inspector would ask of a series: no order is billed twice, and no date goes backward.
+spec fn is_sound(issued: [Entry]) -> Bool {
+  every later in 0..issued.size {
+    every earlier in 0..later {
+      issued[earlier].order != issued[later].order and issued[earlier].date <= issued[later].date
+    }
+  }
+}
+
+pub proof fn issuing_keeps_a_series_sound(issued: [Entry], draft: Entry) {
+  require is_sound(issued)
+  claim if judge(issued, draft) is :next(_) { is_sound(issued + [draft]) }
+}
+
+// However many invoices have followed it, a resubmitted draft gets the number that it was given.
+pub proof fn a_retry_gets_its_number_back(issued: [Entry], at: Size) {
+  require at < issued.size
+  claim if judge(issued[..at], issued[at]) is :next(number) {
+    judge(issued, issued[at]) == :repeat(number)
+  }
+}
