@@ -1,1 +1,65 @@
-fn main() {}
+// The command line: its arguments, what it prints, and its exit codes.
+import cli
+import io
+import system
+import ./drafts { Draft }
+import ./invoices { Damaged }
+import ./issuing { Refusal }
+
+// Gives invoices consecutive numbers, with no holes and no duplicates.
+type Command =
+  | issue(books: cli.File, draft: cli.FileOrDash)  // issue a draft, and print its number
+
+Command is cli.Cli
+
+table Failure | code: u8 {
+  refused     | 1
+  bad_input   | 2
+  interrupted | 3
+  damaged     | 4
+}
+
+fn main() -> u8 {
+  command = cli.read<Command>("invoices") catch e { return cli.report(e) }
+  match command {
+    :issue(books, draft) => issue(books.path(), draft.path())
+  }
+}
+
+fn issue(books_path: Path, draft_path: Path?) -> u8 {
+  draft = drafts.parse(io.reader_or_stdin(draft_path).read_all()) catch e {
+    return report(:bad_input, "can't read the draft: {e}")
+  }
+
+  // The folder is never made here, or a slip in its name would start every series again from 1.
+  books = io.Folder.open_to_edit(books_path) catch e { return report(:bad_input, "{e}") }
+  number = {
+    io.sync_parent(books_path)
+    issuing.issue(books, draft)
+  } catch e {
+    return match e {
+      Refusal(refusal) => report(:refused, "refused: {explain(refusal, draft)}")
+      Damaged(damage) =>
+        report(:damaged, "{invoices.path(damage.series, damage.number)} {damage.problem.words}")
+      io.Error(cause) => report(:interrupted, "{cause}; submit the same draft again")
+    }
+  }
+
+  io.write_stdout("{number}\n") catch e {
+    return report(:interrupted, "{e}; submit the same draft again")
+  }
+
+  0
+}
+
+fn explain(refusal: Refusal, draft: Draft) -> Text {
+  match refusal {
+    :conflict(series, number) =>
+      "order {draft.order} is already {invoices.path(series, number)}, with different contents"
+    :backdated(latest) => "{draft.date} is before {latest}, the latest date in {draft.series}"
+  }
+}
+
+fn report(failure: Failure, message: Str) -> u8 {
+  io.report(failure.code, "invoices: {system.unquoted_line(message)}")
+}

@@ -1,0 +1,76 @@
+// One command at a time, as a billing script sees it.
+import server/scenarios { remove_file, run_command, set_disk_fault, start_command, write_file }
+import ./office { draft, failed, issued, names_in, printed, submit, with_books }
+
+with scenarios
+
+test "each series counts from 1, and an invoice is its draft's bytes" {
+  with_books(() => {
+    write_file("first.json", draft("a"))
+    expect run_command("issue books first.json") == printed(1)
+    expect submit(draft("b")) == printed(2)
+    expect submit(draft("c", "2026-12-31", series: "NC")) == printed(1)
+    expect issued() == [draft("a"), draft("b")]
+    expect names_in(".pending").is_empty()
+  })
+}
+
+test "a resubmitted order gets its number back, even on a full disk" {
+  with_books(() => {
+    expect submit(draft("a", "2027-01-30")) == printed(1)
+    expect submit(draft("b")) == printed(2)
+    set_disk_fault(:full)
+    expect submit(draft("a", "2027-01-30")) == printed(1)
+    expect submit(draft("c")).exit_code == 3
+    set_disk_fault(:ok)
+    expect issued().size == 2 and names_in(".pending").is_empty()
+  })
+}
+
+test "a refusal uses up neither a number nor its reference" {
+  with_books(() => {
+    expect submit(draft("a")) == printed(1)
+    expect submit(draft("a", cents: 101))
+      == failed(1, "refused: order a is already FT/000001.json, with different contents")
+    expect submit(draft("b", "2027-01-30"))
+      == failed(1, "refused: 2027-01-30 is before 2027-01-31, the latest date in FT")
+    expect submit(draft("b")) == printed(2)
+  })
+}
+
+test "a bad draft or a mistyped folder changes nothing" {
+  with_books(() => {
+    expect submit(`{"series":"FT","date":"2027-01-31"}`)
+      == failed(2, `can't read the draft: "order": is needed`)
+    expect run_command("issue books absent.json").exit_code == 2
+    expect run_command("issue boks -", input: draft("a"))
+      == failed(2, `"boks": no such file or folder`)
+    expect names_in("").is_empty()
+  })
+}
+
+test "a hole that someone made isn't filled with another order" {
+  with_books(() => {
+    for order in ["a", "b"] { expect submit(draft(order)).exit_code == 0 }
+    remove_file("books/FT/000001.json")
+    expect submit(draft(each("a", "c"))) == failed(4, "FT/000001.json is missing")
+    expect names_in("FT") == ["000002.json"]
+  })
+}
+
+test "nothing is issued after a file that isn't an invoice of the series" {
+  with_books(() => {
+    write_file("books/FT/000001.json", each("", draft("a", series: "NC")))
+    expect submit(draft("b")) == failed(4, "FT/000001.json isn't an invoice of this series")
+  })
+}
+
+test "a number that nobody read can be asked for again" {
+  with_books(() => {
+    write_file("first.json", draft("a"))
+    process = start_command("issue books first.json")
+    process.close_output()
+    expect process.wait_for_exit(1m) == 3
+    expect submit(draft("a")) == printed(1)
+  })
+}

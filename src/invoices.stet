@@ -1,0 +1,52 @@
+// The issued invoices. Each is a file such as FT2027/000017.json, with its draft's exact bytes.
+import io
+import ./drafts { Draft, Series }
+import ./numbering { Number }
+
+// Someone other than this program has changed a series.
+pub data Damaged { series: Series, number: Number, problem: Problem }
+
+pub table Problem | words: Str {
+  missing         | "is missing"
+  not_an_invoice  | "isn't an invoice of this series"
+}
+
+pub fn path(series: Series, number: Number) -> Text { "{series}/{file_name(number)}" }
+
+fn file_name(number: Number) -> Text { "{number.zero_pad(6)}.json" }
+
+// A number has only one spelling, since that's what makes a second link to it fail.
+fn number_in(name: Str) -> Number? {
+  digits = try name.strip_suffix(".json")
+  number = try Number.of(try digits.parse_digits(10))
+  if file_name(number) == name { number } else { none }
+}
+
+// A listing may leave out an invoice that's issued meanwhile, and still have a later one. So only
+// `read` can say that one is missing.
+pub fn list(books: io.Folder, series: Series) -> List<Number> {
+  names = books.list_names(series) catch io.Error { reason: :missing, .. } { return [] }
+  names.filter_map(name => number_in(name))
+}
+
+pub fn read(books: io.Folder, series: Series, number: Number) -> Draft? {
+  contents = books.read(path(series, number)) catch io.Error { reason: :missing, .. } {
+    return none
+  }
+
+  damage = Damaged { series, number, problem: :not_an_invoice }
+  invoice = drafts.parse(contents) catch _ { fail damage }
+  if invoice.series != series { fail damage }
+  invoice
+}
+
+test "a number's name reads back, past a million too" {
+  number = each(1, 17, 999_999, 1_000_000, Int.max_value())
+  expect number_in(file_name(number)) == number
+}
+
+test "no other name counts as an invoice" {
+  name = each("17.json", "0000017.json", "000000.json", "+00017.json", "000017.json~", ".json")
+  expect number_in(name) is none
+  expect number_in("99999999999999999999.json") is none
+}

@@ -1,0 +1,39 @@
+// Helpers for the tests that run the real main on a simulated machine, whose folder is "books".
+import io
+import server/scenarios { CommandResult, main_host, read_file, run_command }
+import ./main
+
+pub fn with_books(scene: fn()) {
+  scenarios.run(main.main, autostart: false, () => {
+    main_host().run_function(() => io.make_folders("books"))
+    scene()
+  })
+}
+
+pub fn draft(order: Str, date: Str = "2027-01-31", series: Str = "FT", cents: Int = 100) -> Text {
+  "\{\"series\":\"{series}\",\"date\":\"{date}\",\"order\":\"{order}\",\"cents\":{cents}}\n"
+}
+
+pub fn submit(text: Str) -> CommandResult { run_command("issue books -", input: text) }
+
+pub fn printed(number: Int) -> CommandResult { CommandResult { stdout: "{number}\n" } }
+
+pub fn failed(exit_code: Int, message: Str) -> CommandResult {
+  CommandResult { exit_code, stderr: "invoices: {message}\n" }
+}
+
+pub fn names_in(folder: Str) -> List<Text> {
+  main_host().run_function(() => {
+    io.Folder.open_to_read("books").list_names(folder) catch io.Error { reason: :missing, .. } {
+      []
+    }
+  })
+}
+
+// Returns the contents of invoice 1, 2 and so on. It fails the test if the series has a hole, or
+// any other file.
+pub fn issued(series: Str = "FT") -> List<Text> {
+  names = names_in(series)
+  for at, name in names { expect name == "{(at + 1).zero_pad(6)}.json" }
+  names.map(name => read_file("books/{series}/{name}") else panic("it was just listed"))
+}
