@@ -1,6 +1,6 @@
 // One command at a time, as a billing script sees it.
 import server/scenarios { remove_file, run_command, set_disk_fault, start_command, write_file }
-import ./office { draft, failed, issued, names_in, printed, submit, with_books }
+import ./office { by_hand, draft, failed, issued, names_in, printed, submit, with_books }
 
 with scenarios
 
@@ -52,7 +52,7 @@ test "a bad draft or a mistyped folder changes nothing" {
 test "a hole that someone made isn't filled with another order" {
   with_books(() => {
     for order in ["a", "b"] { expect submit(draft(order)).exit_code == 0 }
-    remove_file("books/FT/000001.json")
+    by_hand(books => books.remove("FT/000001.json"))
     expect submit(draft(each("a", "c"))) == failed(4, "FT/000001.json is missing")
     expect names_in("FT") == ["000002.json"]
   })

@@ -22,12 +22,14 @@ pub fn failed(exit_code: Int, message: Str) -> CommandResult {
   CommandResult { exit_code, stderr: "invoices: {message}\n" }
 }
 
+// Works in the folder as a person would. The scene's own `read_file` and `remove_file` won't do,
+// since they know a hard-linked file by only one of its names.
+pub fn by_hand<R: Owned>(work: fn(io.Folder) -> R) -> R {
+  main_host().run_function(() => work(io.Folder.open_to_edit("books")))
+}
+
 pub fn names_in(folder: Str) -> List<Text> {
-  main_host().run_function(() => {
-    io.Folder.open_to_read("books").list_names(folder) catch io.Error { reason: :missing, .. } {
-      []
-    }
-  })
+  by_hand(books => books.list_names(folder) catch io.Error { reason: :missing, .. } { [] })
 }
 
 // Returns the contents of invoice 1, 2 and so on. It fails the test if the series has a hole, or
@@ -35,5 +37,5 @@ pub fn names_in(folder: Str) -> List<Text> {
 pub fn issued(series: Str = "FT") -> List<Text> {
   names = names_in(series)
   for at, name in names { expect name == "{(at + 1).zero_pad(6)}.json" }
-  names.map(name => read_file("books/{series}/{name}") else panic("it was just listed"))
+  names.map(name => by_hand(books => books.read_text("{series}/{name}")))
 }

@@ -1,0 +1,80 @@
+// Several writers at once, and writers that are killed, lose power or meet a failing disk.
+import tasks
+import server/scenarios { CommandResult, check_concurrent, power_loss, write_file }
+import ./office { draft, issued, printed, submit, with_books }
+
+with scenarios
+
+// What a second writer may bring while order b is being issued.
+table Rival | order: Str | date: Str    | cents: Int {
+  retry     | "b"        | "2027-01-30" | 100
+  changed   | "b"        | "2027-01-30" | 999
+  same_day  | "c"        | "2027-01-30" | 100
+  earlier   | "c"        | "2027-01-29" | 100
+  later     | "c"        | "2027-01-31" | 100
+}
+
+fn Rival.draft(self) -> Text { draft(@order, @date, cents: @cents) }
+
+fn submit_together(texts: [Text]) -> List<CommandResult> {
+  tasks.map_index(texts.size, at => submit(texts[at]))
+}
+
+// Whatever else happened, a printed number has that writer's draft under it, and every invoice is
+// the whole of some draft, just once.
+fn expect_promises_kept(texts: [Text], results: [CommandResult]) {
+  invoices = issued()
+  expect invoices.all(invoice => texts.has(invoice)) and Set.of(invoices).size == invoices.size
+  for at, result in results {
+    if result.stdout.trim().to_int() is some(number) {
+      expect invoices.get(number - 1) == texts[at]
+    } else {
+      expect result.exit_code != 0
+    }
+  }
+}
+
+test "two writers act as if one ran after the other, wherever the first is paused" {
+  rival = each(Rival.all)
+  with_books(() => {
+    expect submit(draft("a", "2027-01-01")) == printed(1)
+    write_file("first.json", draft("b", "2027-01-30"))
+    write_file("second.json", rival.draft())
+    check_concurrent("issue books first.json", "issue books second.json")
+  })
+}
+
+test "four writers, two of them with the same order, share three numbers" {
+  texts: List<Text> = [draft("a"), draft("b"), draft("a"), draft("c")]
+  with_books(() => {
+    results = simulate(only: [], () => submit_together(texts))
+    expect results.all(result => result.exit_code == 0) and issued().size == 3
+    expect_promises_kept(texts, results)
+  })
+}
+
+test "whatever fails under one writer, its retry ends with one invoice that lasts" {
+  with_books(() => {
+    result = simulate(() => submit(draft("a")))
+    expect_promises_kept([draft("a")], [result])
+
+    expect submit(draft("a")) == printed(1)
+    power_loss()
+    expect issued() == [draft("a")]
+    expect submit(draft("b")) == printed(2)
+  })
+}
+
+test "whatever fails under racing writers, there's no hole and no printed number is lost" {
+  texts: List<Text> = [draft("a"), draft("b"), draft("a")]
+  with_books(() => {
+    results = simulate(() => submit_together(texts))
+    power_loss()
+    expect_promises_kept(texts, results)
+
+    retries = texts.map(text => submit(text))
+    expect retries.all(retry => retry.exit_code == 0) and issued().size == 2
+    expect_promises_kept(texts, results)
+    expect_promises_kept(texts, retries)
+  })
+}
