@@ -1,4 +1,7 @@
 // A writer's private copy of its draft, which is complete and on the disk before it gets a number.
+//
+// Removing a copy is always safe. If it has been linked, the invoice keeps its other name. If it
+// hasn't, its writer's link fails, and that writer starts again.
 import codec
 import file_details
 import io
@@ -7,36 +10,76 @@ import ./drafts { Draft }
 const folder = ".pending"
 const read_only = 0o444
 
-pub type PrivateCopy { path: Text }
+// The file stays open for its lock, which the kernel releases however the writer ends.
+pub type PrivateCopy { name: Text, file: io.File }
 
-pub type Link = linked | taken
+pub type Link = linked | number_taken | copy_removed
 
-pub fn write(books: io.Folder, draft: Draft) -> PrivateCopy {
+// Returns none if the copy was removed before it was finished.
+pub fn write(books: io.Folder, draft: Draft) -> PrivateCopy? {
   books.make_folders(folder, durable: false)
-  path = "{folder}/{codec.hex(Random.bytes(16))}"
-  file = books.create_new(path, none, mode: read_only)
-  private_copy = PrivateCopy { path }
+  name = codec.hex(Random.bytes(16))
+  file = books.create_new(path(name), none, mode: read_only)
   {
+    // It's only busy if another writer has just taken it for a leftover, and is removing it.
+    file.lock(wait: 0s) catch io.Error { reason: :busy, .. } {}
     file.add(draft.contents)
     file.sync()
   } catch e {
-    private_copy.discard(books)
+    remove_or_warn(books, name)
+    _ = file.close() catch _ {}  // Its bytes are no longer wanted.
+    if e.reason is :missing { return none }
     fail e
   }
 
-  private_copy
+  PrivateCopy { name, file }
 }
 
 // The kernel lets only one link have a name, and that's all that keeps a number from two writers.
 pub fn PrivateCopy.link(self, books: io.Folder, at: Str) -> Link {
-  file_details.make_hard_link_in(books, @path, at) catch io.Error { reason: :exists, .. } {
-    return :taken
+  file_details.make_hard_link_in(books, path(@name), at) catch e {
+    if e.reason is :exists { return :number_taken }
+    if e.reason is :missing { return :copy_removed }
+    fail e
   }
 
   :linked
 }
 
-// A copy that's left behind does no harm, so failing to remove one mustn't hide the outcome.
-pub fn PrivateCopy.discard(self, books: io.Folder) {
-  books.remove(@path, durable: false) catch e { Log.line("invoices: left a copy behind: {e}") }
+pub fn PrivateCopy.discard(self, books: io.Folder) { remove_or_warn(books, @name) }
+
+// Removes the copies whose writers have died.
+pub fn clear_leftovers(books: io.Folder) {
+  for name in list(books) {
+    is_leftover = is_abandoned(books, name) catch e {
+      warn(e)
+      continue
+    }
+
+    if is_leftover { remove_or_warn(books, name) }
+  }
 }
+
+fn is_abandoned(books: io.Folder, name: Str) -> Bool {
+  books.open(path(name)).lock(wait: 0s, shared: true) catch io.Error {
+    reason: :busy | :missing,
+    ..,
+  } {
+    return false
+  }
+
+  true
+}
+
+fn path(name: Str) -> Text { "{folder}/{name}" }
+
+fn list(books: io.Folder) -> List<Text> {
+  books.list_names(folder) catch io.Error { reason: :missing, .. } { [] }
+}
+
+// A copy that's left behind does no harm, so failing to remove one mustn't stop an invoice.
+fn remove_or_warn(books: io.Folder, name: Str) {
+  books.remove(path(name), durable: false) catch e { warn(e) }
+}
+
+fn warn(cause: io.Error) { Log.line("invoices: left a copy behind: {cause}") }

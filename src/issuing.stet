@@ -13,25 +13,29 @@ pub type Refusal = conflict(series: Series, number: Number) | backdated(latest: 
 // Returns the draft's number, once its invoice is safely on the disk.
 pub fn issue(books: io.Folder, draft: Draft) -> Number {
   entry = Entry.of(draft)
-  var ledger = ledgers.load(books, draft.series)
+  copies.clear_leftovers(books)
+  loop {
+    var ledger = ledgers.load(books, draft.series)
 
-  // Asking first means that a retry or a refusal writes no copy, and works on a full disk.
-  if numbering.judge(ledger.entries, entry) is :next(_) { contend(books, edit ledger, draft) }
+    // Asking first means that a retry or a refusal writes no copy, and works on a full disk.
+    if numbering.judge(ledger.entries, entry) is :next(_) { contend(books, edit ledger, draft) }
 
-  match numbering.judge(ledger.entries, entry) {
-    :repeat(number) => {
-      books.make_folders(draft.series)
-      ledger.settle(books)
-      number
+    match numbering.judge(ledger.entries, entry) {
+      :repeat(number) => {
+        books.make_folders(draft.series)
+        ledger.settle(books)
+        return number
+      }
+      :conflict(number) => fail Refusal.conflict(draft.series, number)
+      :backdated(latest) => fail Refusal.backdated(latest)
+      :next(_) => {}  // Another writer removed our copy.
     }
-    :conflict(number) => fail Refusal.conflict(draft.series, number)
-    :backdated(latest) => fail Refusal.backdated(latest)
-    :next(_) => panic("a writer goes on until its draft is issued or refused")
   }
 }
 
+// Goes on until the ledger has the draft or rules it out, or else until the copy is removed.
 fn contend(books: io.Folder, edit ledger: Ledger, draft: Draft) {
-  private_copy = copies.write(books, draft)
+  private_copy = copies.write(books, draft) else return
   link_next(books, edit ledger, draft, private_copy) catch e {
     private_copy.discard(books)
     fail e
@@ -46,7 +50,9 @@ fn link_next(books: io.Folder, edit ledger: Ledger, draft: Draft, private_copy: 
   while numbering.judge(ledger.entries, entry) is :next(number) {
     // If the invoices before it weren't on the disk, a power cut could leave a hole behind ours.
     ledger.settle(books)
-    _ = private_copy.link(books, invoices.path(draft.series, number))
-    ledger.catch_up(books)
+    match private_copy.link(books, invoices.path(draft.series, number)) {
+      :linked | :number_taken => ledger.catch_up(books)
+      :copy_removed => return
+    }
   }
 }

@@ -1,7 +1,8 @@
 // Several writers at once, and writers that are killed, lose power or meet a failing disk.
+import sim
 import tasks
 import server/scenarios { CommandResult, check_concurrent, power_loss, write_file }
-import ./office { draft, issued, printed, submit, with_books }
+import ./office { by_hand, draft, issued, names_in, printed, submit, with_books }
 
 with scenarios
 
@@ -62,6 +63,7 @@ test "whatever fails under one writer, its retry ends with one invoice that last
     power_loss()
     expect issued() == [draft("a")]
     expect submit(draft("b")) == printed(2)
+    expect names_in(".pending").is_empty()
   })
 }
 
@@ -76,5 +78,40 @@ test "whatever fails under racing writers, there's no hole and no printed number
     expect retries.all(retry => retry.exit_code == 0) and issued().size == 2
     expect_promises_kept(texts, results)
     expect_promises_kept(texts, retries)
+  })
+}
+
+test "a dead writer's copy is cleared, and a live writer's is left" {
+  with_books(() => {
+    write_file("books/.pending/dead", "half a dra")
+    write_file("books/.pending/live", "half a dra")
+    lock = by_hand(books => books.open_to_write(".pending/live"))
+    by_hand(_ => lock.lock())
+    expect submit(draft("a")) == printed(1)
+    expect names_in(".pending") == ["live"]
+
+    by_hand(_ => lock.unlock())
+    expect submit(draft("a")) == printed(1)
+    expect names_in(".pending").is_empty()
+  })
+}
+
+// This is more file operations than one writer makes.
+const operations = 120
+
+test "a writer whose copy is removed at any moment still issues it, once" {
+  operation = each(1..=operations)
+  with_books(() => {
+    (result, removal) = sim.pause_at_file_operation(
+      operation,
+      1m,
+      () => submit(draft("a")),
+      _ => {
+        for name in names_in(".pending") { by_hand(books => books.remove(".pending/{name}")) }
+      },
+    )
+
+    if operation == operations { expect removal is none }
+    expect result == printed(1) and issued() == [draft("a")]
   })
 }
