@@ -1,4 +1,5 @@
 // One command at a time, as a billing script sees it.
+import unix { FileControl }
 import server/scenarios { remove_file, run_command, set_disk_fault, start_command, write_file }
 import ./office { by_hand, draft, failed, issued, names_in, printed, submit, with_books }
 
@@ -72,5 +73,49 @@ test "a number that nobody read can be asked for again" {
     process.close_output()
     expect process.wait_for_exit(1m) == 3
     expect submit(draft("a")) == printed(1)
+  })
+}
+
+test "the latest invoice's number isn't reused when it, or its whole series, is removed" {
+  with_books(() => {
+    expect submit(draft("a")) == printed(1)
+    by_hand(books => books.remove_tree(each("FT/000001.json", "FT")))
+    expect submit(draft(each("a", "b"))) == failed(4, "FT/000001.json is missing")
+    expect submit(draft("c", series: "NC")) == printed(1)
+  })
+}
+
+test "a retry isn't told that an altered invoice is its own" {
+  with_books(() => {
+    expect submit(draft("a")) == printed(1)
+    by_hand(books => {
+      books.remove("FT/000001.json")
+      books.save("FT/000001.json", draft("a", cents: 1))
+    })
+
+    expect submit(draft("a")) == failed(4, "FT/000001.json has been altered since it was issued")
+    expect submit(draft("a", cents: 1)).exit_code == 1
+  })
+}
+
+test "a register that's lost is rebuilt from the invoices" {
+  with_books(() => {
+    for order in ["a", "b"] { expect submit(draft(order)).exit_code == 0 }
+    records = names_in(".register/FT")
+    by_hand(books => books.remove_tree(".register"))
+    expect submit(draft("a")) == printed(1)
+    expect records.size == 2 and names_in(".register/FT") == records
+  })
+}
+
+test "an invoice that this user may not link is registered as a copy" {
+  with_books(() => {
+    write_file("books/FT/000001.json", draft("a"))
+    FileControl.link_in.answer_next(:failed(:denied))
+    expect submit(draft("a")) == printed(1)
+    spare = ".register/FT/{names_in(".register/FT")[0]}"
+    expect by_hand(books => books.read_text(spare)) == draft("a")
+    expect by_hand(books => books.stat(spare)?.inode != books.stat("FT/000001.json")?.inode)
+    expect names_in(".pending").is_empty()
   })
 }

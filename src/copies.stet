@@ -13,10 +13,26 @@ const read_only = 0o444
 // The file stays open for its lock, which the kernel releases however the writer ends.
 pub type PrivateCopy { name: Text, file: io.File }
 
-pub type Link = linked | number_taken | copy_removed
+pub type Link = linked | name_taken | copy_removed
 
-// Returns none if the copy was removed before it was finished.
-pub fn write(books: io.Folder, draft: Draft) -> PrivateCopy? {
+// Lends a new copy to `work`, and then removes it. Returns none if someone else removed it before
+// it was finished.
+pub fn with_copy<R: Owned, E>(
+  books: io.Folder,
+  draft: Draft,
+  work: fn(PrivateCopy) -> R fails E,
+) -> R? {
+  private_copy = try write(books, draft)
+  outcome = work(private_copy) catch e {
+    remove_or_warn(books, private_copy.name)
+    fail e
+  }
+
+  remove_or_warn(books, private_copy.name)
+  outcome
+}
+
+fn write(books: io.Folder, draft: Draft) -> PrivateCopy? {
   books.make_folders(folder, durable: false)
   name = codec.hex(Random.bytes(16))
   file = books.create_new(path(name), none, mode: read_only)
@@ -38,15 +54,13 @@ pub fn write(books: io.Folder, draft: Draft) -> PrivateCopy? {
 // The kernel lets only one link have a name, and that's all that keeps a number from two writers.
 pub fn PrivateCopy.link(self, books: io.Folder, at: Str) -> Link {
   file_details.make_hard_link_in(books, path(@name), at) catch e {
-    if e.reason is :exists { return :number_taken }
-    if e.reason is :missing { return :copy_removed }
+    if e.reason is :exists { return :name_taken }
+    if e.reason is :missing and not books.exists(path(@name)) { return :copy_removed }
     fail e
   }
 
   :linked
 }
-
-pub fn PrivateCopy.discard(self, books: io.Folder) { remove_or_warn(books, @name) }
 
 // Removes the copies whose writers have died.
 pub fn clear_leftovers(books: io.Folder) {

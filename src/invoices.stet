@@ -9,6 +9,8 @@ pub data Damaged { series: Series, number: Number, problem: Problem }
 pub table Problem | words: Str {
   missing         | "is missing"
   not_an_invoice  | "isn't an invoice of this series"
+  altered         | "has been altered since it was issued"
+  reused          | "was removed, and then its number was taken again"
 }
 
 pub fn path(series: Series, number: Number) -> Text { "{series}/{file_name(number)}" }

@@ -18,12 +18,17 @@ pub fn issue(books: io.Folder, draft: Draft) -> Number {
     var ledger = ledgers.load(books, draft.series)
 
     // Asking first means that a retry or a refusal writes no copy, and works on a full disk.
-    if numbering.judge(ledger.entries, entry) is :next(_) { contend(books, edit ledger, draft) }
+    if numbering.judge(ledger.entries, entry) is :next(_) {
+      _ = copies.with_copy(
+        books,
+        draft,
+        private_copy => contend(books, edit ledger, draft, private_copy),
+      )
+    }
 
     match numbering.judge(ledger.entries, entry) {
       :repeat(number) => {
-        books.make_folders(draft.series)
-        ledger.settle(books)
+        ledger.confirm(books, number, draft)
         return number
       }
       :conflict(number) => fail Refusal.conflict(draft.series, number)
@@ -34,24 +39,14 @@ pub fn issue(books: io.Folder, draft: Draft) -> Number {
 }
 
 // Goes on until the ledger has the draft or rules it out, or else until the copy is removed.
-fn contend(books: io.Folder, edit ledger: Ledger, draft: Draft) {
-  private_copy = copies.write(books, draft) else return
-  link_next(books, edit ledger, draft, private_copy) catch e {
-    private_copy.discard(books)
-    fail e
-  }
-
-  private_copy.discard(books)
-}
-
-fn link_next(books: io.Folder, edit ledger: Ledger, draft: Draft, private_copy: PrivateCopy) {
+fn contend(books: io.Folder, edit ledger: Ledger, draft: Draft, private_copy: PrivateCopy) {
   entry = Entry.of(draft)
   books.make_folders(draft.series)
   while numbering.judge(ledger.entries, entry) is :next(number) {
     // If the invoices before it weren't on the disk, a power cut could leave a hole behind ours.
     ledger.settle(books)
     match private_copy.link(books, invoices.path(draft.series, number)) {
-      :linked | :number_taken => ledger.catch_up(books)
+      :linked | :name_taken => ledger.catch_up(books)
       :copy_removed => return
     }
   }

@@ -1,18 +1,37 @@
 // What one writer knows of a series. Other writers may have added to it since, but an invoice never
 // changes, so a ledger is always a true beginning of its series.
 import io
-import ./drafts { Series }
+import ./drafts { Draft, Series }
 import ./invoices { Damaged }
-import ./numbering { Entry }
+import ./numbering { Entry, Number }
+import ./register { Record }
 
-pub type Ledger { series: Series, pub readonly entries: List<Entry> = [] }
+pub type Ledger {
+  series: Series,
+  pub readonly entries: List<Entry> = [],
+  unregistered: List<Record> = [],
+}
 
-// Fails with Damaged unless the series runs from 1 to its highest number.
+// Fails with Damaged unless the series runs from 1 to the highest number that it has ever had.
 pub fn load(books: io.Folder, series: Series) -> Ledger {
-  last = invoices.list(books, series).max() else 0
+  var registered = Map<Number, Entry>()
+  for record in register.list(books, series) {
+    if registered.has(record.number) {
+      fail Damaged { series, number: record.number, problem: :reused }
+    }
+
+    registered[record.number] = record.entry
+  }
+
+  listed = Set.of(invoices.list(books, series))
+  last = max(registered.keys().max() else 0, listed.keys().max() else 0)
   var ledger = Ledger { series }
   for number in 1..=last {
-    if not ledger.read_next(books) { fail Damaged { series, number, problem: :missing } }
+    if listed.has(number) and registered.get(number) is some(entry) {
+      ledger.entries.push(entry)
+    } else if not ledger.read_next(books) {
+      fail Damaged { series, number, problem: :missing }
+    }
   }
 
   ledger
@@ -24,11 +43,38 @@ pub fn Ledger.catch_up(edit self, books: io.Folder) {
 }
 
 fn Ledger.read_next(edit self, books: io.Folder) -> Bool {
-  invoice = invoices.read(books, @series, @entries.size + 1) else return false
-  @entries.push(Entry.of(invoice))
+  number = @entries.size + 1
+  invoice = invoices.read(books, @series, number) else return false
+  entry = Entry.of(invoice)
+  @entries.push(entry)
+  @unregistered.push(Record { number, entry })
   true
 }
 
-// Makes sure that a power cut can't take away any invoice in the ledger. Whoever linked one may
-// have been killed before its own sync.
-pub fn Ledger.settle(self, books: io.Folder) { books.sync(@series) }
+// Makes sure that a power cut can't take away any invoice in the ledger, and registers each.
+// Whoever linked one may have been killed before doing either.
+pub fn Ledger.settle(edit self, books: io.Folder) {
+  books.sync(@series)
+  if @unregistered.is_empty() { return }
+  register.add(books, @series, @unregistered)
+  @unregistered.clear()
+}
+
+// The last step before a number is given out: it's on the disk, and it's this draft's alone.
+pub fn Ledger.confirm(edit self, books: io.Folder, number: Number, draft: Draft) {
+  @settle(books)
+  register.sync(books, @series)
+
+  // Since the ledger was loaded, someone may have removed an invoice whose number we then took.
+  entry = Entry.of(draft)
+  if register.list(books, @series)
+      .any(record => record.number == number and record.entry != entry) {
+    fail Damaged { series: @series, number, problem: :reused }
+  }
+
+  invoice = invoices.read(books, @series, number)
+    else fail Damaged { series: @series, number, problem: :missing }
+  if invoice.contents != draft.contents {
+    fail Damaged { series: @series, number, problem: :altered }
+  }
+}

@@ -97,7 +97,7 @@ test "a dead writer's copy is cleared, and a live writer's is left" {
 }
 
 // This is more file operations than one writer makes.
-const operations = 120
+const operations = 200
 
 test "a writer whose copy is removed at any moment still issues it, once" {
   operation = each(1..=operations)
@@ -113,5 +113,27 @@ test "a writer whose copy is removed at any moment still issues it, once" {
 
     if operation == operations { expect removal is none }
     expect result == printed(1) and issued() == [draft("a")]
+  })
+}
+
+test "a number isn't given out twice, even if its invoice is removed in the middle of a race" {
+  operation = each(1..=operations)
+  with_books(() => {
+    (first, second) = sim.pause_at_file_operation(
+      operation,
+      1m,
+      () => submit(draft("a")),
+      _ => {
+        result = submit(draft("b"))
+        by_hand(books => books.remove("FT/{result.stdout.trim().pad_start(6, '0')}.json"))
+        result
+      },
+    )
+
+    if operation == operations { expect second is none }
+    expect first == printed(1) or first.exit_code == 4
+    if second is some(result) {
+      expect result.exit_code == 0 and result.stdout != first.stdout
+    }
   })
 }

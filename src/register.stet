@@ -1,0 +1,81 @@
+// A second hard link to each invoice, in a hidden folder, under a name that holds its entry:
+// .register/SERIES/NUMBER_DATE_ORDER_CONTENTS. It shows that a number was issued even after the
+// invoice is removed, which nothing else can for the latest one. It also keeps the bytes, and lets
+// a writer learn a whole series from a listing.
+//
+// It may lag behind a series, since a writer can die between its two links, but it's never ahead.
+import file_details
+import io
+import time { Date }
+import ./copies
+import ./drafts { Series }
+import ./invoices { Damaged }
+import ./numbering { Entry, Fingerprint, Number }
+
+const top = ".register"
+
+pub data Record { number: Number, entry: Entry }
+
+fn folder(series: Series) -> Text { "{top}/{series}" }
+
+pub fn path(series: Series, record: Record) -> Text { "{folder(series)}/{record.file_name()}" }
+
+fn Record.file_name(self) -> Text {
+  "{@number.zero_pad(6)}_{@entry.date}_{@entry.order}_{@entry.contents}"
+}
+
+fn record_in(name: Str) -> Record? {
+  [number, date, order, contents] = name.split('_').list() else return none
+  Record {
+    number: try Number.of(try number.parse_digits(10)),
+    entry: Entry {
+      date: try Date.parse(date),
+      order: try Fingerprint.of(order),
+      contents: try Fingerprint.of(contents),
+    },
+  }
+}
+
+pub fn list(books: io.Folder, series: Series) -> List<Record> {
+  names = books.list_names(folder(series)) catch io.Error { reason: :missing, .. } { return [] }
+  names.filter_map(name => record_in(name))
+}
+
+// The invoices have to be on the disk already, or a power cut could make one look removed.
+pub fn add(books: io.Folder, series: Series, records: [Record]) {
+  books.make_folders(top)
+  books.make_folders(folder(series))
+  for record in records {
+    invoice_path = invoices.path(series, record.number)
+    file_details.make_hard_link_in(books, invoice_path, path(series, record)) catch e {
+      match e.reason {
+        :exists => {}  // Another writer has registered it.
+        :denied => add_copy(books, series, record)
+        else => fail e
+      }
+    }
+  }
+}
+
+// Linux may refuse a link to another user's read-only file (fs.protected_hardlinks).
+fn add_copy(books: io.Folder, series: Series, record: Record) {
+  invoice = invoices.read(books, series, record.number)
+    else fail Damaged { series, number: record.number, problem: :missing }
+  loop {
+    link = copies.with_copy(books, invoice, spare => spare.link(books, path(series, record)))
+    if link is some(:linked | :name_taken) { return }
+  }
+}
+
+pub fn sync(books: io.Folder, series: Series) { books.sync(folder(series)) }
+
+test "a record's name reads back" (number: Number, date: Date, order: Text, contents: Text) {
+  entry = Entry {
+    date,
+    order: numbering.fingerprint(order),
+    contents: numbering.fingerprint(contents),
+  }
+
+  record = Record { number, entry }
+  expect record_in(record.file_name()) == record
+}
