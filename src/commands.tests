@@ -119,3 +119,23 @@ test "an invoice that this user may not link is registered as a copy" {
     expect names_in(".pending").is_empty()
   })
 }
+
+test "an order isn't billed again in another series, even if one of its two links is gone" {
+  with_books(() => {
+    expect submit(draft("a")) == printed(1)
+    by_hand(books => books.remove_tree(each("nothing", "FT", ".register")))
+    expect submit(draft("a", series: "NC"))
+      == failed(1, "refused: order a is already FT/000001.json, with different contents")
+    expect names_in("NC").is_empty() and names_in(".pending").is_empty()
+  })
+}
+
+test "other files in the folder, and damage in another series, hold nobody up" {
+  with_books(() => {
+    for path in ["README.txt", "FT/notes.txt", "FT-old/000001.json", "lost+found/1"] {
+      write_file("books/{path}", "hello")
+    }
+
+    expect submit(draft("a")) == printed(1)
+  })
+}

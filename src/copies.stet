@@ -6,6 +6,7 @@ import codec
 import file_details
 import io
 import ./drafts { Draft }
+import ./numbering { fingerprint }
 
 const folder = ".pending"
 const read_only = 0o444
@@ -34,7 +35,7 @@ pub fn with_copy<R: Owned, E>(
 
 fn write(books: io.Folder, draft: Draft) -> PrivateCopy? {
   books.make_folders(folder, durable: false)
-  name = codec.hex(Random.bytes(16))
+  name = "{series_prefix(draft)}{codec.hex(Random.bytes(16))}"
   file = books.create_new(path(name), none, mode: read_only)
   {
     // It's only busy if another writer has just taken it for a leftover, and is removing it.
@@ -61,6 +62,20 @@ pub fn PrivateCopy.link(self, books: io.Folder, at: Str) -> Link {
 
   :linked
 }
+
+// Removes the copies of this draft's order that are bound for other series. From then on, each of
+// their writers either has its invoice already, or can't get one without starting again.
+pub fn remove_rivals(books: io.Folder, draft: Draft) {
+  for name in list(books) {
+    if name.starts_with(order_prefix(draft)) and not name.starts_with(series_prefix(draft)) {
+      books.remove(path(name), durable: false)
+    }
+  }
+}
+
+// A copy's name is ORDER_SERIES_RANDOM.
+fn order_prefix(draft: Draft) -> Text { "{fingerprint(draft.order)}_" }
+fn series_prefix(draft: Draft) -> Text { "{order_prefix(draft)}{fingerprint(draft.series)}_" }
 
 // Removes the copies whose writers have died.
 pub fn clear_leftovers(books: io.Folder) {

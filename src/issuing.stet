@@ -1,12 +1,16 @@
 // Issues a draft. A writer takes no turn and waits for nobody: it tries for the next number, and if
 // it loses, it reads what the winner issued and asks the rules again.
 import io
+import tasks
 import time { Date }
 import ./copies { PrivateCopy }
 import ./drafts { Draft, Series }
 import ./invoices
 import ./ledgers { Ledger }
+import ./register
 import ./numbering { Entry, Number, Verdict }
+
+const pause_limit_ms = 60_000
 
 pub type Refusal = conflict(series: Series, number: Number) | backdated(latest: Date)
 
@@ -14,6 +18,7 @@ pub type Refusal = conflict(series: Series, number: Number) | backdated(latest: 
 pub fn issue(books: io.Folder, draft: Draft) -> Number {
   entry = Entry.of(draft)
   copies.clear_leftovers(books)
+  var longest_pause_ms = 10
   loop {
     var ledger = ledgers.load(books, draft.series)
 
@@ -35,12 +40,17 @@ pub fn issue(books: io.Folder, draft: Draft) -> Number {
       :backdated(latest) => fail Refusal.backdated(latest)
       :next(_) => {}  // Another writer removed our copy.
     }
+
+    // Two rivals could remove each other's copies forever, so each waits a random, growing time.
+    _ = tasks.sleep(1ms * Random.below(longest_pause_ms))
+    longest_pause_ms = min(2 * longest_pause_ms, pause_limit_ms)
   }
 }
 
 // Goes on until the ledger has the draft or rules it out, or else until the copy is removed.
 fn contend(books: io.Folder, edit ledger: Ledger, draft: Draft, private_copy: PrivateCopy) {
   entry = Entry.of(draft)
+  refuse_if_in_another_series(books, draft)
   books.make_folders(draft.series)
   while numbering.judge(ledger.entries, entry) is :next(number) {
     // If the invoices before it weren't on the disk, a power cut could leave a hole behind ours.
@@ -48,6 +58,18 @@ fn contend(books: io.Folder, edit ledger: Ledger, draft: Draft, private_copy: Pr
     match private_copy.link(books, invoices.path(draft.series, number)) {
       :linked | :name_taken => ledger.catch_up(books)
       :copy_removed => return
+    }
+  }
+}
+
+// Links in different series can't collide, so they don't keep one order out of two series. This
+// does, if it's called once our own copy exists. Of two rivals, whichever made its copy second
+// finds the other's and removes it, and then sees the other's invoice if there's ever to be one.
+fn refuse_if_in_another_series(books: io.Folder, draft: Draft) {
+  copies.remove_rivals(books, draft)
+  for series in register.list_series(books) {
+    if series != draft.series and ledgers.find_order(books, series, draft.order) is some(number) {
+      fail Refusal.conflict(series, number)
     }
   }
 }

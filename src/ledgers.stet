@@ -1,7 +1,7 @@
 // What one writer knows of a series. Other writers may have added to it since, but an invoice never
 // changes, so a ledger is always a true beginning of its series.
 import io
-import ./drafts { Draft, Series }
+import ./drafts { Draft, Order, Series }
 import ./invoices { Damaged }
 import ./numbering { Entry, Number }
 import ./register { Record }
@@ -35,6 +35,25 @@ pub fn load(books: io.Folder, series: Series) -> Ledger {
   }
 
   ledger
+}
+
+// Looks for an order in a series that we won't add to. Damage there doesn't hold up our own series,
+// and an invoice that was removed or altered still counts as it was registered.
+pub fn find_order(books: io.Folder, series: Series, order: Order) -> Number? {
+  wanted = numbering.fingerprint(order)
+  var registered = Set<Number>()
+  for record in register.list(books, series) {
+    if record.entry.order == wanted { return record.number }
+    registered.add(record.number)
+  }
+
+  for number in invoices.list(books, series) {
+    if registered.has(number) { continue }
+    invoice = invoices.read(books, series, number) catch Damaged(_) { continue }
+    if invoice?.order == order { return number }
+  }
+
+  none
 }
 
 // Reads what has been issued since.

@@ -137,3 +137,36 @@ test "a number isn't given out twice, even if its invoice is removed in the midd
     }
   })
 }
+
+fn expect_one_winner(in_ft: CommandResult, in_nc: CommandResult) {
+  expect (issued("FT").size, in_ft.exit_code, issued("NC").size, in_nc.exit_code) is (1, 0, 0, 1)
+    | (0, 1, 1, 0)
+}
+
+test "one order in two series is issued once, wherever the first writer is paused" {
+  operation = each(1..=operations)
+  with_books(() => {
+    (in_ft, in_nc) = sim.pause_at_file_operation(
+      operation,
+      1m,
+      () => submit(draft("a")),
+      _ => submit(draft("a", series: "NC")),
+    )
+
+    if operation == operations { expect in_nc is none }
+    expect_one_winner(in_ft, in_nc else submit(draft("a", series: "NC")))
+  })
+}
+
+test "one order in two series is issued once, whatever fails" {
+  texts: List<Text> = [draft("a"), draft("a", series: "NC")]
+  with_books(() => {
+    results = simulate(() => submit_together(texts))
+    power_loss()
+    retries = submit_together(texts)
+    expect_one_winner(retries[0], retries[1])
+    for at, result in results {
+      if result.exit_code == 0 { expect retries[at] == printed(1) }
+    }
+  })
+}

@@ -36,6 +36,15 @@ fn record_in(name: Str) -> Record? {
   }
 }
 
+// Returns every series that has a folder, or that has had one.
+pub fn list_series(books: io.Folder) -> List<Series> {
+  registered = books.list_names(top) catch io.Error { reason: :missing, .. } { [] }
+  present = books.list().filter(entry => entry.stat.kind is :folder).map(entry => entry.name)
+  var names = (registered + present).sorted()
+  names.dedup()
+  names.filter_map(name => Series.of(name))
+}
+
 pub fn list(books: io.Folder, series: Series) -> List<Record> {
   names = books.list_names(folder(series)) catch io.Error { reason: :missing, .. } { return [] }
   names.filter_map(name => record_in(name))
