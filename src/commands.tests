@@ -54,7 +54,7 @@ test "a hole that someone made isn't filled with another order" {
   with_books(() => {
     for order in ["a", "b"] { expect submit(draft(order)).exit_code == 0 }
     by_hand(books => books.remove("FT/000001.json"))
-    expect submit(draft(each("a", "c"))) == failed(4, "FT/000001.json is missing")
+    expect submit(draft(each("a", "c"))) == failed(4, "FT/000001.json is missing; audit the folder")
     expect names_in("FT") == ["000002.json"]
   })
 }
@@ -62,7 +62,8 @@ test "a hole that someone made isn't filled with another order" {
 test "nothing is issued after a file that isn't an invoice of the series" {
   with_books(() => {
     write_file("books/FT/000001.json", each("", draft("a", series: "NC")))
-    expect submit(draft("b")) == failed(4, "FT/000001.json isn't an invoice of this series")
+    expect submit(draft("b"))
+      == failed(4, "FT/000001.json isn't an invoice of this series; audit the folder")
   })
 }
 
@@ -80,7 +81,7 @@ test "the latest invoice's number isn't reused when it, or its whole series, is 
   with_books(() => {
     expect submit(draft("a")) == printed(1)
     by_hand(books => books.remove_tree(each("FT/000001.json", "FT")))
-    expect submit(draft(each("a", "b"))) == failed(4, "FT/000001.json is missing")
+    expect submit(draft(each("a", "b"))) == failed(4, "FT/000001.json is missing; audit the folder")
     expect submit(draft("c", series: "NC")) == printed(1)
   })
 }
@@ -93,7 +94,8 @@ test "a retry isn't told that an altered invoice is its own" {
       books.save("FT/000001.json", draft("a", cents: 1))
     })
 
-    expect submit(draft("a")) == failed(4, "FT/000001.json has been altered since it was issued")
+    expect submit(draft("a"))
+      == failed(4, "FT/000001.json has been altered since it was issued; audit the folder")
     expect submit(draft("a", cents: 1)).exit_code == 1
   })
 }

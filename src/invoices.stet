@@ -13,6 +13,8 @@ pub table Problem | words: Str {
   reused          | "was removed, and then its number was taken again"
 }
 
+pub fn Damaged.message(self) -> Text { "{path(@series, @number)} {@problem.words}" }
+
 pub fn path(series: Series, number: Number) -> Text { "{series}/{file_name(number)}" }
 
 fn file_name(number: Number) -> Text { "{number.zero_pad(6)}.json" }

@@ -2,6 +2,7 @@
 import cli
 import io
 import system
+import ./auditing
 import ./drafts { Draft }
 import ./invoices { Damaged }
 import ./issuing { Refusal }
@@ -9,6 +10,7 @@ import ./issuing { Refusal }
 // Gives invoices consecutive numbers, with no holes and no duplicates.
 type Command =
   | issue(books: cli.File, draft: cli.FileOrDash)  // issue a draft, and print its number
+  | audit(books: cli.File)                         // report invoices that were removed or changed
 
 Command is cli.Cli
 
@@ -23,6 +25,7 @@ fn main() -> u8 {
   command = cli.read<Command>("invoices") catch e { return cli.report(e) }
   match command {
     :issue(books, draft) => issue(books.path(), draft.path())
+    :audit(books) => audit(books.path())
   }
 }
 
@@ -39,8 +42,7 @@ fn issue(books_path: Path, draft_path: Path?) -> u8 {
   } catch e {
     return match e {
       Refusal(refusal) => report(:refused, "refused: {explain(refusal, draft)}")
-      Damaged(damage) =>
-        report(:damaged, "{invoices.path(damage.series, damage.number)} {damage.problem.words}")
+      Damaged(damage) => report(:damaged, "{damage.message()}; audit the folder")
       io.Error(cause) => report(:interrupted, "{cause}; submit the same draft again")
     }
   }
@@ -50,6 +52,13 @@ fn issue(books_path: Path, draft_path: Path?) -> u8 {
   }
 
   0
+}
+
+fn audit(books_path: Path) -> u8 {
+  books = io.Folder.open_to_read(books_path) catch e { return report(:bad_input, "{e}") }
+  findings = auditing.audit(books) catch e { return report(:interrupted, "{e}") }
+  io.write_stdout(findings.report()) catch e { return report(:interrupted, "{e}") }
+  if findings.problems == 0 { 0 } else { Failure.damaged.code }
 }
 
 fn explain(refusal: Refusal, draft: Draft) -> Text {

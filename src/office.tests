@@ -16,6 +16,8 @@ pub fn draft(order: Str, date: Str = "2027-01-31", series: Str = "FT", cents: In
 
 pub fn submit(text: Str) -> CommandResult { run_command("issue books -", input: text) }
 
+pub fn audit() -> CommandResult { run_command("audit books") }
+
 pub fn printed(number: Int) -> CommandResult { CommandResult { stdout: "{number}\n" } }
 
 pub fn failed(exit_code: Int, message: Str) -> CommandResult {

@@ -2,7 +2,7 @@
 import sim
 import tasks
 import server/scenarios { CommandResult, check_concurrent, power_loss, write_file }
-import ./office { by_hand, draft, issued, names_in, printed, submit, with_books }
+import ./office { audit, by_hand, draft, issued, names_in, printed, submit, with_books }
 
 with scenarios
 
@@ -22,8 +22,9 @@ fn submit_together(texts: [Text]) -> List<CommandResult> {
 }
 
 // Whatever else happened, a printed number has that writer's draft under it, and every invoice is
-// the whole of some draft, just once.
+// the whole of some draft, just once. Nor does the audit take a crash for a removal.
 fn expect_promises_kept(texts: [Text], results: [CommandResult]) {
+  expect audit().exit_code == 0
   invoices = issued()
   expect invoices.all(invoice => texts.has(invoice)) and Set.of(invoices).size == invoices.size
   for at, result in results {
@@ -168,5 +169,16 @@ test "one order in two series is issued once, whatever fails" {
     for at, result in results {
       if result.exit_code == 0 { expect retries[at] == printed(1) }
     }
+  })
+}
+
+test "an audit beside writers finds nothing wrong" {
+  with_books(() => {
+    expect submit(draft("a")) == printed(1)
+    (_, report) = simulate(
+      only: [],
+      () => tasks.all(() => submit_together([draft("b"), draft("c")]), () => audit()),
+    )
+    expect report.exit_code == 0
   })
 }

@@ -1,0 +1,133 @@
+// Reads every invoice, and reports what has been done to the folder by hand. It changes nothing,
+// and may run beside writers.
+import io
+import time { Date }
+import ./drafts { Draft, Order, Series }
+import ./invoices { Damaged }
+import ./numbering { Entry, Number }
+import ./register { Record }
+
+pub type Audit {
+  lines: List<Text> = [],
+  pub readonly problems: Int = 0,
+  first_invoices: Map<Order, Text> = Map(),  // the path at which each order was first seen
+}
+
+data Gap { first: Int, last: Int }
+
+pub fn audit(books: io.Folder) -> Audit {
+  claim never uses files except [files.read]
+
+  var findings = Audit {}
+  for series in register.list_series(books) { findings.check_series(books, series) }
+  findings
+}
+
+pub fn Audit.report(self) -> Text {
+  verdict = if @problems == 0 { "no problems" } else { @problems.with_noun("problem", "problems") }
+  (@lines + [verdict]).join("\n") + "\n"
+}
+
+fn Audit.add_problem(edit self, take line: Text) {
+  @lines.push(line)
+  @problems += 1
+}
+
+fn Audit.check_series(edit self, books: io.Folder, series: Series) {
+  var registered = Map<Number, List<Record>>()
+  for record in register.list(books, series) {
+    registered.get_or_insert(record.number, []).push(record)
+  }
+
+  last = (registered.keys() + invoices.list(books, series)).max() else return
+  @lines.push("{series}: the last number is {last}")
+
+  // A listing can miss what's issued while it's made, but this second one has all up to `last`.
+  listed = invoices.list(books, series).filter(number => number <= last)
+  known = Set.of(registered.keys() + listed + [last]).keys().sorted()
+  for gap in gaps(known) { @add_problem(describe_gap(series, gap)) }
+
+  var previous_date: Date? = none
+  for number in known {
+    invoice = @read_intact(books, series, number, registered.get(number) else []) else continue
+    path = invoices.path(series, number)
+    if previous_date is some(date) and invoice.date < date {
+      @add_problem("{path} is dated {invoice.date}, after an invoice of {date}")
+    }
+
+    previous_date = invoice.date
+    first = copy @first_invoices.get_or_insert(invoice.order, path)
+    if first != path {
+      @add_problem("{path} repeats order {invoice.order} of {first}")
+    }
+  }
+}
+
+// Returns the invoice if it's as it was issued, and otherwise adds a problem.
+fn Audit.read_intact(
+  edit self,
+  books: io.Folder,
+  series: Series,
+  number: Number,
+  records: [Record],
+) -> Draft? {
+  {
+    if records.size > 1 { fail Damaged { series, number, problem: :reused } }
+    invoice = invoices.read(books, series, number)
+      else fail Damaged { series, number, problem: :missing }
+    if records.any(record => record.entry != Entry.of(invoice)) {
+      fail Damaged { series, number, problem: :altered }
+    }
+
+    invoice
+  } catch e {
+    problem = match e {
+      Damaged(damage) => damage.message()
+      io.Error(cause) => "{invoices.path(series, number)} can't be read: {cause.reason}"
+    }
+
+    @add_problem(problem)
+    for record in records { @lines.push("  {describe_spare(books, series, record)}") }
+    none
+  }
+}
+
+fn describe_spare(books: io.Folder, series: Series, record: Record) -> Text {
+  path = register.path(series, record)
+  contents = books.read(path) catch e { return "its copy can't be read: {e}" }
+  altered = "it was dated {record.entry.date}, and its copy has been altered"
+  spare = drafts.parse(contents) catch _ { return altered }
+  if Entry.of(spare) != record.entry { return altered }
+  "order {spare.order} of {spare.date} is kept as {path}"
+}
+
+fn describe_gap(series: Series, gap: Gap) -> Text {
+  (first, last) = (invoices.path(series, gap.first), invoices.path(series, gap.last))
+  which = if first == last { "{first} is" } else { "{first} to {last} are" }
+  "{which} missing, with no copy in the register"
+}
+
+// Returns the runs of numbers that a rising list skips. They're runs, so that one stray file with a
+// huge number doesn't make a huge report.
+fn gaps(known: [Number]) -> List<Gap> {
+  var found = List<Gap>(), previous = 0
+  for number in known {
+    if number - previous > 1 { found.push(Gap { first: previous + 1, last: number - 1 }) }
+    previous = number
+  }
+
+  found
+}
+
+test "the gaps hold just the numbers that are absent below the last" (is_present: List<Bool>) {
+  var known = List<Number>(), absent = List<Int>(), reported = List<Int>()
+  for at, has_number in is_present + [true] {
+    if has_number { known.push(at + 1) } else { absent.push(at + 1) }
+  }
+
+  for gap in gaps(known) {
+    for number in gap.first..=gap.last { reported.push(number) }
+  }
+
+  expect reported == absent
+}

@@ -1,0 +1,107 @@
+// What the audit says once someone has been at the folder by hand.
+import file_details
+import server/scenarios { CommandResult, run_command, write_file }
+import ./office { audit, by_hand, draft, names_in, printed, submit, with_books }
+
+with scenarios
+
+fn with_four_invoices(scene: fn()) {
+  with_books(() => {
+    for order in ["a", "b", "c", "d"] { expect submit(draft(order)).exit_code == 0 }
+    scene()
+  })
+}
+
+fn spare_of(number: Int) -> Text { ".register/FT/{names_in(".register/FT")[number - 1]}" }
+
+fn damage_report(lines: [Str]) -> CommandResult {
+  CommandResult { exit_code: 4, stdout: lines.join("\n") + "\n" }
+}
+
+test "a sound folder has no problems, and a mistyped one isn't called sound" {
+  with_books(() => {
+    expect audit() == CommandResult { stdout: "no problems\n" }
+    expect submit(draft("a", series: "NC")) == printed(1)
+    for order in ["b", "c"] { expect submit(draft(order)).exit_code == 0 }
+    expect audit() == CommandResult {
+      stdout: "FT: the last number is 2\nNC: the last number is 1\nno problems\n",
+    }
+
+    expect run_command("audit boks").exit_code == 2
+  })
+}
+
+test "any removed invoice is named, with a copy that puts it right" {
+  (number, order) = each((1, "a"), (2, "b"), (4, "d"))
+  path = "FT/00000{number}.json"
+  with_four_invoices(() => {
+    by_hand(books => books.remove(path))
+    spare = spare_of(number)
+    expect audit() == damage_report([
+      "FT: the last number is 4",
+      "{path} is missing",
+      "  order {order} of 2027-01-31 is kept as {spare}",
+      "1 problem",
+    ])
+
+    by_hand(books => file_details.make_hard_link_in(books, spare, path))
+    expect audit().exit_code == 0
+    expect submit(draft("e")) == printed(5)
+  })
+}
+
+test "a series that was removed whole is still reported" {
+  with_four_invoices(() => {
+    by_hand(books => books.remove_tree("FT"))
+    report = audit()
+    expect report.exit_code == 4 and report.stdout.count(" is missing\n") == 4
+  })
+}
+
+test "holes are reported without the register, however wide" {
+  with_four_invoices(() => {
+    by_hand(books => for path in [".register", "FT/000002.json"] { books.remove_tree(path) })
+    write_file("books/FT/9223372036854775807.json", draft("z"))
+    expect audit() == damage_report([
+      "FT: the last number is 9223372036854775807",
+      "FT/000002.json is missing, with no copy in the register",
+      "FT/000005.json to FT/9223372036854775806.json are missing, with no copy in the register",
+      "2 problems",
+    ])
+    expect submit(draft("e")).exit_code == 4
+  })
+}
+
+test "an invoice that was edited in place has no good copy" {
+  with_four_invoices(() => {
+    by_hand(books => {
+      file_details.set_metadata(books, "FT/000003.json", mode: 0o644)
+      books.open_to_write("FT/000003.json").write_at(0, draft("c", cents: 999))
+    })
+
+    expect audit() == damage_report([
+      "FT: the last number is 4",
+      "FT/000003.json has been altered since it was issued",
+      "  it was dated 2027-01-31, and its copy has been altered",
+      "1 problem",
+    ])
+  })
+}
+
+test "files that were added by hand are held to the rules" {
+  with_four_invoices(() => {
+    write_file("books/FT/000005.json", draft("e", "2027-01-30"))
+    write_file("books/FT/000006.json", "")
+    by_hand(books => books.make_folders("FT/000007.json"))
+    write_file("books/NC/000001.json", draft("b", series: "NC"))
+    expect audit() == damage_report([
+      "FT: the last number is 7",
+      "FT/000005.json is dated 2027-01-30, after an invoice of 2027-01-31",
+      "FT/000006.json isn't an invoice of this series",
+      "FT/000007.json can't be read: it's a folder",
+      "NC: the last number is 1",
+      "NC/000001.json repeats order b of FT/000002.json",
+      "4 problems",
+    ])
+  })
+}
