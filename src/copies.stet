@@ -40,8 +40,12 @@ fn write(books: io.Folder, draft: Draft) -> PrivateCopy? {
   {
     // It's only busy if another writer has just taken it for a leftover, and is removing it.
     file.lock(wait: 0s) catch io.Error { reason: :busy, .. } {}
+
+    // The runtime warns of lost data if a removed file is synced through the handle that wrote it.
+    // This one is opened first, so that the kernel tells it of any write that fails.
+    sync_handle = books.open(path(name))
     file.add(draft.contents)
-    file.sync()
+    sync_handle.sync()
   } catch e {
     remove_or_warn(books, name)
     _ = file.close() catch _ {}  // Its bytes are no longer wanted.

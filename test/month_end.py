@@ -1,0 +1,82 @@
+#!/usr/bin/env python3
+"""Real writers on a real disk: they race, are killed at random instants, and retry."""
+import collections, json, os, random, signal, subprocess, time
+from concurrent.futures import ThreadPoolExecutor
+
+PROGRAM = os.environ["PROGRAM"]
+ORDERS = 300
+REFUSED = 1
+exit_codes = []  # of the writers that were sent a kill
+
+
+def draft(order, series, cents=100):
+    fields = {"series": series, "date": "2027-01-31", "order": f"PO-{order}", "cents": cents}
+    return json.dumps(fields | {"padding": "x" * 20_000})
+
+
+def submit(job):
+    """Returns the draft's number, or None if it's refused. The first few tries are killed."""
+    index, text = job
+    path = f"draft-{index}.json"
+    with open(path, "w") as file:
+        file.write(text)
+
+    command = [PROGRAM, "issue", "books", path]
+    chance = random.Random(index)
+    printed = set()
+    for _ in range(chance.randrange(4)):
+        writer = subprocess.Popen(command, stdout=subprocess.PIPE, stderr=subprocess.DEVNULL)
+        time.sleep(0.02 * chance.random() ** 2)
+        writer.kill()
+        printed.update(writer.communicate()[0].split())
+        exit_codes.append(writer.returncode)
+
+    last = subprocess.run(command, capture_output=True, timeout=120)
+    if last.returncode == REFUSED:
+        assert not printed and not last.stdout and b"different contents" in last.stderr, last
+        return None
+
+    assert last.returncode == 0 and not last.stderr, last
+    assert printed <= {last.stdout.strip()}, (printed, last)
+    return int(last.stdout)
+
+
+def audit():
+    report = subprocess.run([PROGRAM, "audit", "books"], capture_output=True, text=True)
+    assert report.returncode == 0, report
+
+
+# Each order comes twice as it is, once with another amount, and once in the other series.
+texts = []
+for order in range(ORDERS):
+    series, other = ("FT", "NC") if order % 2 else ("NC", "FT")
+    versions = [draft(order, series)] * 2 + [draft(order, series, 999), draft(order, other)]
+    random.Random(order).shuffle(versions)
+    texts += versions
+
+os.mkdir("books")
+with ThreadPoolExecutor(12) as writers:
+    futures = [writers.submit(submit, job) for job in enumerate(texts)]
+    while not futures[-1].done():
+        audit()
+        time.sleep(0.05)
+    numbers = [future.result() for future in futures]
+
+print(collections.Counter(exit_codes))
+assert -signal.SIGKILL in exit_codes and set(exit_codes) <= {0, REFUSED, -signal.SIGKILL}
+
+invoices = {}
+for series in ["FT", "NC"]:
+    for number, name in enumerate(sorted(os.listdir(f"books/{series}")), 1):
+        assert name == f"{number:06}.json", f"{series} has a hole before {name}"
+        with open(f"books/{series}/{name}") as file:
+            invoices[file.read()] = number
+
+orders = collections.Counter(json.loads(text)["order"] for text in invoices)
+assert orders == {f"PO-{order}": 1 for order in range(ORDERS)}, orders
+assert len(os.listdir("books/FT")) + len(os.listdir("books/NC")) == ORDERS
+assert numbers == [invoices.get(text) for text in texts], "a writer was told something untrue"
+
+submit((len(texts), texts[0]))
+assert os.listdir("books/.pending") == []
+audit()

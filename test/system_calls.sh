@@ -1,0 +1,62 @@
+#!/bin/sh
+# Watches the built program's system calls: their order, and a kill just before each one that
+# changes the folder.
+set -eu
+
+if ! strace -o /dev/null true 2> /dev/null; then
+  echo "strace can't run here" > "$SKIP_FILE"
+  exit 0
+fi
+
+for order in a b c; do
+  echo "{\"series\":\"FT\",\"date\":\"2027-01-31\",\"order\":\"$order\"}" > $order.json
+done
+
+start_books() {
+  rm -rf books
+  mkdir books
+  [ "$("$PROGRAM" issue books a.json)" = 1 ]
+}
+
+start_books
+strace -y -o calls -e trace=fsync,fdatasync,linkat,write "$PROGRAM" issue books b.json > number
+sed -n -e 's|^f.*sync(.*/books/\.pending/.*|sync copy|p' \
+  -e 's|^f.*sync(.*/books/FT>.*|sync series|p' \
+  -e 's|^f.*sync(.*/books/\.register/FT>.*|sync register|p' \
+  -e 's|^linkat(.*/\.pending>.*/FT>, "000002.json".*|link invoice|p' \
+  -e 's|^linkat(.*/\.register/FT>.*|link record|p' \
+  -e 's|^write(1<.*|print|p' calls > steps
+diff - steps <<END
+sync copy
+sync series
+link invoice
+sync series
+link record
+sync register
+print
+END
+
+for call in openat2 flock pwrite64 fsync linkat unlinkat write; do
+  nth=1
+  while :; do
+    start_books
+    code=0
+    { strace -o /dev/null -e inject=$call:signal=KILL:when=$nth "$PROGRAM" issue books b.json; } \
+      > number 2> /dev/null || code=$?
+    [ $code = 0 ] && break
+    echo "killed at $call $nth"
+    [ $code = 137 ]
+
+    # Another order gets in before the retry.
+    "$PROGRAM" audit books
+    c=$("$PROGRAM" issue books c.json)
+    b=$("$PROGRAM" issue books b.json)
+    cmp b.json "books/FT/00000$b.json"
+    cmp c.json "books/FT/00000$c.json"
+    [ "$(cd books/FT && echo *)" = "000001.json 000002.json 000003.json" ]
+    [ -z "$(ls books/.pending)" ]
+    nth=$((nth + 1))
+  done
+
+  [ $nth -gt 1 ] || { echo "the program never calls $call"; exit 1; }
+done
