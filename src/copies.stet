@@ -34,6 +34,11 @@ pub fn with_copy<R: Owned, E>(
 }
 
 fn write(books: io.Folder, draft: Draft) -> PrivateCopy? {
+  claim if succeeds and result is not none {
+    io.File.add(data: draft.contents) returned _
+      and after io.File.add returned _ { io.File.sync returned _ }
+  }
+
   books.make_folders(folder, durable: false)
   name = "{series_prefix(draft)}{codec.hex(Random.bytes(16))}"
   file = books.create_new(path(name), none, mode: read_only)

@@ -16,6 +16,10 @@ pub type Refusal = conflict(series: Series, number: Number) | backdated(latest: 
 
 // Returns the draft's number, once its invoice is safely on the disk.
 pub fn issue(books: io.Folder, draft: Draft) -> Number {
+  claim if succeeds {
+    ledgers.Ledger.confirm(number: result, draft: draft) returned _
+  }
+
   entry = Entry.of(draft)
   copies.clear_leftovers(books)
   var longest_pause_ms = 10
@@ -49,6 +53,14 @@ pub fn issue(books: io.Folder, draft: Draft) -> Number {
 
 // Goes on until the ledger has the draft or rules it out, or else until the copy is removed.
 fn contend(books: io.Folder, edit ledger: Ledger, draft: Draft, private_copy: PrivateCopy) {
+  // Outside the register, it only tries the name that the rules have just given this draft.
+  claim before copies.PrivateCopy.link(_, _, at) {
+    at.starts_with(".register/")
+      or (last numbering.judge(_, judged) returned :next(number)
+        and judged == Entry.of(draft)
+        and at == invoices.path(draft.series, number))
+  }
+
   entry = Entry.of(draft)
   refuse_if_in_another_series(books, draft)
   books.make_folders(draft.series)

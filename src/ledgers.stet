@@ -81,6 +81,15 @@ pub fn Ledger.settle(edit self, books: io.Folder) {
 
 // The last step before a number is given out: it's on the disk, and it's this draft's alone.
 pub fn Ledger.confirm(edit self, books: io.Folder, number: Number, draft: Draft) {
+  claim if succeeds {
+    io.Folder.sync(path: draft.series) returned _
+      and any invoices.read(_, series, read_number) returned some(invoice) {
+        series == draft.series and read_number == number and invoice.contents == draft.contents
+      }
+  }
+
+  require @series == draft.series
+
   @settle(books)
   register.sync(books, @series)
 

@@ -1,8 +1,10 @@
 // The command line: its arguments, what it prints, and its exit codes.
 import cli
+import file_details
 import io
 import system
 import ./auditing
+import ./copies
 import ./drafts { Draft }
 import ./invoices { Damaged }
 import ./issuing { Refusal }
@@ -21,6 +23,27 @@ table Failure | code: u8 {
   damaged     | 4
 }
 
+// The program creates and removes files only among the private copies. Anywhere else, it can only
+// add a folder or a hard link, and neither replaces anything.
+claim before io.Folder.create_new(_, path, _, _, _) { path.starts_with(".pending/") }
+claim before io.Folder.remove(_, path, _) { path.starts_with(".pending/") }
+claim never uses io.File.add except [copies.write]
+
+claim never uses files except [
+  files.read,
+  io.Folder.open_to_edit,
+  io.Folder.make_folders,
+  file_details.make_hard_link_in,
+  io.Folder.create_new,
+  io.Folder.remove,
+  io.File.add,
+  io.File.lock,
+  io.File.close,
+  io.sync_parent,
+  io.Folder.sync,
+  io.File.sync,
+]
+
 fn main() -> u8 {
   command = cli.read<Command>("invoices") catch e { return cli.report(e) }
   match command {
@@ -30,6 +53,10 @@ fn main() -> u8 {
 }
 
 fn issue(books_path: Path, draft_path: Path?) -> u8 {
+  claim before io.write_stdout(output) {
+    last issuing.issue returned number and output == "{number}\n".bytes
+  }
+
   draft = drafts.parse(io.reader_or_stdin(draft_path).read_all()) catch e {
     return report(:bad_input, "can't read the draft: {e}")
   }
