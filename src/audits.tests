@@ -98,10 +98,42 @@ test "files that were added by hand are held to the rules" {
       "FT: the last number is 7",
       "FT/000005.json is dated 2027-01-30, after an invoice of 2027-01-31",
       "FT/000006.json isn't an invoice of this series",
-      "FT/000007.json can't be read: it's a folder",
+      "FT/000007.json isn't a plain file in its series' folder",
       "NC: the last number is 1",
       "NC/000001.json repeats order b of FT/000002.json",
       "4 problems",
     ])
+  })
+}
+
+test "an invoice that can't be read doesn't end the audit" {
+  with_books(() => {
+    write_file("books/FT/000001.json", draft("a"))
+    write_file("books/NC/000001.json", draft("b", series: "NC"))
+    by_hand(books => file_details.set_metadata(books, "FT/000001.json", mode: 0))
+    expect audit() == damage_report([
+      "FT: the last number is 1",
+      "FT/000001.json can't be read: access is denied",
+      "NC: the last number is 1",
+      "1 problem",
+    ])
+  })
+}
+
+test "a number that was taken twice is reported with both of its orders" {
+  with_four_invoices(() => {
+    // Order e takes number 4 as if it had loaded the series before d was issued and removed.
+    first_spare = spare_of(4)
+    by_hand(books => {
+      books.remove("FT/000004.json")
+      books.rename(first_spare, ".aside")
+    })
+
+    expect submit(draft("e")) == printed(4)
+    by_hand(books => books.rename(".aside", first_spare))
+    report = audit().stdout
+    expect report.contains("FT/000004.json was removed, and then its number was taken again\n")
+    expect report.contains("  order d of ") and report.contains("  order e of ")
+    expect submit(draft("f")).exit_code == 4
   })
 }

@@ -1,4 +1,5 @@
 // One command at a time, as a billing script sees it.
+import file_details
 import unix { FileControl }
 import server/scenarios { remove_file, run_command, set_disk_fault, start_command, write_file }
 import ./office { by_hand, draft, failed, issued, names_in, printed, submit, with_books }
@@ -139,5 +140,27 @@ test "other files in the folder, and damage in another series, hold nobody up" {
     }
 
     expect submit(draft("a")) == printed(1)
+  })
+}
+
+test "an old series that's moved away behind a link holds nobody up, and keeps its orders" {
+  with_books(() => {
+    expect submit(draft("a")) == printed(1)
+    by_hand(books => {
+      books.rename("FT", ".archive")
+      file_details.make_symlink_below(books, "FT", ".archive")
+    })
+
+    expect submit(draft("b", series: "NC")) == printed(1)
+    expect submit(draft("a", series: "NC")).exit_code == 1
+    expect submit(draft("c"))
+      == failed(4, "FT/000001.json isn't a plain file in its series' folder; audit the folder")
+  })
+}
+
+test "a series can be as long as a folder's name, and a longer one is a bad draft" {
+  with_books(() => {
+    expect submit(draft("a".repeat(10_000), series: "F".repeat(255))) == printed(1)
+    expect submit(draft("b", series: "F".repeat(256))).exit_code == 2
   })
 }

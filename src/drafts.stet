@@ -4,12 +4,15 @@ import json { Json }
 import time { Date }
 import unicode
 
+const max_name_bytes = 255  // Linux allows no more in a folder's name.
+
 const series_characters =
   ascii_set_where(c => c is 'A'..='Z' | 'a'..='z' | '0'..='9' | '-' | '_' | '.')
 
 // A series names a folder, and the names that begin with a dot are kept for the program's own use.
 pub type Series = Text
-  where is_series(it), "must be ASCII letters, digits, '-', '_' or '.', and not begin with '.'"
+  where is_series(it),
+    "must be 1 to 255 ASCII letters, digits, '-', '_' or '.', and not begin with '.'"
 
 // A stray space or newline would make a retry look like a new order.
 pub type Order = Text
@@ -25,7 +28,7 @@ pub type Draft {
 }
 
 pub fn is_series(name: Str) -> Bool {
-  not name.is_empty()
+  1 <= name.size <= max_name_bytes
     and not name.starts_with(".")
     and name.bytes.all(byte => series_characters.has(byte))
 }

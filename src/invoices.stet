@@ -8,6 +8,7 @@ pub data Damaged { series: Series, number: Number, problem: Problem }
 
 pub table Problem | words: Str {
   missing         | "is missing"
+  not_a_file      | "isn't a plain file in its series' folder"
   not_an_invoice  | "isn't an invoice of this series"
   altered         | "has been altered since it was issued"
   reused          | "was removed, and then its number was taken again"
@@ -29,13 +30,24 @@ fn number_in(name: Str) -> Number? {
 // A listing may leave out an invoice that's issued meanwhile, and still have a later one. So only
 // `read` can say that one is missing.
 pub fn list(books: io.Folder, series: Series) -> List<Number> {
-  names = books.list_names(series) catch io.Error { reason: :missing, .. } { return [] }
+  names = books.list_names(series) catch io.Error { reason: :missing | :not_folder | :link, .. } {
+    return []
+  }
+
   names.filter_map(name => number_in(name))
 }
 
 pub fn read(books: io.Folder, series: Series, number: Number) -> Draft? {
-  contents = books.read(path(series, number)) catch io.Error { reason: :missing, .. } {
-    return none
+  contents = books.read(path(series, number)) catch e {
+    match e.reason {
+      :missing => return none
+      :not_file | :is_folder | :not_folder | :link => fail Damaged {
+        series,
+        number,
+        problem: :not_a_file,
+      }
+      else => fail e
+    }
   }
 
   damage = Damaged { series, number, problem: :not_an_invoice }
