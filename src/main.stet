@@ -57,6 +57,8 @@ fn issue(books_path: Path, draft_path: Path?) -> u8 {
     last issuing.issue returned number and output == "{number}\n".bytes
   }
 
+  claim never uses Stdout except [io.write_stdout]
+
   draft = drafts.parse(io.reader_or_stdin(draft_path).read_all()) catch e {
     return report(:bad_input, "can't read the draft: {e}")
   }

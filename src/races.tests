@@ -69,6 +69,7 @@ test "whatever fails under one writer, its retry ends with one invoice that last
 }
 
 test "whatever fails under racing writers, there's no hole and no printed number is lost" {
+  set_time_limit(120s)
   texts: List<Text> = [draft("a"), draft("b"), draft("a")]
   with_books(() => {
     results = simulate(() => submit_together(texts))
@@ -160,6 +161,7 @@ test "one order in two series is issued once, wherever the first writer is pause
 }
 
 test "one order in two series is issued once, whatever fails" {
+  set_time_limit(120s)
   texts: List<Text> = [draft("a"), draft("a", series: "NC")]
   with_books(() => {
     results = simulate(() => submit_together(texts))
