@@ -21,3 +21,22 @@
 5. Dates never go backward in a series. A draft that's dated before the latest invoice is refused,
    and uses up no number.
 6. If someone removes an invoice by hand, even the latest, the audit tells me which.
+
+## Other rules
+- The folder has to exist already, so that a mistyped name can't start the series again from 1.
+- References and series are compared exactly, so `po-1` isn't `PO-1`. A reference is a JSON string
+  that isn't blank, has no control characters, and has no space at either end.
+- A series has at most 255 characters and doesn't begin with a dot, since it names a folder.
+- A draft may have the same date as the latest invoice. A resubmission is never refused for its date.
+- A refused draft doesn't reserve its reference, so it can be corrected and submitted again.
+- A retry or a refusal within a series writes no copy, so a full disk doesn't usually stop it.
+- A series with a missing invoice refuses every draft, retries too. Other series go on, and still
+  refuse the missing invoice's order.
+- An altered invoice counts as it was registered. It fails its own retry, but stops no new order.
+- If an invoice is removed just as another writer is about to try its number, that writer's link may
+  succeed. It then exits with 4 and prints no number, and the audit names both orders. To mend it,
+  remove the newcomer and its link in the register, and put the first invoice back.
+- A register that's lost is rebuilt by each series' next writer, from the invoices that it finds.
+- Files that aren't named like an invoice are ignored, by the audit too.
+- A folder or a symbolic link in an invoice's place counts as damage, as does a series' folder that
+  has been replaced by a link.

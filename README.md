@@ -1,3 +1,84 @@
 # invoices
 
-Gives simultaneous invoice writers consecutive numbers, with no holes and no duplicates.
+Gives simultaneous invoice writers on one Linux machine consecutive numbers, so that crashes and
+retries leave no holes and no duplicates.
+
+Build it with `stet build`, and put tmp/main on your PATH as `invoices`.
+
+    $ mkdir books
+    $ echo '{"series":"FT2027","date":"2027-01-29","order":"PO-88","total":"123.00"}' > draft.json
+    $ invoices issue books draft.json
+    1
+    $ invoices issue books draft.json
+    1
+    $ sed s/PO-88/PO-89/ draft.json | invoices issue books -
+    2
+    $ sed s/123/999/ draft.json | invoices issue books -
+    invoices: refused: order PO-88 is already FT2027/000001.json, with different contents
+    $ invoices audit books
+    FT2027: the last number is 2
+    no problems
+
+A draft is a JSON object with a `series` (ASCII letters, digits, `-`, `_` and `.`), a `date` and an
+`order` reference, and whatever else you like. It becomes the invoice byte for byte, and its number
+is in the file's name. **A retry has to send the same bytes.**
+
+| Exit code | Meaning |
+|-|-|
+| 0 | The number was printed, or the audit found no problems |
+| 1 | Refused: the reference has other contents, or the date is before the series' latest |
+| 2 | The command line, the draft or the folder's name is wrong |
+| 3 | A file operation failed. As after a kill, the draft may have been issued, so submit it again |
+| 4 | Someone has removed or changed an invoice |
+
+The folder needs a local disk with hard links. For several users to share it, make it group-writable
+and setgid, but not sticky, and use umask 002.
+
+## How it works
+1. A writer saves a read-only copy of its draft in `.pending/`, and syncs it.
+2. It hard links the copy as `FT2027/000003.json`. That's the moment of issue. If the name is taken,
+   it reads what was issued, applies the rules again, and tries the next number.
+3. It syncs the series' folder, makes a second link in `.register/`, syncs that, and prints.
+
+No writer waits for another, even one that's suspended. Each finishes the syncs and the second links
+of any that died before it. A copy is locked while its writer lives, and every `issue` removes the
+unlocked ones. An `issue` lists the whole register, which took 0.2 s at 100,000 invoices and 4 s at
+a million.
+
+## When someone removes an invoice
+The register shows that it was issued, even if it was the latest, and still has its bytes. Its
+series issues nothing until it's put back.
+
+    $ rm -f books/FT2027/000002.json
+    $ invoices audit books
+    FT2027: the last number is 2
+    FT2027/000002.json is missing
+      order PO-89 of 2027-01-29 is kept as .register/FT2027/000002_2027-01-29_…
+    1 problem
+    $ ln books/.register/FT2027/000002_* books/FT2027/000002.json
+
+The audit also reports invoices that were altered, are out of date order, or repeat an order.
+Removing the latest invoices leaves no trace if their links in the register are gone too, or were
+never made. The second can only be so of a number that hasn't been printed.
+
+## What's proved and what's tested
+**Proved**
+- Given a series' invoices, the rules give a new order the next number, and a resubmitted draft its
+  original one, however many have followed. They refuse just a reference with other contents, or a
+  date before the latest. So no order repeats in that series, and no date goes backward. References
+  and contents are compared by 128 bits of their SHA-256.
+- A writer only tries to issue its copy under the number that the rules have just given its draft.
+- The program never renames a file, and writes only while it makes a copy. Outside `.pending/` it
+  removes nothing, and adds only folders and hard links. The audit only reads.
+
+**Checked on every call,** with a proof that no number is printed otherwise: the series' folder has
+been synced, and the invoice under that number has been read back with exactly the draft's bytes.
+
+**Only tested**
+- Reading and hashing a draft, and finding a series' invoices on the disk.
+- That races, kills, power cuts and a failing disk leave no hole, duplicate or partial invoice, and
+  that an order stays out of a second series. The tests simulate those faults, and the scripts in
+  test/ race and kill real processes, and check the order of the syncs and links.
+- Clearing leftover copies, and what the audit reports.
+
+Sharing a folder between users is only tested by simulating a link that's denied.
