@@ -21,12 +21,19 @@ fn submit_together(texts: [Text]) -> List<CommandResult> {
   tasks.map_index(texts.size, at => submit(texts[at]))
 }
 
-// Whatever else happened, a printed number has that writer's draft under it, and every invoice is
-// the whole of some draft, just once. Nor does the audit take a crash for a removal.
+// Reads the date without the program's help. In this form, dates sort as text does.
+fn date_in(text: Str) -> Text {
+  text.cut_text(`"date":"`).1?.first_bytes(10) else panic("no date")
+}
+
+// Whatever else happened, a printed number has that writer's draft under it, every invoice is the
+// whole of some draft, just once, and no date goes backward. Nor does the audit take a crash for a
+// removal.
 fn expect_promises_kept(texts: [Text], results: [CommandResult]) {
   expect audit().exit_code == 0
   invoices = issued()
   expect invoices.all(invoice => texts.has(invoice)) and Set.of(invoices).size == invoices.size
+  expect invoices.map(invoice => date_in(invoice)).is_sorted()
   for at, result in results {
     if result.stdout.trim().to_int() is some(number) {
       expect invoices.get(number - 1) == texts[at]
@@ -83,6 +90,48 @@ test "whatever fails under racing writers, there's no hole and no printed number
   })
 }
 
+// Each of these drafts, which have different orders, was issued unless a later date got in first.
+fn expect_issued_or_overtaken(texts: [Text], results: [CommandResult]) {
+  invoices = issued()
+  for at, text in texts {
+    if invoices.find(text) is some(position) {
+      expect results[at] == printed(position + 1)
+    } else {
+      expect results[at].exit_code == 1 and results[at].stdout == ""
+      expect invoices.any(invoice => date_in(invoice) > date_in(text))
+    }
+  }
+}
+
+fn drafts_of_january(days: [Int]) -> List<Text> {
+  List.filled_by(days.size, at => draft("order {at}", "2027-01-{days[at]}"))
+}
+
+test "four writers with different dates are issued in date order, or refused" {
+  set_time_limit(120s)
+  texts = drafts_of_january(each([28, 29, 30, 31], [31, 30, 29, 28], [30, 29, 30, 31]))
+  with_books(() => {
+    results = simulate(only: [], () => submit_together(texts))
+    expect_promises_kept(texts, results)
+    expect_issued_or_overtaken(texts, results)
+  })
+}
+
+test "whatever fails under writers with different dates, no date goes backward" {
+  set_time_limit(120s)
+  texts = drafts_of_january(each([29, 30, 31], [31, 30, 29]))
+  with_books(() => {
+    results = simulate(() => submit_together(texts))
+    power_loss()
+    expect_promises_kept(texts, results)
+
+    retries = submit_together(texts)
+    expect_promises_kept(texts, results)
+    expect_promises_kept(texts, retries)
+    expect_issued_or_overtaken(texts, retries)
+  })
+}
+
 test "a dead writer's copy is cleared, and a live writer's is left" {
   with_books(() => {
     write_file("books/.pending/dead", "half a dra")
@@ -100,6 +149,42 @@ test "a dead writer's copy is cleared, and a live writer's is left" {
 
 // This is more file operations than one writer makes.
 const operations = 200
+
+test "a paused writer that two others overtake is held to the latest date, not the first it meets" {
+  operation = each(1..=operations)
+  texts = drafts_of_january([30, 30, 31])
+  with_books(() => {
+    (first, others) = sim.pause_at_file_operation(
+      operation,
+      1m,
+      () => submit(texts[0]),
+      _ => texts[1..].map(text => submit(text)),
+    )
+
+    if operation == operations { expect others is none }
+    results = [first] + (others else texts[1..].map(text => submit(text)))
+    expect_promises_kept(texts, results)
+    expect_issued_or_overtaken(texts, results)
+  })
+}
+
+test "a killed writer's date counts from the moment of its link, and not before" {
+  operation = each(1..=operations)
+  is_power_cut = each(false, true)
+  texts = drafts_of_january([31, 30])
+  with_books(() => {
+    (killed, kill) =
+      sim.pause_at_file_operation(operation, 1m, () => submit(texts[0]), writer => sim.kill(writer))
+
+    if operation == operations { expect kill is none }
+    if is_power_cut { power_loss() }
+    was_linked = not issued().is_empty()
+    earlier = submit(texts[1])
+    expect earlier.exit_code == if was_linked { 1 } else { 0 }
+    expect_promises_kept(texts, [killed, earlier])
+    expect_issued_or_overtaken(texts, [submit(texts[0]), earlier])
+  })
+}
 
 test "a writer whose copy is removed at any moment still issues it, once" {
   operation = each(1..=operations)

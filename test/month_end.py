@@ -1,22 +1,22 @@
 #!/usr/bin/env python3
 """Real writers on a real disk: they race, are killed at random instants, and retry."""
-import collections, json, os, random, signal, subprocess, time
+import collections, datetime, itertools, json, os, random, signal, subprocess, time
 from concurrent.futures import ThreadPoolExecutor
 
 PROGRAM = os.environ["PROGRAM"]
 ORDERS = 300
 REFUSED = 1
 exit_codes = []  # of the writers that were sent a kill
+job_numbers = itertools.count()
 
 
-def draft(order, series, cents=100):
-    fields = {"series": series, "date": "2027-01-31", "order": f"PO-{order}", "cents": cents}
+def draft(order, series, cents=100, date="2027-01-31"):
+    fields = {"series": series, "date": date, "order": f"PO-{order}", "cents": cents}
     return json.dumps(fields | {"padding": "x" * 20_000})
 
 
-def submit(job):
+def submit(index, text, refusal):
     """Returns the draft's number, or None if it's refused. The first few tries are killed."""
-    index, text = job
     path = f"draft-{index}.json"
     with open(path, "w") as file:
         file.write(text)
@@ -33,7 +33,7 @@ def submit(job):
 
     last = subprocess.run(command, capture_output=True, timeout=120)
     if last.returncode == REFUSED:
-        assert not printed and not last.stdout and b"different contents" in last.stderr, last
+        assert not printed and not last.stdout and refusal in last.stderr, last
         return None
 
     assert last.returncode == 0 and not last.stderr, last
@@ -46,6 +46,33 @@ def audit():
     assert report.returncode == 0, report
 
 
+def race(texts, refusal):
+    """Submits the drafts twelve at a time, with audits beside them, and returns their numbers."""
+    exit_codes.clear()
+    with ThreadPoolExecutor(12) as writers:
+        futures = [writers.submit(submit, next(job_numbers), text, refusal) for text in texts]
+        while not futures[-1].done():
+            audit()
+            time.sleep(0.05)
+        numbers = [future.result() for future in futures]
+
+    print(collections.Counter(exit_codes))
+    assert -signal.SIGKILL in exit_codes and set(exit_codes) <= {0, REFUSED, -signal.SIGKILL}
+    return numbers
+
+
+def issued(series):
+    """Returns the number of each invoice in the series, by its contents."""
+    invoices = {}
+    for number, name in enumerate(sorted(os.listdir(f"books/{series}")), 1):
+        assert name == f"{number:06}.json", f"{series} has a hole before {name}"
+        with open(f"books/{series}/{name}") as file:
+            assert invoices.setdefault(file.read(), number) == number, f"{name} is a duplicate"
+    return invoices
+
+
+os.mkdir("books")
+
 # Each order comes twice as it is, once with another amount, and once in the other series.
 texts = []
 for order in range(ORDERS):
@@ -54,29 +81,30 @@ for order in range(ORDERS):
     random.Random(order).shuffle(versions)
     texts += versions
 
-os.mkdir("books")
-with ThreadPoolExecutor(12) as writers:
-    futures = [writers.submit(submit, job) for job in enumerate(texts)]
-    while not futures[-1].done():
-        audit()
-        time.sleep(0.05)
-    numbers = [future.result() for future in futures]
-
-print(collections.Counter(exit_codes))
-assert -signal.SIGKILL in exit_codes and set(exit_codes) <= {0, REFUSED, -signal.SIGKILL}
-
-invoices = {}
-for series in ["FT", "NC"]:
-    for number, name in enumerate(sorted(os.listdir(f"books/{series}")), 1):
-        assert name == f"{number:06}.json", f"{series} has a hole before {name}"
-        with open(f"books/{series}/{name}") as file:
-            invoices[file.read()] = number
-
+numbers = race(texts, b"different contents")
+invoices = issued("FT") | issued("NC")
 orders = collections.Counter(json.loads(text)["order"] for text in invoices)
 assert orders == {f"PO-{order}": 1 for order in range(ORDERS)}, orders
 assert len(os.listdir("books/FT")) + len(os.listdir("books/NC")) == ORDERS
 assert numbers == [invoices.get(text) for text in texts], "a writer was told something untrue"
 
-submit((len(texts), texts[0]))
+# Now the date moves on every few orders, so a writer that's slow or killed is overtaken by a later
+# one. Each order comes twice, and every tenth is a month late.
+texts = []
+for order in range(ORDERS, 2 * ORDERS):
+    days = order // 4 - (30 if order % 10 == 9 else 0)
+    date = datetime.date(2027, 1, 1) + datetime.timedelta(days)
+    texts += [draft(order, "FR", date=str(date))] * 2
+
+numbers = race(texts, b"the latest date in FR")
+invoices = issued("FR")
+dates = [json.loads(text)["date"] for text in invoices]
+refused = [json.loads(text)["date"] for text in texts if text not in invoices]
+print(f"{len(dates)} orders were issued, on {len(set(dates))} dates")
+assert dates == sorted(dates), "a date goes backward"
+assert refused and max(refused) < dates[-1], "a draft was refused, though none is later"
+assert numbers == [invoices.get(text) for text in texts], "a writer was told something untrue"
+
+submit(next(job_numbers), texts[-4], b"the latest date in FR")
 assert os.listdir("books/.pending") == []
 audit()
