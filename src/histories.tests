@@ -1,0 +1,245 @@
+// Generated histories of drafts and of damage done by hand, over three series. After each step, the
+// program has to agree with a plain model that's written from SPEC.md and NOTES.md.
+import file_details
+import server/scenarios { CommandResult, power_loss }
+import ./office { audit, by_hand, draft, failed, names_in, printed, submit, with_books }
+
+with scenarios
+
+// With so few values, drafts often share a series, a date or an order.
+table Series | folder: Str {
+  receipts   | "FR"
+  invoices   | "FT"
+  credits    | "NC"
+}
+
+type Day = Int where 28 <= it <= 31
+type Reference = Int where 1 <= it <= 12
+
+data Bill { series: Series, day: Day, order: Reference, is_corrected: Bool = false }
+
+type Damage =
+  | remove       // the invoice, and not its copy
+  | remove_copy  // its link in the register, which is also how a killed writer leaves it
+  | remove_both
+  | replace        // with a file that has another amount
+  | remove_series  // the series' folder
+  | remove_register
+
+// `back` counts back from the latest, and wraps around.
+type Step =
+  | submit(Bill)
+  | resubmit(back: u8)
+  | correct(back: u8)  // an earlier draft, with another amount
+  | damage(Damage, Series, back: u8)
+  | put_back(Series)  // every invoice that has a copy, as README.md says to
+  | cut_power
+
+type History = List<Step> where it.size <= 30
+
+// What's left under one number: the invoice, and its copy in the register.
+data Slot { file: Bill?, spare: Bill? }
+
+data Model { slots: [List<Slot>; 3] = [[], [], []], sent: List<Bill> = [] }
+
+fn Bill.date(self) -> Text { "2027-01-{@day}" }
+
+fn Bill.text(self) -> Text {
+  draft("PO-{@order}", @date(), @series.folder, cents: if @is_corrected { 999 } else { 100 })
+}
+
+fn Bill.corrected(self) -> Bill { Bill { ..self, is_corrected: not @is_corrected } }
+
+// An invoice counts as it was registered, whatever has become of it since.
+fn Slot.bill(self) -> Bill? { @spare else @file }
+
+fn path(series: Series, at: Int) -> Text { "{series.folder}/{(at + 1).zero_pad(6)}.json" }
+
+fn spare_path(series: Series, at: Int) -> Text {
+  folder = ".register/{series.folder}"
+  names = names_in(folder).filter(name => name.starts_with("{(at + 1).zero_pad(6)}_"))
+  [name] = names else panic("{path(series, at)} has {names.size} copies")
+  "{folder}/{name}"
+}
+
+fn conflict(bill: Bill, with_path: Str) -> CommandResult {
+  failed(1, "refused: order PO-{bill.order} is already {with_path}, with different contents")
+}
+
+fn Model.submit(edit self, bill: Bill) -> CommandResult {
+  @sent.push(bill)
+  slots = copy @slots[Int(bill.series)]
+  if slots.find_where(slot => slot.file is none) is some(at) {
+    return failed(4, "{path(bill.series, at)} is missing; audit the folder")
+  }
+
+  if slots.find_where(slot => slot.bill()?.order == bill.order) is some(at) {
+    if slots[at].bill() != bill { return conflict(bill, path(bill.series, at)) }
+    @register_all(bill.series)
+    if slots[at].file == bill { return printed(at + 1) }
+    return failed(
+      4,
+      "{path(bill.series, at)} has been altered since it was issued; audit the folder",
+    )
+  }
+
+  if slots.filter_map(slot => slot.bill()).max_by(earlier => earlier.day) is some(latest)
+      and bill.day < latest.day {
+    reason = "{bill.date()} is before {latest.date()}, the latest date in {bill.series.folder}"
+    return failed(1, "refused: {reason}")
+  }
+
+  for series in Series.all {
+    if @slots[Int(series)].find_where(slot => slot.bill()?.order == bill.order) is some(at) {
+      return conflict(bill, path(series, at))
+    }
+  }
+
+  @slots[Int(bill.series)].push(Slot { file: bill, spare: none })
+  @register_all(bill.series)
+  printed(slots.size + 1)
+}
+
+fn Model.register_all(edit self, series: Series) {
+  for edit slot in @slots[Int(series)] { slot.spare = slot.bill() }
+}
+
+fn Model.audit(self) -> CommandResult {
+  var report = "", problems = 0
+  for series in Series.all {
+    slots = @slots[Int(series)]
+    if not slots.is_empty() {
+      report.add("{series.folder}: the last number is {slots.size}\n")
+    }
+
+    for at, slot in slots {
+      if slot.bill() is not none or (at > 0 and slots[at - 1].bill() is none) { continue }
+      more = slots[at + 1..].find_where(later => later.bill() is not none) else panic("no end")
+      which = if more == 0 { "is" } else { "to {path(series, at + more)} are" }
+      report.add("{path(series, at)} {which} missing, with no copy in the register\n")
+      problems += 1
+    }
+
+    for at, slot in slots {
+      spare = slot.spare else continue
+      if slot.file == spare { continue }
+      problem = if slot.file is none {
+        "is missing"
+      } else {
+        "has been altered since it was issued"
+      }
+
+      report.add("{path(series, at)} {problem}\n")
+      report.add("  order PO-{spare.order} of {spare.date()} is kept as {spare_path(series, at)}\n")
+      problems += 1
+    }
+  }
+
+  if problems == 0 { return CommandResult { stdout: "{report}no problems\n" } }
+  CommandResult { exit_code: 4, stdout: "{report}{problems.with_noun("problem", "problems")}\n" }
+}
+
+// Does the same to the folder and to the model.
+fn Model.damage(edit self, damage: Damage, series: Series, at: Int) {
+  edit slots = @slots[Int(series)]
+  if damage is :remove | :remove_both {
+    by_hand(books => books.remove(path(series, at)))
+    slots[at].file = none
+  }
+
+  if damage is :remove_copy | :remove_both and slots[at].spare is not none {
+    spare = spare_path(series, at)
+    by_hand(books => books.remove(spare))
+    slots[at].spare = none
+  }
+
+  if damage is :replace and slots[at].file?.corrected() is some(other) {
+    by_hand(books => {
+      books.remove(path(series, at))
+      books.save(path(series, at), other.text())
+    })
+
+    slots[at].file = other
+  }
+
+  if damage is :remove_series {
+    by_hand(books => books.remove_tree(series.folder))
+    for edit slot in slots { slot.file = none }
+  }
+
+  if damage is :remove_register {
+    by_hand(books => books.remove_tree(".register/{series.folder}"))
+    for edit slot in slots { slot.spare = none }
+  }
+
+  // The latest invoices leave no trace once both of their links are gone.
+  while slots.last() is some(Slot { file: none, spare: none }) { _ = slots.pop() }
+}
+
+fn Model.put_back(edit self, series: Series) {
+  for at in 0..@slots[Int(series)].size {
+    edit slot = @slots[Int(series)][at]
+    if slot.spare is none or slot.file == slot.spare { continue }
+    spare = spare_path(series, at)
+    by_hand(books => {
+      books.make_folders(series.folder)
+      books.remove(path(series, at))
+      file_details.make_hard_link_in(books, spare, path(series, at))
+      books.sync(series.folder)
+    })
+
+    slot.file = slot.spare
+  }
+}
+
+fn Model.expect_same_answer(edit self, bill: Bill) { expect submit(bill.text()) == @submit(bill) }
+
+fn Model.earlier_draft(self, back: u8) -> Bill { @sent[@sent.size - 1 - back % @sent.size] }
+
+fn Model.take_step(edit self, step: Step) {
+  match step {
+    :submit(bill) => @expect_same_answer(bill)
+    :resubmit(back) => @expect_same_answer(@earlier_draft(back))
+    :correct(back) => @expect_same_answer(@earlier_draft(back).corrected())
+    :damage(damage, series, back) => {
+      count = @slots[Int(series)].size
+      if count > 0 { @damage(damage, series, count - 1 - back % count) }
+    }
+    :put_back(series) => @put_back(series)
+    :cut_power => power_loss()
+  }
+}
+
+// Returns the contents of each file in a folder, in the order of their names.
+fn contents_of(folder: Str) -> List<Text> {
+  names_in(folder).map(name => by_hand(books => books.read_text("{folder}/{name}")))
+}
+
+fn Model.expect_same_folder(self) {
+  expect audit() == @audit()
+  for series in Series.all {
+    slots = @slots[Int(series)]
+    expect contents_of(series.folder) == slots.filter_map(slot => slot.file?.text())
+    expect contents_of(".register/{series.folder}") == slots.filter_map(slot => slot.spare?.text())
+  }
+}
+
+test "any history of drafts, refusals and removals agrees with a plain model" (history: History) {
+  set_time_limit(120s)
+  with_books(() => {
+    // Even a short history then has something to repeat, to backdate and to remove.
+    var model = Model {}
+    for at, series in [Series.invoices, :credits, :invoices, :invoices, :credits] {
+      model.expect_same_answer(Bill { series, day: 28 + at / 2, order: 12 - at })
+    }
+
+    for step in history {
+      model.take_step(step)
+      model.expect_same_folder()
+    }
+
+    // Whatever the steps left out, each draft gets the right answer when it's sent once more.
+    for bill in copy model.sent { model.expect_same_answer(bill) }
+    model.expect_same_folder()
+  })
+}
