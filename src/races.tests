@@ -90,6 +90,21 @@ test "whatever fails under racing writers, there's no hole and no printed number
   })
 }
 
+test "whatever fails, the audit names a removed invoice whose number was printed" {
+  set_time_limit(120s)
+  texts: List<Text> = [draft("a"), draft("b"), draft("b")]
+  with_books(() => {
+    results = simulate(() => submit_together(texts))
+    power_loss()
+    by_hand(books => books.remove_tree("FT"))
+    report = audit().stdout
+    for at, order in ["a", "b", "b"] {
+      number = results[at].stdout.trim().to_int() else continue
+      expect report.contains("FT/00000{number}.json is missing\n  order {order} of 2027-01-31 ")
+    }
+  })
+}
+
 // Each of these drafts, which have different orders, was issued unless a later date got in first.
 fn expect_issued_or_overtaken(texts: [Text], results: [CommandResult]) {
   invoices = issued()
@@ -183,6 +198,26 @@ test "a killed writer's date counts from the moment of its link, and not before"
     expect earlier.exit_code == if was_linked { 1 } else { 0 }
     expect_promises_kept(texts, [killed, earlier])
     expect_issued_or_overtaken(texts, [submit(texts[0]), earlier])
+  })
+}
+
+test "a retry finishes a killed writer's work, so its number outlasts a power cut and a removal" {
+  operation = each(1..=operations)
+  with_books(() => {
+    expect submit(draft("a")) == printed(1)
+    (_, kill) = sim.pause_at_file_operation(
+      operation,
+      1m,
+      () => submit(draft("b")),
+      writer => sim.kill(writer),
+    )
+
+    if operation == operations { expect kill is none }
+    expect submit(draft("b")) == printed(2)
+    power_loss()
+    expect issued() == [draft("a"), draft("b")]
+    by_hand(books => books.remove("FT/000002.json"))
+    expect audit().stdout.contains("FT/000002.json is missing\n  order b of 2027-01-31 ")
   })
 }
 
