@@ -1,8 +1,10 @@
 // One command at a time, as a billing script sees it.
 import file_details
 import unix { FileControl }
-import server/scenarios { remove_file, run_command, set_disk_fault, start_command, write_file }
-import ./office { by_hand, draft, failed, issued, names_in, printed, submit, with_books }
+import server/scenarios {
+  CommandResult, remove_file, run_command, set_disk_fault, start_command, write_file,
+}
+import ./office { audit, by_hand, draft, failed, issued, names_in, printed, submit, with_books }
 
 with scenarios
 
@@ -140,6 +142,15 @@ test "other files in the folder, and damage in another series, hold nobody up" {
     }
 
     expect submit(draft("a")) == printed(1)
+  })
+}
+
+test "a stray file in the register stops neither a writer nor the audit" {
+  with_books(() => {
+    expect submit(draft("a")) == printed(1)
+    write_file("books/.register/{each("README.txt", "FT/README.txt")}", "Don't remove these.")
+    expect submit(draft("b")) == printed(2)
+    expect audit() == CommandResult { stdout: "FT: the last number is 2\nno problems\n" }
   })
 }
 

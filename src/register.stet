@@ -45,8 +45,13 @@ pub fn list_series(books: io.Folder) -> List<Series> {
   names.filter_map(name => Series.of(name))
 }
 
+// A stray file in the register may be named like a series, and holds no records. A symbolic link is
+// still an error, since there may be records behind it.
 pub fn list(books: io.Folder, series: Series) -> List<Record> {
-  names = books.list_names(folder(series)) catch io.Error { reason: :missing, .. } { return [] }
+  names = books.list_names(folder(series)) catch io.Error { reason: :missing | :not_folder, .. } {
+    return []
+  }
+
   names.filter_map(name => record_in(name))
 }
 
