@@ -35,7 +35,9 @@
 - An altered invoice counts as it was registered. It fails its own retry, but stops no new order.
 - If an invoice is removed just as another writer is about to try its number, that writer's link may
   succeed. It then exits with 4 and prints no number, and the audit names both orders. To mend it,
-  remove the newcomer and its link in the register, and put the first invoice back.
+  remove the newcomer and its link in the register, and put the first invoice back. Any writer that
+  was already running and links after the newcomer exits with 4 too. If its invoice repeats an order
+  or is backdated, the audit says so once the first is back.
 - A register that's lost is rebuilt by each series' next writer, from the invoices that it finds.
 - Files that aren't named like an invoice are ignored, by the audit too.
 - A folder or a symbolic link in an invoice's place counts as damage, as does a series' folder that

@@ -88,16 +88,17 @@ pub fn Ledger.confirm(edit self, books: io.Folder, number: Number, draft: Draft)
       }
   }
 
-  require @series == draft.series
+  require @series == draft.series and number <= @entries.size
 
   @settle(books)
   register.sync(books, @series)
 
-  // Since the ledger was loaded, someone may have removed an invoice whose number we then took.
-  entry = Entry.of(draft)
-  if register.list(books, @series)
-      .any(record => record.number == number and record.entry != entry) {
-    fail Damaged { series: @series, number, problem: :reused }
+  // Since the ledger was loaded, someone may have removed an invoice whose number was then taken
+  // again, by us or by another writer. The rules never saw that invoice, which may be this order's.
+  for record in register.list(books, @series) {
+    if record.number <= number and record.entry != @entries[record.number - 1] {
+      fail Damaged { series: @series, number: record.number, problem: :reused }
+    }
   }
 
   invoice = invoices.read(books, @series, number)

@@ -260,6 +260,37 @@ test "a number isn't given out twice, even if its invoice is removed in the midd
   })
 }
 
+test "an order isn't given a second number, even if its invoice is removed and its place taken" {
+  operation = each(1..=operations)
+  with_books(() => {
+    (retry, original) = sim.pause_at_file_operation(
+      operation,
+      1m,
+      () => submit(draft("a")),
+      _ => {
+        result = submit(draft("a"))
+
+        // Order b takes number 1 as if it had loaded the series before a was issued and removed.
+        spare = ".register/FT/{names_in(".register/FT")[0]}"
+        by_hand(books => {
+          books.remove("FT/000001.json")
+          books.rename(spare, ".aside")
+        })
+
+        expect submit(draft("b")) == printed(1)
+        by_hand(books => books.rename(".aside", spare))
+        result
+      },
+    )
+
+    if operation == operations { expect original is none }
+    if original is some(result) {
+      expect result == printed(1) and audit().exit_code == 4
+      expect retry == printed(1) or (retry.exit_code == 4 and retry.stdout == "")
+    }
+  })
+}
+
 fn expect_one_winner(in_ft: CommandResult, in_nc: CommandResult) {
   expect (issued("FT").size, in_ft.exit_code, issued("NC").size, in_nc.exit_code) is (1, 0, 0, 1)
     | (0, 1, 1, 0)
