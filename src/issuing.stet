@@ -20,6 +20,14 @@ pub fn issue(books: io.Folder, draft: Draft) -> Number {
     ledgers.Ledger.confirm(number: result, draft: draft) returned _
   }
 
+  // The rules are only asked about this draft, and about all that has been found in its series.
+  claim before numbering.judge(issued, judged) {
+    judged == Entry.of(draft)
+      and ledgers.were_found(draft.series, issued)
+      and last ledgers.load(_, draft.series) returned loaded
+      and issued.starts_with(loaded.entries)
+  }
+
   entry = Entry.of(draft)
   copies.clear_leftovers(books)
   var longest_pause_ms = 10

@@ -7,15 +7,55 @@ import ./numbering { Entry, Number }
 import ./register { Record }
 
 pub type Ledger {
-  series: Series,
+  pub readonly series: Series,
   pub readonly entries: List<Entry> = [],
   unregistered: List<Record> = [],
 }
 
+// Each entry came from the disk, from under its own number in this series.
+pub spec fn were_found(series: Series, entries: [Entry]) -> Bool {
+  every at, entry in entries {
+    was_listed(series, at + 1, entry) or was_read(series, at + 1, entry)
+  }
+}
+
+spec fn was_listed(series: Series, number: Int, entry: Entry) -> Bool {
+  any register.list(_, listed) returned records {
+    listed == series and any record in records { record.number == number and record.entry == entry }
+  }
+}
+
+spec fn was_read(series: Series, number: Int, entry: Entry) -> Bool {
+  any invoices.read(_, read_series, read_number) returned some(invoice) {
+    read_series == series and read_number == number and Entry.of(invoice) == entry
+  }
+}
+
 // Fails with Damaged unless the series runs from 1 to the highest number that it has ever had.
 pub fn load(books: io.Folder, series: Series) -> Ledger {
+  claim if succeeds {
+    result.series == series and were_found(series, result.entries)
+  }
+
+  // It leaves out no number that the register or the series' folder has.
+  claim if succeeds {
+    any register.list(_, listed) returned records {
+      listed == series and every record in records { record.number <= result.entries.size }
+    }
+  }
+
+  claim if succeeds {
+    any invoices.list(_, listed) returned numbers {
+      listed == series and every number in numbers { number <= result.entries.size }
+    }
+  }
+
   var registered = Map<Number, Entry>()
-  for record in register.list(books, series) {
+  records = register.list(books, series)
+  for done, record in records {
+    invariant every number, entry in registered { was_listed(series, number, entry) }
+    invariant every earlier in records[..done] { registered.has(earlier.number) }
+
     if registered.has(record.number) {
       fail Damaged { series, number: record.number, problem: :reused }
     }
@@ -27,6 +67,9 @@ pub fn load(books: io.Folder, series: Series) -> Ledger {
   last = max(registered.keys().max() else 0, listed.keys().max() else 0)
   var ledger = Ledger { series }
   for number in 1..=last {
+    invariant ledger.series == series and ledger.entries.size == number - 1
+    invariant were_found(series, ledger.entries)
+
     if listed.has(number) and registered.get(number) is some(entry) {
       ledger.entries.push(entry)
     } else if not ledger.read_next(books) {
@@ -58,6 +101,9 @@ pub fn find_order(books: io.Folder, series: Series, order: Order) -> Number? {
 
 // Reads what has been issued since.
 pub fn Ledger.catch_up(edit self, books: io.Folder) {
+  claim @series == old @series and @entries.starts_with(old @entries)
+  claim every at in (old @entries).size..@entries.size { was_read(@series, at + 1, @entries[at]) }
+
   while @read_next(books) {}
 }
 

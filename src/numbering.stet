@@ -23,6 +23,10 @@ pub type Verdict =
 pub fn fingerprint(bytes: [u8]) -> Fingerprint { codec.hex(sha256.sha256(bytes)[..16]) }
 
 pub fn Entry.of(draft: Draft) -> Entry {
+  // Other claims speak of a draft by its entry, so a slip here would change them all.
+  claim result.date == draft.date
+  claim result.order == fingerprint(draft.order) and result.contents == fingerprint(draft.contents)
+
   Entry { date: draft.date, order: fingerprint(draft.order), contents: fingerprint(draft.contents) }
 }
 
