@@ -12,7 +12,7 @@ const folder = ".pending"
 const read_only = 0o444
 
 // The file stays open for its lock, which the kernel releases however the writer ends.
-pub type PrivateCopy { name: Text, file: io.File }
+pub type PrivateCopy { pub readonly name: Text, file: io.File }
 
 pub type Link = linked | name_taken | copy_removed
 
@@ -34,9 +34,16 @@ pub fn with_copy<R: Owned, E>(
 }
 
 fn write(books: io.Folder, draft: Draft) -> PrivateCopy? {
-  claim if succeeds and result is not none {
-    io.File.add(data: draft.contents) returned _
-      and after io.File.add returned _ { io.File.sync returned _ }
+  // The file under the copy's name got the draft's bytes and no others, and was then synced.
+  claim if succeeds and result is some(made) {
+    file_name = books.name_of(path(made.name))
+    io.File.add.calls.size == 1
+      and any io.File.add(file, data) returned _ {
+        file.name == file_name and data == draft.contents
+      }
+      and after io.File.add returned _ {
+        any io.File.sync(file) returned _ { file.name == file_name }
+      }
   }
 
   books.make_folders(folder, durable: false)
@@ -59,6 +66,11 @@ fn write(books: io.Folder, draft: Draft) -> PrivateCopy? {
   }
 
   PrivateCopy { name, file }
+}
+
+// `from` is the path of a finished copy of this draft.
+pub spec fn is_copy_of(draft: Draft, from: Str) -> Bool {
+  any write(_, written) returned some(made) { written == draft and from == path(made.name) }
 }
 
 // The kernel lets only one link have a name, and that's all that keeps a number from two writers.
@@ -109,7 +121,7 @@ fn is_abandoned(books: io.Folder, name: Str) -> Bool {
   true
 }
 
-fn path(name: Str) -> Text { "{folder}/{name}" }
+pub fn path(name: Str) -> Text { "{folder}/{name}" }
 
 fn list(books: io.Folder) -> List<Text> {
   books.list_names(folder) catch io.Error { reason: :missing, .. } { [] }

@@ -1,5 +1,7 @@
 // The issued invoices. Each is a file such as FT2027/000017.json, with its draft's exact bytes.
+import file_details
 import io
+import ./copies { Link, PrivateCopy }
 import ./drafts { Draft, Series }
 import ./numbering { Number }
 
@@ -25,6 +27,15 @@ fn number_in(name: Str) -> Number? {
   digits = try name.strip_suffix(".json")
   number = try Number.of(try digits.parse_digits(10))
   if file_name(number) == name { number } else { none }
+}
+
+// The moment of issue.
+pub fn add(books: io.Folder, series: Series, number: Number, private_copy: PrivateCopy) -> Link {
+  claim before file_details.make_hard_link_in(_, from, at) {
+    from == copies.path(private_copy.name) and at == path(series, number)
+  }
+
+  private_copy.link(books, path(series, number))
 }
 
 // A listing may leave out an invoice that's issued meanwhile, and still have a later one. So only

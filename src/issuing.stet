@@ -28,6 +28,18 @@ pub fn issue(books: io.Folder, draft: Draft) -> Number {
       and issued.starts_with(loaded.entries)
   }
 
+  // It only links a finished copy of this draft, under the number that the rules have just given.
+  claim before invoices.add(_, series, number, private_copy) {
+    series == draft.series
+      and last numbering.judge returned :next(number)
+      and copies.is_copy_of(draft, copies.path(private_copy.name))
+  }
+
+  // It only registers invoices that have been found, each under its own number.
+  claim before ledgers.Ledger.settle(ledger, _) {
+    ledger.series == draft.series and ledgers.were_found(draft.series, ledger.entries)
+  }
+
   entry = Entry.of(draft)
   copies.clear_leftovers(books)
   var longest_pause_ms = 10
@@ -61,21 +73,13 @@ pub fn issue(books: io.Folder, draft: Draft) -> Number {
 
 // Goes on until the ledger has the draft or rules it out, or else until the copy is removed.
 fn contend(books: io.Folder, edit ledger: Ledger, draft: Draft, private_copy: PrivateCopy) {
-  // Outside the register, it only tries the name that the rules have just given this draft.
-  claim before copies.PrivateCopy.link(_, _, at) {
-    at.starts_with(".register/")
-      or (last numbering.judge(_, judged) returned :next(number)
-        and judged == Entry.of(draft)
-        and at == invoices.path(draft.series, number))
-  }
-
   entry = Entry.of(draft)
   refuse_if_in_another_series(books, draft)
   books.make_folders(draft.series)
   while numbering.judge(ledger.entries, entry) is :next(number) {
     // If the invoices before it weren't on the disk, a power cut could leave a hole behind ours.
     ledger.settle(books)
-    match private_copy.link(books, invoices.path(draft.series, number)) {
+    match invoices.add(books, draft.series, number, private_copy) {
       :linked | :name_taken => ledger.catch_up(books)
       :copy_removed => return
     }

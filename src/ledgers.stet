@@ -11,12 +11,15 @@ pub type Ledger {
   pub readonly entries: List<Entry> = [],
   unregistered: List<Record> = [],
 }
+  claim every record in @unregistered { @entries.get(record.number - 1) == record.entry }
 
 // Each entry came from the disk, from under its own number in this series.
 pub spec fn were_found(series: Series, entries: [Entry]) -> Bool {
-  every at, entry in entries {
-    was_listed(series, at + 1, entry) or was_read(series, at + 1, entry)
-  }
+  every at, entry in entries { was_found(series, at + 1, entry) }
+}
+
+spec fn was_found(series: Series, number: Int, entry: Entry) -> Bool {
+  was_listed(series, number, entry) or was_read(series, number, entry)
 }
 
 spec fn was_listed(series: Series, number: Int, entry: Entry) -> Bool {
@@ -119,6 +122,12 @@ fn Ledger.read_next(edit self, books: io.Folder) -> Bool {
 // Makes sure that a power cut can't take away any invoice in the ledger, and registers each.
 // Whoever linked one may have been killed before doing either.
 pub fn Ledger.settle(edit self, books: io.Folder) {
+  claim @series == old @series and @entries == old @entries
+  claim before register.add(_, series, records) {
+    series == old @series
+      and every record in records { (old @entries).get(record.number - 1) == record.entry }
+  }
+
   books.sync(@series)
   if @unregistered.is_empty() { return }
   register.add(books, @series, @unregistered)

@@ -8,6 +8,8 @@ import ./copies
 import ./drafts { Draft }
 import ./invoices { Damaged }
 import ./issuing { Refusal }
+import ./ledgers
+import ./register
 
 // Gives invoices consecutive numbers, with no holes and no duplicates.
 type Command =
@@ -28,6 +30,12 @@ table Failure | code: u8 {
 claim before io.Folder.create_new(_, path, _, _, _) { path.starts_with(".pending/") }
 claim before io.Folder.remove(_, path, _) { path.starts_with(".pending/") }
 claim never uses io.File.add except [copies.write]
+
+// There are two kinds of link, and the claims on `issuing.issue` say when each is made.
+claim never uses file_details.make_hard_link_in except [invoices.add, register.add]
+claim never uses invoices.add except [issuing.issue]
+claim never uses register.add except [ledgers.Ledger.settle]
+claim never uses ledgers.Ledger.settle except [issuing.issue]
 
 claim never uses files except [
   files.read,
@@ -53,6 +61,10 @@ fn main() -> u8 {
 }
 
 fn issue(books_path: Path, draft_path: Path?) -> u8 {
+  claim before issuing.issue(_, submitted) {
+    last io.Reader.read_all returned input and submitted.contents == input
+  }
+
   claim before io.write_stdout(output) {
     last issuing.issue returned number and output == "{number}\n".bytes
   }

@@ -57,6 +57,13 @@ pub fn list(books: io.Folder, series: Series) -> List<Record> {
 
 // The invoices have to be on the disk already, or a power cut could make one look removed.
 pub fn add(books: io.Folder, series: Series, records: [Record]) {
+  // Each link has a record's name, and is to that record's invoice or to a copy of it.
+  claim before file_details.make_hard_link_in(_, from, at) {
+    any record in records {
+      at == path(series, record) and is_invoice(series, record.number, from)
+    }
+  }
+
   books.make_folders(top)
   books.make_folders(folder(series))
   for record in records {
@@ -69,6 +76,13 @@ pub fn add(books: io.Folder, series: Series, records: [Record]) {
       }
     }
   }
+}
+
+spec fn is_invoice(series: Series, number: Number, from: Str) -> Bool {
+  from == invoices.path(series, number)
+    or any invoices.read(_, read_series, read_number) returned some(invoice) {
+      read_series == series and read_number == number and copies.is_copy_of(invoice, from)
+    }
 }
 
 // Linux may refuse a link to another user's read-only file (fs.protected_hardlinks).
