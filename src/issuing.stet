@@ -35,7 +35,14 @@ pub fn issue(books: io.Folder, draft: Draft) -> Number {
       and copies.is_copy_of(draft, copies.path(private_copy.name))
   }
 
-  // It only registers invoices that have been found, each under its own number.
+  // By then the series' folder is on the disk, and so are all the invoices before that number.
+  claim before invoices.add(_, series, number, _) {
+    io.Folder.make_folders(path: series, durable: true) returned _
+      and last ledgers.Ledger.settle(settled, _) returned _
+      and settled.entries.size == number - 1
+  }
+
+  // It only syncs and registers invoices that have been found, each under its own number.
   claim before ledgers.Ledger.settle(ledger, _) {
     ledger.series == draft.series and ledgers.were_found(draft.series, ledger.entries)
   }

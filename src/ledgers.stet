@@ -123,8 +123,10 @@ fn Ledger.read_next(edit self, books: io.Folder) -> Bool {
 // Whoever linked one may have been killed before doing either.
 pub fn Ledger.settle(edit self, books: io.Folder) {
   claim @series == old @series and @entries == old @entries
+  claim if succeeds { io.Folder.sync(path: @series) returned _ }
   claim before register.add(_, series, records) {
     series == old @series
+      and io.Folder.sync(path: series) returned _
       and every record in records { (old @entries).get(record.number - 1) == record.entry }
   }
 
