@@ -20,6 +20,18 @@ pub fn issue(books: io.Folder, draft: Draft) -> Number {
     ledgers.Ledger.confirm(number: result, draft: draft) returned _
   }
 
+  // The rules found the draft under that number, and then the register was synced. By then it had
+  // a link to that invoice and to every other one that the rules were asked about.
+  claim if succeeds {
+    last numbering.judge returned :repeat(result)
+      and after numbering.judge returned _ { register.sync(series: draft.series) returned _ }
+  }
+
+  claim before register.sync(_, series) {
+    last numbering.judge(issued, _) returned _
+      and every at, entry in issued { ledgers.was_registered(series, at + 1, entry) }
+  }
+
   // The rules are only asked about this draft, and about all that has been found in its series.
   claim before numbering.judge(issued, judged) {
     judged == Entry.of(draft)
@@ -80,10 +92,14 @@ pub fn issue(books: io.Folder, draft: Draft) -> Number {
 
 // Goes on until the ledger has the draft or rules it out, or else until the copy is removed.
 fn contend(books: io.Folder, edit ledger: Ledger, draft: Draft, private_copy: PrivateCopy) {
+  claim if succeeds { ledger.follows(old ledger) }
+
   entry = Entry.of(draft)
   refuse_if_in_another_series(books, draft)
   books.make_folders(draft.series)
   while numbering.judge(ledger.entries, entry) is :next(number) {
+    invariant ledger.follows(old ledger)
+
     // If the invoices before it weren't on the disk, a power cut could leave a hole behind ours.
     ledger.settle(books)
     match invoices.add(books, draft.series, number, private_copy) {

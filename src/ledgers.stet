@@ -22,9 +22,30 @@ spec fn was_found(series: Series, number: Int, entry: Entry) -> Bool {
   was_listed(series, number, entry) or was_read(series, number, entry)
 }
 
+pub spec fn was_registered(series: Series, number: Int, entry: Entry) -> Bool {
+  was_listed(series, number, entry) or any register.add(_, added_to, records) returned _ {
+    added_to == series and has_record(records, number, entry)
+  }
+}
+
+// The ledger goes on from `earlier`, and has forgotten no invoice that it has yet to register.
+pub spec fn Ledger.follows(self, earlier: Ledger) -> Bool {
+  @series == earlier.series
+    and @entries.starts_with(earlier.entries)
+    and every at, entry in @entries {
+      was_registered(@series, at + 1, entry)
+        or has_record(@unregistered, at + 1, entry)
+        or (at < earlier.entries.size and not has_record(earlier.unregistered, at + 1, entry))
+    }
+}
+
+spec fn has_record(records: [Record], number: Int, entry: Entry) -> Bool {
+  any record in records { record.number == number and record.entry == entry }
+}
+
 spec fn was_listed(series: Series, number: Int, entry: Entry) -> Bool {
   any register.list(_, listed) returned records {
-    listed == series and any record in records { record.number == number and record.entry == entry }
+    listed == series and has_record(records, number, entry)
   }
 }
 
@@ -39,6 +60,8 @@ pub fn load(books: io.Folder, series: Series) -> Ledger {
   claim if succeeds {
     result.series == series and were_found(series, result.entries)
   }
+
+  claim if succeeds { result.follows(Ledger { series }) }
 
   // It leaves out no number that the register or the series' folder has.
   claim if succeeds {
@@ -72,6 +95,7 @@ pub fn load(books: io.Folder, series: Series) -> Ledger {
   for number in 1..=last {
     invariant ledger.series == series and ledger.entries.size == number - 1
     invariant were_found(series, ledger.entries)
+    invariant ledger.follows(Ledger { series })
 
     if listed.has(number) and registered.get(number) is some(entry) {
       ledger.entries.push(entry)
@@ -104,7 +128,7 @@ pub fn find_order(books: io.Folder, series: Series, order: Order) -> Number? {
 
 // Reads what has been issued since.
 pub fn Ledger.catch_up(edit self, books: io.Folder) {
-  claim @series == old @series and @entries.starts_with(old @entries)
+  claim @follows(old self)
   claim every at in (old @entries).size..@entries.size { was_read(@series, at + 1, @entries[at]) }
 
   while @read_next(books) {}
@@ -124,6 +148,7 @@ fn Ledger.read_next(edit self, books: io.Folder) -> Bool {
 pub fn Ledger.settle(edit self, books: io.Folder) {
   claim @series == old @series and @entries == old @entries
   claim if succeeds { io.Folder.sync(path: @series) returned _ }
+  claim if succeeds { @follows(old self) and @unregistered.is_empty() }
   claim before register.add(_, series, records) {
     series == old @series
       and io.Folder.sync(path: series) returned _
@@ -143,6 +168,17 @@ pub fn Ledger.confirm(edit self, books: io.Folder, number: Number, draft: Draft)
       and any invoices.read(_, series, read_number) returned some(invoice) {
         series == draft.series and read_number == number and invoice.contents == draft.contents
       }
+  }
+
+  // Once our own link was in the register, it had no other invoice under a number up to ours.
+  claim if succeeds {
+    after Ledger.settle returned _ {
+      any register.list(_, series) returned records {
+        series == draft.series and every record in records {
+          record.number > number or @entries.get(record.number - 1) == record.entry
+        }
+      }
+    }
   }
 
   require @series == draft.series and number <= @entries.size

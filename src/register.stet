@@ -64,6 +64,16 @@ pub fn add(books: io.Folder, series: Series, records: [Record]) {
     }
   }
 
+  // The register's folders are on the disk before anything is linked into them.
+  claim before file_details.make_hard_link_in(_, _, _) {
+    io.Folder.make_folders(path: top, durable: true) returned _
+      and io.Folder.make_folders(path: folder(series), durable: true) returned _
+  }
+
+  claim if succeeds {
+    every record in records { is_linked(path(series, record)) }
+  }
+
   books.make_folders(top)
   books.make_folders(folder(series))
   for record in records {
@@ -85,6 +95,12 @@ spec fn is_invoice(series: Series, number: Number, from: Str) -> Bool {
     }
 }
 
+// We made the link, or found that another writer had.
+spec fn is_linked(name: Str) -> Bool {
+  file_details.make_hard_link_in(at: name) returned _
+    or any file_details.make_hard_link_in(_, _, at) failed e { at == name and e.reason is :exists }
+}
+
 // Linux may refuse a link to another user's read-only file (fs.protected_hardlinks).
 fn add_copy(books: io.Folder, series: Series, record: Record) {
   invoice = invoices.read(books, series, record.number)
@@ -95,7 +111,11 @@ fn add_copy(books: io.Folder, series: Series, record: Record) {
   }
 }
 
-pub fn sync(books: io.Folder, series: Series) { books.sync(folder(series)) }
+pub fn sync(books: io.Folder, series: Series) {
+  claim if succeeds { io.Folder.sync(path: ".register/{series}") returned _ }
+
+  books.sync(folder(series))
+}
 
 test "a record's name reads back" (number: Number, date: Date, order: Text, contents: Text) {
   entry = Entry {
