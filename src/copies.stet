@@ -34,6 +34,9 @@ pub fn with_copy<R: Owned, E>(
 }
 
 fn write(books: io.Folder, draft: Draft) -> PrivateCopy? {
+  // Its rivals in other series know it by its name.
+  claim if succeeds and result is some(made) { made.name.starts_with(series_prefix(draft)) }
+
   // The file under the copy's name got the draft's bytes and no others, and was then synced.
   claim if succeeds and result is some(made) {
     file_name = books.name_of(path(made.name))
@@ -87,11 +90,25 @@ pub fn PrivateCopy.link(self, books: io.Folder, at: Str) -> Link {
 // Removes the copies of this draft's order that are bound for other series. From then on, each of
 // their writers either has its invoice already, or can't get one without starting again.
 pub fn remove_rivals(books: io.Folder, draft: Draft) {
-  for name in list(books) {
+  claim if succeeds {
+    last list returned names and every name in names { is_harmless(name, draft) }
+  }
+
+  names = list(books)
+  for done, name in names {
+    invariant every earlier in names[..done] { is_harmless(earlier, draft) }
+
     if name.starts_with(order_prefix(draft)) and not name.starts_with(series_prefix(draft)) {
       books.remove(path(name), durable: false)
     }
   }
+}
+
+// The copy is another order's, or is bound for the same series, or has been removed.
+spec fn is_harmless(name: Str, draft: Draft) -> Bool {
+  not name.starts_with(order_prefix(draft))
+    or name.starts_with(series_prefix(draft))
+    or io.Folder.remove(path: path(name)) returned _
 }
 
 // A copy's name is ORDER_SERIES_RANDOM.

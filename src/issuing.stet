@@ -47,6 +47,9 @@ pub fn issue(books: io.Folder, draft: Draft) -> Number {
       and copies.is_copy_of(draft, copies.path(private_copy.name))
   }
 
+  // The other series are searched for this draft's order, and no other's.
+  claim before contend(_, _, contender, _) { contender == draft }
+
   // By then the series' folder is on the disk, and so are all the invoices before that number.
   claim before invoices.add(_, series, number, _) {
     io.Folder.make_folders(path: series, durable: true) returned _
@@ -94,6 +97,11 @@ pub fn issue(books: io.Folder, draft: Draft) -> Number {
 fn contend(books: io.Folder, edit ledger: Ledger, draft: Draft, private_copy: PrivateCopy) {
   claim if succeeds { ledger.follows(old ledger) }
 
+  // The copy that it links existed before the other series were searched.
+  claim before invoices.add(_, _, _, linked) {
+    linked.name == private_copy.name and refuse_if_in_another_series(draft: draft) returned _
+  }
+
   entry = Entry.of(draft)
   refuse_if_in_another_series(books, draft)
   books.make_folders(draft.series)
@@ -113,10 +121,24 @@ fn contend(books: io.Folder, edit ledger: Ledger, draft: Draft, private_copy: Pr
 // does, if it's called once our own copy exists. Of two rivals, whichever made its copy second
 // finds the other's and removes it, and then sees the other's invoice if there's ever to be one.
 fn refuse_if_in_another_series(books: io.Folder, draft: Draft) {
+  claim before register.list_series(_) { copies.remove_rivals(draft: draft) returned _ }
+  claim before ledgers.find_order(_, _, _) { register.list_series returned _ }
+  claim if succeeds {
+    last register.list_series returned all_series
+      and every series in all_series { is_ruled_out(series, draft) }
+  }
+
   copies.remove_rivals(books, draft)
-  for series in register.list_series(books) {
+  all_series = register.list_series(books)
+  for done, series in all_series {
+    invariant every earlier in all_series[..done] { is_ruled_out(earlier, draft) }
+
     if series != draft.series and ledgers.find_order(books, series, draft.order) is some(number) {
       fail Refusal.conflict(series, number)
     }
   }
+}
+
+spec fn is_ruled_out(series: Series, draft: Draft) -> Bool {
+  series == draft.series or ledgers.find_order(series: series, order: draft.order) returned none
 }

@@ -110,20 +110,47 @@ pub fn load(books: io.Folder, series: Series) -> Ledger {
 // Looks for an order in a series that we won't add to. Damage there doesn't hold up our own series,
 // and an invoice that was removed or altered still counts as it was registered.
 pub fn find_order(books: io.Folder, series: Series, order: Order) -> Number? {
+  // It only finds nothing if no record has the order, and nor does any invoice without a record.
+  claim if succeeds and result is none {
+    last register.list(_, series) returned records
+      and (every record in records { record.entry.order != numbering.fingerprint(order) })
+      and last invoices.list(_, series) returned numbers
+      and every number in numbers {
+        records.any(record => record.number == number) or lacks_order(series, number, order)
+      }
+  }
+
   wanted = numbering.fingerprint(order)
   var registered = Set<Number>()
-  for record in register.list(books, series) {
+  records = register.list(books, series)
+  for done, record in records {
+    invariant every earlier in records[..done] { earlier.entry.order != wanted }
+    invariant every number in registered { records.any(each => each.number == number) }
+
     if record.entry.order == wanted { return record.number }
     registered.add(record.number)
   }
 
-  for number in invoices.list(books, series) {
+  numbers = invoices.list(books, series)
+  for done, number in numbers {
+    invariant every earlier in numbers[..done] {
+      registered.has(earlier) or lacks_order(series, earlier, order)
+    }
+
     if registered.has(number) { continue }
     invoice = invoices.read(books, series, number) catch Damaged(_) { continue }
     if invoice?.order == order { return number }
   }
 
   none
+}
+
+// The file was read, and it's another order's, or it's gone, or it isn't an invoice.
+spec fn lacks_order(series: Series, number: Number, order: Order) -> Bool {
+  invoices.read(series: series, number: number) failed Damaged(_)
+    or any invoices.read(_, read_series, read_number) returned invoice {
+      read_series == series and read_number == number and invoice?.order != order
+    }
 }
 
 // Reads what has been issued since.

@@ -33,7 +33,8 @@ claim never uses io.File.add except [copies.write]
 
 // There are two kinds of link, and the claims on `issuing.issue` say when each is made.
 claim never uses file_details.make_hard_link_in except [invoices.add, register.add]
-claim never uses invoices.add except [issuing.issue]
+claim never uses invoices.add except [issuing.contend]
+claim never uses issuing.contend except [issuing.issue]
 claim never uses register.add except [ledgers.Ledger.settle]
 claim never uses ledgers.Ledger.settle except [issuing.issue]
 
