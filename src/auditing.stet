@@ -18,9 +18,51 @@ data Gap { first: Int, last: Int }
 pub fn audit(books: io.Folder) -> Audit {
   claim never uses files except [files.read]
 
+  // It only finds no problems if no invoice of any series has been removed or altered.
+  claim if succeeds and result.problems == 0 {
+    last register.list_series returned all_series
+      and every series in all_series { was_whole(series) }
+  }
+
   var findings = Audit {}
-  for series in register.list_series(books) { findings.check_series(books, series) }
+  all_series = register.list_series(books)
+  for done, series in all_series {
+    invariant findings.problems >= 0
+    invariant findings.problems > 0 or every earlier in all_series[..done] { was_whole(earlier) }
+
+    findings.check_series(books, series)
+  }
+
   findings
+}
+
+// Each invoice in the register was read, and is as it was registered. So was every number up to any
+// that the register or the series' folder has.
+spec fn was_whole(series: Series) -> Bool {
+  (any register.list(_, listed) returned records {
+    listed == series and every record in records {
+      was_intact(series, record) and were_read(series, record.number)
+    }
+  })
+    and any invoices.list(_, listed) returned numbers {
+      listed == series and every number in numbers { were_read(series, number) }
+    }
+}
+
+spec fn was_intact(series: Series, record: Record) -> Bool {
+  any invoices.read(_, read_series, number) returned some(invoice) {
+    read_series == series and number == record.number and Entry.of(invoice) == record.entry
+  }
+}
+
+spec fn were_read(series: Series, last: Int) -> Bool {
+  every number in 1..=last { was_read(series, number) }
+}
+
+spec fn was_read(series: Series, number: Int) -> Bool {
+  any invoices.read(_, read_series, read_number) returned some(_) {
+    read_series == series and read_number == number
+  }
 }
 
 pub fn Audit.report(self) -> Text {
@@ -34,21 +76,43 @@ fn Audit.add_problem(edit self, take line: Text) {
 }
 
 fn Audit.check_series(edit self, books: io.Folder, series: Series) {
+  claim @problems >= old @problems
+  claim if succeeds and @problems == old @problems { was_whole(series) }
+
   var registered = Map<Number, List<Record>>()
-  for record in register.list(books, series) {
+  records = register.list(books, series)
+  for done, record in records {
+    invariant every earlier in records[..done] {
+      registered.get(earlier.number) is some(group) and group.has(earlier)
+    }
+
     registered.get_or_insert(record.number, []).push(record)
   }
 
-  last = (registered.keys() + invoices.list(books, series)).max() else return
+  present = invoices.list(books, series)
+  spec numbers = present
+  prove every record in records { (registered.keys() + present).has(record.number) }
+  prove every number in numbers { (registered.keys() + present).has(number) }
+  last = (registered.keys() + present).max() else return
+  prove every number in numbers { number <= last }
+  prove every record in records { record.number <= last }
   @lines.push("{series}: the last number is {last}")
 
   // A listing can miss what's issued while it's made, but this second one has all up to `last`.
   listed = invoices.list(books, series).filter(number => number <= last)
   known = Set.of(registered.keys() + listed + [last]).keys().sorted()
   for gap in gaps(known) { @add_problem(describe_gap(series, gap)) }
+  prove @problems > old @problems or every number in 1..=last { known.has(number) }
 
   var previous_date: Date? = none
-  for number in known {
+  spec problems_before = @problems
+  for done, number in known {
+    invariant @problems >= problems_before
+    invariant @problems > problems_before or every earlier in known[..done] {
+      was_read(series, earlier)
+        and every record in records { record.number != earlier or was_intact(series, record) }
+    }
+
     invoice = @read_intact(books, series, number, registered.get(number) else []) else continue
     path = invoices.path(series, number)
     if previous_date is some(date) and invoice.date < date {
@@ -61,6 +125,12 @@ fn Audit.check_series(edit self, books: io.Folder, series: Series) {
       @add_problem("{path} repeats order {invoice.order} of {first}")
     }
   }
+
+  prove @problems > old @problems or were_read(series, last)
+  prove @problems > old @problems or every record in records { known.has(record.number) }
+  prove @problems > old @problems or every record in records { was_intact(series, record) }
+  prove @problems > old @problems or every record in records { were_read(series, record.number) }
+  prove @problems > old @problems or every number in numbers { were_read(series, number) }
 }
 
 // Returns the invoice if it's as it was issued, and otherwise adds a problem.
@@ -71,6 +141,14 @@ fn Audit.read_intact(
   number: Number,
   records: [Record],
 ) -> Draft? {
+  claim if result is none {
+    @problems > old @problems
+  } else {
+    @problems == old @problems
+      and was_read(series, number)
+      and every record in records { record.number != number or was_intact(series, record) }
+  }
+
   {
     if records.size > 1 { fail Damaged { series, number, problem: :reused } }
     invoice = invoices.read(books, series, number)
@@ -110,8 +188,20 @@ fn describe_gap(series: Series, gap: Gap) -> Text {
 // Returns the runs of numbers that a rising list skips. They're runs, so that one stray file with a
 // huge number doesn't make a huge report.
 fn gaps(known: [Number]) -> List<Gap> {
+  claim if result.is_empty() {
+    every last in known {
+      every number in 1..=last { known.has(number) }
+    }
+  }
+
   var found = List<Gap>(), previous = 0
-  for number in known {
+  for done, number in known {
+    invariant if found.is_empty() {
+      (every below in 1..=previous { known.has(below) }) and every last in known[..done] {
+        every below in 1..=last { known.has(below) }
+      }
+    }
+
     if number - previous > 1 { found.push(Gap { first: previous + 1, last: number - 1 }) }
     previous = number
   }

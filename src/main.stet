@@ -97,6 +97,10 @@ fn issue(books_path: Path, draft_path: Path?) -> u8 {
 }
 
 fn audit(books_path: Path) -> u8 {
+  claim if result == 0 {
+    last auditing.audit returned audited and audited.problems == 0
+  }
+
   books = io.Folder.open_to_read(books_path) catch e { return report(:bad_input, "{e}") }
   findings = auditing.audit(books) catch e { return report(:interrupted, "{e}") }
   io.write_stdout(findings.report()) catch e { return report(:interrupted, "{e}") }
