@@ -36,35 +36,6 @@ pub fn audit(books: io.Folder) -> Audit {
   findings
 }
 
-// Each invoice in the register was read, and is as it was registered. So was every number up to any
-// that the register or the series' folder has.
-spec fn was_whole(series: Series) -> Bool {
-  (any register.list(_, listed) returned records {
-    listed == series and every record in records {
-      was_intact(series, record) and were_read(series, record.number)
-    }
-  })
-    and any invoices.list(_, listed) returned numbers {
-      listed == series and every number in numbers { were_read(series, number) }
-    }
-}
-
-spec fn was_intact(series: Series, record: Record) -> Bool {
-  any invoices.read(_, read_series, number) returned some(invoice) {
-    read_series == series and number == record.number and Entry.of(invoice) == record.entry
-  }
-}
-
-spec fn were_read(series: Series, last: Int) -> Bool {
-  every number in 1..=last { was_read(series, number) }
-}
-
-spec fn was_read(series: Series, number: Int) -> Bool {
-  any invoices.read(_, read_series, read_number) returned some(_) {
-    read_series == series and read_number == number
-  }
-}
-
 pub fn Audit.report(self) -> Text {
   verdict = if @problems == 0 { "no problems" } else { @problems.with_noun("problem", "problems") }
   (@lines + [verdict]).join("\n") + "\n"
@@ -89,12 +60,7 @@ fn Audit.check_series(edit self, books: io.Folder, series: Series) {
     registered.get_or_insert(record.number, []).push(record)
   }
 
-  present = invoices.list(books, series)
-  spec numbers = present
-  prove every record in records { (registered.keys() + present).has(record.number) }
-  prove every number in numbers { (registered.keys() + present).has(number) }
-  last = (registered.keys() + present).max() else return
-  prove every number in numbers { number <= last }
+  last = (registered.keys() + invoices.list(books, series)).max() else return
   prove every record in records { record.number <= last }
   @lines.push("{series}: the last number is {last}")
 
@@ -126,11 +92,10 @@ fn Audit.check_series(edit self, books: io.Folder, series: Series) {
     }
   }
 
+  // With no new problem there was no gap, so the loop read every number, and checked every record.
   prove @problems > old @problems or were_read(series, last)
   prove @problems > old @problems or every record in records { known.has(record.number) }
   prove @problems > old @problems or every record in records { was_intact(series, record) }
-  prove @problems > old @problems or every record in records { were_read(series, record.number) }
-  prove @problems > old @problems or every number in numbers { were_read(series, number) }
 }
 
 // Returns the invoice if it's as it was issued, and otherwise adds a problem.
@@ -195,18 +160,41 @@ fn gaps(known: [Number]) -> List<Gap> {
   }
 
   var found = List<Gap>(), previous = 0
-  for done, number in known {
-    invariant if found.is_empty() {
-      (every below in 1..=previous { known.has(below) }) and every last in known[..done] {
-        every below in 1..=last { known.has(below) }
-      }
-    }
-
+  for number in known {
     if number - previous > 1 { found.push(Gap { first: previous + 1, last: number - 1 }) }
     previous = number
   }
 
   found
+}
+
+// Each invoice in the register was read, and is as it was registered. So was every number up to any
+// that the register or the series' folder has.
+spec fn was_whole(series: Series) -> Bool {
+  (any register.list(_, listed) returned records {
+    listed == series and every record in records {
+      was_intact(series, record) and were_read(series, record.number)
+    }
+  })
+    and any invoices.list(_, listed) returned numbers {
+      listed == series and every number in numbers { were_read(series, number) }
+    }
+}
+
+spec fn was_intact(series: Series, record: Record) -> Bool {
+  any invoices.read(_, read_series, number) returned some(invoice) {
+    read_series == series and number == record.number and Entry.of(invoice) == record.entry
+  }
+}
+
+spec fn were_read(series: Series, last: Int) -> Bool {
+  every number in 1..=last { was_read(series, number) }
+}
+
+spec fn was_read(series: Series, number: Int) -> Bool {
+  any invoices.read(_, read_series, read_number) returned some(_) {
+    read_series == series and read_number == number
+  }
 }
 
 test "the gaps hold just the numbers that are absent below the last" (is_present: List<Bool>) {

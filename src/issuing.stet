@@ -16,28 +16,20 @@ pub type Refusal = conflict(series: Series, number: Number) | backdated(latest: 
 
 // Returns the draft's number, once its invoice is safely on the disk.
 pub fn issue(books: io.Folder, draft: Draft) -> Number {
-  claim if succeeds {
-    ledgers.Ledger.confirm(number: result, draft: draft) returned _
-  }
-
-  // The rules found the draft under that number, and then the register was synced. By then it had
-  // a link to that invoice and to every other one that the rules were asked about.
-  claim if succeeds {
-    last numbering.judge returned :repeat(result)
-      and after numbering.judge returned _ { register.sync(series: draft.series) returned _ }
-  }
-
-  claim before register.sync(_, series) {
-    last numbering.judge(issued, _) returned _
-      and every at, entry in issued { ledgers.was_registered(series, at + 1, entry) }
-  }
-
   // The rules are only asked about this draft, and about all that has been found in its series.
   claim before numbering.judge(issued, judged) {
     judged == Entry.of(draft)
       and ledgers.were_found(draft.series, issued)
       and last ledgers.load(_, draft.series) returned loaded
       and issued.starts_with(loaded.entries)
+  }
+
+  // The other series are searched for this draft's order, and no other's.
+  claim before contend(_, _, contender, _) { contender == draft }
+
+  // It only syncs and registers invoices that have been found, each under its own number.
+  claim before ledgers.Ledger.settle(ledger, _) {
+    ledger.series == draft.series and ledgers.were_found(draft.series, ledger.entries)
   }
 
   // It only links a finished copy of this draft, under the number that the rules have just given.
@@ -47,9 +39,6 @@ pub fn issue(books: io.Folder, draft: Draft) -> Number {
       and copies.is_copy_of(draft, copies.path(private_copy.name))
   }
 
-  // The other series are searched for this draft's order, and no other's.
-  claim before contend(_, _, contender, _) { contender == draft }
-
   // By then the series' folder is on the disk, and so are all the invoices before that number.
   claim before invoices.add(_, series, number, _) {
     io.Folder.make_folders(path: series, durable: true) returned _
@@ -57,9 +46,20 @@ pub fn issue(books: io.Folder, draft: Draft) -> Number {
       and settled.entries.size == number - 1
   }
 
-  // It only syncs and registers invoices that have been found, each under its own number.
-  claim before ledgers.Ledger.settle(ledger, _) {
-    ledger.series == draft.series and ledgers.were_found(draft.series, ledger.entries)
+  // When the register is synced, it has every invoice that the rules were last asked about.
+  claim before register.sync(_, series) {
+    last numbering.judge(issued, _) returned _
+      and every at, entry in issued { ledgers.was_registered(series, at + 1, entry) }
+  }
+
+  // The rules found the draft under the number that's returned, and then the register was synced.
+  claim if succeeds {
+    last numbering.judge returned :repeat(result)
+      and after numbering.judge returned _ { register.sync(series: draft.series) returned _ }
+  }
+
+  claim if succeeds {
+    ledgers.Ledger.confirm(number: result, draft: draft) returned _
   }
 
   entry = Entry.of(draft)

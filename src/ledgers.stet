@@ -13,48 +13,6 @@ pub type Ledger {
 }
   claim every record in @unregistered { @entries.get(record.number - 1) == record.entry }
 
-// Each entry came from the disk, from under its own number in this series.
-pub spec fn were_found(series: Series, entries: [Entry]) -> Bool {
-  every at, entry in entries { was_found(series, at + 1, entry) }
-}
-
-spec fn was_found(series: Series, number: Int, entry: Entry) -> Bool {
-  was_listed(series, number, entry) or was_read(series, number, entry)
-}
-
-pub spec fn was_registered(series: Series, number: Int, entry: Entry) -> Bool {
-  was_listed(series, number, entry) or any register.add(_, added_to, records) returned _ {
-    added_to == series and has_record(records, number, entry)
-  }
-}
-
-// The ledger goes on from `earlier`, and has forgotten no invoice that it has yet to register.
-pub spec fn Ledger.follows(self, earlier: Ledger) -> Bool {
-  @series == earlier.series
-    and @entries.starts_with(earlier.entries)
-    and every at, entry in @entries {
-      was_registered(@series, at + 1, entry)
-        or has_record(@unregistered, at + 1, entry)
-        or (at < earlier.entries.size and not has_record(earlier.unregistered, at + 1, entry))
-    }
-}
-
-spec fn has_record(records: [Record], number: Int, entry: Entry) -> Bool {
-  any record in records { record.number == number and record.entry == entry }
-}
-
-spec fn was_listed(series: Series, number: Int, entry: Entry) -> Bool {
-  any register.list(_, listed) returned records {
-    listed == series and has_record(records, number, entry)
-  }
-}
-
-spec fn was_read(series: Series, number: Int, entry: Entry) -> Bool {
-  any invoices.read(_, read_series, read_number) returned some(invoice) {
-    read_series == series and read_number == number and Entry.of(invoice) == entry
-  }
-}
-
 // Fails with Damaged unless the series runs from 1 to the highest number that it has ever had.
 pub fn load(books: io.Folder, series: Series) -> Ledger {
   claim if succeeds {
@@ -94,8 +52,9 @@ pub fn load(books: io.Folder, series: Series) -> Ledger {
   var ledger = Ledger { series }
   for number in 1..=last {
     invariant ledger.series == series and ledger.entries.size == number - 1
-    invariant were_found(series, ledger.entries)
-    invariant ledger.follows(Ledger { series })
+
+    // Each entry so far is from the register, or else was read and is due to be registered.
+    invariant were_found(series, ledger.entries) and ledger.follows(Ledger { series })
 
     if listed.has(number) and registered.get(number) is some(entry) {
       ledger.entries.push(entry)
@@ -225,5 +184,47 @@ pub fn Ledger.confirm(edit self, books: io.Folder, number: Number, draft: Draft)
     else fail Damaged { series: @series, number, problem: :missing }
   if invoice.contents != draft.contents {
     fail Damaged { series: @series, number, problem: :altered }
+  }
+}
+
+// Each entry came from the disk, from under its own number in this series.
+pub spec fn were_found(series: Series, entries: [Entry]) -> Bool {
+  every at, entry in entries { was_found(series, at + 1, entry) }
+}
+
+spec fn was_found(series: Series, number: Int, entry: Entry) -> Bool {
+  was_listed(series, number, entry) or was_read(series, number, entry)
+}
+
+pub spec fn was_registered(series: Series, number: Int, entry: Entry) -> Bool {
+  was_listed(series, number, entry) or any register.add(_, added_to, records) returned _ {
+    added_to == series and has_record(records, number, entry)
+  }
+}
+
+// The ledger goes on from `earlier`, and has forgotten no invoice that it has yet to register.
+pub spec fn Ledger.follows(self, earlier: Ledger) -> Bool {
+  @series == earlier.series
+    and @entries.starts_with(earlier.entries)
+    and every at, entry in @entries {
+      was_registered(@series, at + 1, entry)
+        or has_record(@unregistered, at + 1, entry)
+        or (at < earlier.entries.size and not has_record(earlier.unregistered, at + 1, entry))
+    }
+}
+
+spec fn has_record(records: [Record], number: Int, entry: Entry) -> Bool {
+  any record in records { record.number == number and record.entry == entry }
+}
+
+spec fn was_listed(series: Series, number: Int, entry: Entry) -> Bool {
+  any register.list(_, listed) returned records {
+    listed == series and has_record(records, number, entry)
+  }
+}
+
+spec fn was_read(series: Series, number: Int, entry: Entry) -> Bool {
+  any invoices.read(_, read_series, read_number) returned some(invoice) {
+    read_series == series and read_number == number and Entry.of(invoice) == entry
   }
 }
