@@ -120,6 +120,48 @@ test "an invoice that can't be read doesn't end the audit" {
   })
 }
 
+test "a removed invoice is still named if its copy is ruined or can't be read" {
+  (mode, remark) = each(
+    (0o644, "  it was dated 2027-01-31, and its copy has been altered\n"),
+    (0, "  its copy can't be read: "),
+  )
+
+  with_four_invoices(() => {
+    spare = spare_of(4)
+    by_hand(books => {
+      books.remove("FT/000004.json")
+      file_details.set_metadata(books, spare, mode: 0o644)
+      books.open_to_write(spare).resize(10)
+      file_details.set_metadata(books, spare, mode: mode)
+    })
+
+    report = audit()
+    expect report.exit_code == 4 and report.stdout.contains("FT/000004.json is missing\n{remark}")
+  })
+}
+
+test "a register that can't be listed isn't taken for an empty one" {
+  folder = each(".register", ".register/FT")
+  is_link = each(false, true)
+  with_four_invoices(() => {
+    by_hand(books => {
+      books.remove("FT/000004.json")
+      if is_link {
+        books.rename(folder, "{folder}.moved")
+        file_details.make_symlink_below(books, folder, "{folder.cut('/').1 else folder}.moved")
+      } else {
+        file_details.set_metadata(books, folder, mode: 0)
+      }
+    })
+
+    for result in [audit(), submit(draft("e")), submit(draft("d", series: "NC"))] {
+      expect result.exit_code == 3 and result.stdout == ""
+    }
+
+    expect names_in("FT").size == 3 and names_in("NC").is_empty()
+  })
+}
+
 test "a number that was taken twice is reported with both of its orders" {
   with_four_invoices(() => {
     // Order e takes number 4 as if it had loaded the series before d was issued and removed.

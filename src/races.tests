@@ -90,6 +90,20 @@ test "whatever fails under racing writers, there's no hole and no printed number
   })
 }
 
+test "whatever fails under two versions of an order, one is issued and the other uses no number" {
+  set_time_limit(120s)
+  texts: List<Text> = [draft("a"), draft("b"), draft("a", cents: 999)]
+  with_books(() => {
+    results = simulate(() => submit_together(texts))
+    power_loss()
+    retries = submit_together(texts)
+    expect retries.map(retry => retry.exit_code) is [0, 0, 1] | [1, 0, 0]
+    expect issued().size == 2
+    expect_promises_kept(texts, results)
+    expect_promises_kept(texts, retries)
+  })
+}
+
 test "whatever fails, the audit names a removed invoice whose number was printed" {
   set_time_limit(120s)
   texts: List<Text> = [draft("a"), draft("b"), draft("b")]
