@@ -1,8 +1,10 @@
 // One command at a time, as a billing script sees it.
 import file_details
+import io
 import unix { FileControl }
 import server/scenarios {
-  CommandResult, remove_file, run_command, set_disk_fault, start_command, write_file,
+  CommandResult, main_host, power_loss, remove_file, run_command, set_disk_fault, start_command,
+  write_file,
 }
 import ./office { audit, by_hand, draft, failed, issued, names_in, printed, submit, with_books }
 
@@ -50,6 +52,19 @@ test "a bad draft or a mistyped folder changes nothing" {
     expect run_command("issue boks -", input: draft("a"))
       == failed(2, `"boks": no such file or folder`)
     expect names_in("").is_empty()
+  })
+}
+
+test "a printed number outlasts a power cut, even in a folder that was only just made" {
+  with_books(() => {
+    main_host().run_function(() => {
+      io.remove("books")
+      io.make_folders("books", durable: false)
+    })
+
+    expect submit(draft("a")) == printed(1)
+    power_loss()
+    expect issued() == [draft("a")]
   })
 }
 
