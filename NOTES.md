@@ -39,6 +39,8 @@
   was already running and links after the newcomer exits with 4 too. If its invoice repeats an order
   or is backdated, the audit says so once the first is back.
 - A register that's lost is rebuilt by each series' next writer, from the invoices that it finds.
-- Files that aren't named like an invoice are ignored, by the audit too.
+- Files that aren't named like an invoice are ignored, by the audit too, and so are stray files in
+  the register. But if part of the register can't be listed, or is a symbolic link, the audit and
+  every new order fail with 3.
 - A folder or a symbolic link in an invoice's place counts as damage, as does a series' folder that
   has been replaced by a link.

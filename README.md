@@ -67,18 +67,41 @@ never made. The second can only be so of a number that hasn't been printed.
   original one, however many have followed. They refuse just a reference with other contents, or a
   date before the latest. So no order repeats in that series, and no date goes backward. References
   and contents are compared by 128 bits of their SHA-256.
-- A writer only tries to issue its copy under the number that the rules have just given its draft.
+- A writer asks those rules about its own draft and its own series. They see every invoice up to the
+  highest number that the folder or the register listed, each as it was found under its number.
+- It only issues a copy that it has filled with the draft's bytes and synced, and only under the
+  number that the rules have just given. Before that link:
+  - the series' folder has been synced since every earlier invoice was found.
+  - with its copy in place, it has removed the listed copies of that order for other series, and has
+    then searched each other series for the order, and not found it.
+- The only other link that the program makes is in the register. It's to an invoice whose folder has
+  been synced, or to a copy of one, under the name that belongs to what was found at that number.
+- Before a number is printed, the series' folder has been synced, that invoice and all before it
+  have been linked into the register or found there, and then the register has been synced.
+- The audit only exits with 0 if, in each series, it has read an invoice for every number up to the
+  highest that was listed, and each that's in the register is as it was registered.
 - The program never renames a file, and writes only while it makes a copy. Outside `.pending/` it
   removes nothing, and adds only folders and hard links. The audit only reads.
 
-**Checked on every call,** with a proof that no number is printed otherwise: the series' folder has
-been synced, and the invoice under that number has been read back with exactly the draft's bytes.
+**Checked on every call,** with a proof that no number is printed otherwise: the invoice under that
+number has been read back with exactly the draft's bytes, and the register shows no other invoice
+than the rules saw under that number or an earlier one.
+
+**Where the proofs stop.** Apart from the first, they're about the steps that one run takes, and
+their order. They don't model the disk or the other writers, so they trust the kernel to give a name
+to one link only, and to keep what was synced. And a writer or an audit that always failed would
+satisfy them.
 
 **Only tested**
-- Reading and hashing a draft, and finding a series' invoices on the disk.
-- That races, kills, power cuts and a failing disk leave no hole, duplicate or partial invoice, and
-  that an order stays out of a second series. The tests simulate those faults, and the scripts in
-  test/ race and kill real processes, and check the order of the syncs and links.
-- Clearing leftover copies, and what the audit reports.
+- That those steps add up to the promises: races, kills, power cuts and a failing disk leave no hole,
+  duplicate, partial invoice or backward date, a refusal uses no number, and an order stays out of a
+  second series. The tests simulate those faults under up to three writers, whose drafts share or
+  differ in order, contents, date and series. The scripts in test/ race and kill real processes, and
+  check the order of the syncs and links.
+- That a valid draft is issued, that a sound folder passes the audit, and what the audit's report
+  says. Generated histories of drafts, refusals, removals and repairs over three series are compared
+  with a plain model after every step.
+- Reading and hashing a draft, listing the series and their files, and how those files are named.
+- Clearing leftover copies.
 
 Sharing a folder between users is only tested by simulating a link that's denied.
