@@ -93,11 +93,11 @@ to one link only, and to keep what was synced. And a writer or an audit that alw
 satisfy them.
 
 **Only tested**
-- That those steps add up to the promises: races, kills, power cuts and a failing disk leave no hole,
-  duplicate, partial invoice or backward date, a refusal uses no number, and an order stays out of a
-  second series. The tests simulate those faults under up to three writers, whose drafts share or
-  differ in order, contents, date and series. The scripts in test/ race and kill real processes, and
-  check the order of the syncs and links.
+- That those steps add up to the promises: races, kills, power cuts and a failing disk leave no
+  hole, duplicate, partial invoice or backward date, a refusal uses no number, and an order stays
+  out of a second series. The tests simulate those faults under up to three writers, whose drafts
+  share or differ in order, contents, date and series. The scripts in test/ race and kill real
+  processes, and check the order of the syncs and links.
 - That a valid draft is issued, that a sound folder passes the audit, and what the audit's report
   says. Generated histories of drafts, refusals, removals and repairs over three series are compared
   with a plain model after every step.

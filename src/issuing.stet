@@ -46,6 +46,11 @@ pub fn issue(books: io.Folder, draft: Draft) -> Number {
       and settled.entries.size == number - 1
   }
 
+  // The last checks are made against what the rules saw.
+  claim before ledgers.Ledger.confirm(ledger, _, _, _) {
+    last numbering.judge(issued, _) returned _ and ledger.entries == issued
+  }
+
   // When the register is synced, it has every invoice that the rules were last asked about.
   claim before register.sync(_, series) {
     last numbering.judge(issued, _) returned _
