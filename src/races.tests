@@ -235,6 +235,25 @@ test "a retry finishes a killed writer's work, so its number outlasts a power cu
   })
 }
 
+test "the invoice behind a refusal outlasts a power cut, even if its writer was killed" {
+  operation = each(1..=operations)
+  rival = each(draft("a", cents: 999), draft("a", series: "NC"), draft("b", "2027-01-30"))
+  with_books(() => {
+    (_, kill) = sim.pause_at_file_operation(
+      operation,
+      1m,
+      () => submit(draft("a")),
+      writer => sim.kill(writer),
+    )
+
+    if operation == operations { expect kill is none }
+    was_linked = not issued().is_empty()
+    expect submit(rival).exit_code == if was_linked { 1 } else { 0 }
+    power_loss()
+    if was_linked { expect issued() == [draft("a")] }
+  })
+}
+
 test "a writer whose copy is removed at any moment still issues it, once" {
   operation = each(1..=operations)
   with_books(() => {
