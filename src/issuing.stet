@@ -67,6 +67,19 @@ pub fn issue(books: io.Folder, draft: Draft) -> Number {
     ledgers.Ledger.confirm(number: result, draft: draft) returned _
   }
 
+  // A refusal is the rules' own, or else names this order's invoice in another series. Either way,
+  // the invoice behind it is on the disk.
+  claim if fails Refusal.backdated(latest) {
+    last numbering.judge returned :backdated(latest) and was_synced_since_judged(draft.series)
+  }
+
+  claim if fails Refusal.conflict(series, number) {
+    ledgers.find_order(series: series, order: draft.order) returned some(number)
+      or (series == draft.series
+        and last numbering.judge returned :conflict(number)
+        and was_synced_since_judged(series))
+  }
+
   entry = Entry.of(draft)
   copies.clear_leftovers(books)
   var longest_pause_ms = 10
@@ -96,6 +109,10 @@ pub fn issue(books: io.Folder, draft: Draft) -> Number {
     _ = tasks.sleep(1ms * Random.below(longest_pause_ms))
     longest_pause_ms = min(2 * longest_pause_ms, pause_limit_ms)
   }
+}
+
+spec fn was_synced_since_judged(series: Series) -> Bool {
+  after numbering.judge returned _ { io.Folder.sync(path: series) returned _ }
 }
 
 // Goes on until the ledger has the draft or rules it out, or else until the copy is removed.

@@ -79,6 +79,16 @@ pub fn find_order(books: io.Folder, series: Series, order: Order) -> Number? {
       }
   }
 
+  // What it finds is that order's invoice, and is on the disk. A registered one always is.
+  claim if succeeds and result is some(number) {
+    (last register.list(_, series) returned records and any record in records {
+      record.number == number and record.entry.order == numbering.fingerprint(order)
+    })
+      or (last invoices.read(_, series, number) returned some(invoice)
+        and invoice.order == order
+        and after invoices.read returned _ { io.Folder.sync(path: series) returned _ })
+  }
+
   wanted = numbering.fingerprint(order)
   var registered = Set<Number>()
   records = register.list(books, series)
