@@ -95,7 +95,11 @@ pub fn issue(books: io.Folder, draft: Draft) -> Number {
       )
     }
 
-    match numbering.judge(ledger.entries, entry) {
+    verdict = numbering.judge(ledger.entries, entry)
+
+    // A refusal rests on an invoice whose writer may have been killed before syncing it.
+    if verdict is :conflict(_) | :backdated(_) { books.sync(draft.series) }
+    match verdict {
       :repeat(number) => {
         ledger.confirm(books, number, draft)
         return number

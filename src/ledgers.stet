@@ -108,7 +108,10 @@ pub fn find_order(books: io.Folder, series: Series, order: Order) -> Number? {
 
     if registered.has(number) { continue }
     invoice = invoices.read(books, series, number) catch Damaged(_) { continue }
-    if invoice?.order == order { return number }
+    if invoice?.order == order {
+      books.sync(series)  // Its writer may have been killed before doing so.
+      return number
+    }
   }
 
   none
