@@ -169,6 +169,17 @@ test "a stray file in the register stops neither a writer nor the audit" {
   })
 }
 
+test "a stray file where a new series' register belongs uses up no number" {
+  with_books(() => {
+    write_file("books/.register/FT", "")
+    expect submit(draft("a")).stdout == ""
+    expect issued().is_empty()
+
+    by_hand(books => books.remove(".register/FT"))
+    expect submit(draft("b")) == printed(1)
+  })
+}
+
 test "an old series that's moved away behind a link holds nobody up, and keeps its orders" {
   with_books(() => {
     expect submit(draft("a")) == printed(1)
