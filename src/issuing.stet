@@ -46,6 +46,11 @@ pub fn issue(books: io.Folder, draft: Draft) -> Number {
       and settled.entries.size == number - 1
   }
 
+  // The series has a place in the register too, without which its number could never be printed.
+  claim before invoices.add(_, series, _, _) {
+    io.Folder.make_folders(path: ".register/{series}") returned _
+  }
+
   // The last checks are made against what the rules saw.
   claim before ledgers.Ledger.confirm(ledger, _, _, _) {
     last numbering.judge(issued, _) returned _ and ledger.entries == issued
