@@ -136,6 +136,7 @@ fn contend(books: io.Folder, edit ledger: Ledger, draft: Draft, private_copy: Pr
   entry = Entry.of(draft)
   refuse_if_in_another_series(books, draft)
   books.make_folders(draft.series)
+  register.make_room(books, draft.series)
   while numbering.judge(ledger.entries, entry) is :next(number) {
     invariant ledger.follows(old ledger)
 

@@ -55,6 +55,11 @@ pub fn list(books: io.Folder, series: Series) -> List<Record> {
   names.filter_map(name => record_in(name))
 }
 
+// Fails if something is in the way of the series' register. It's `add` that syncs the folders.
+pub fn make_room(books: io.Folder, series: Series) {
+  books.make_folders(folder(series), durable: false)
+}
+
 // The invoices have to be on the disk already, or a power cut could make one look removed.
 pub fn add(books: io.Folder, series: Series, records: [Record]) {
   // Each link has a record's name, and is to that record's invoice or to a copy of it.
