@@ -180,6 +180,53 @@ test "a stray file where a new series' register belongs uses up no number" {
   })
 }
 
+test "a file or a link in a folder's place isn't taken for a failure that a retry would mend" {
+  place = each("FT", ".pending", ".register", ".register/FT")
+  is_link = each(false, true)
+  with_books(() => {
+    by_hand(books => {
+      if place == ".register/FT" { books.make_folders(".register") }
+      if is_link {
+        file_details.make_symlink_below(books, place, "elsewhere")
+      } else {
+        books.save(place, "")
+      }
+    })
+
+    reason = if is_link {
+      "it's a symbolic link, which isn't followed"
+    } else {
+      "it isn't a folder"
+    }
+
+    expect submit(draft("a")) == failed(4, "\"books/{place}\": {reason}; move it out of the way")
+
+    by_hand(books => books.remove(place))
+    expect submit(draft("b")) == printed(1)
+  })
+}
+
+test "a disk that fails isn't blamed on the draft or on the folder's name" {
+  call = each(0..150)
+  with_books(() => {
+    write_file("first.json", draft("a"))
+    main_host().edit_disk(disk => disk.failing_calls = [call])
+    result = run_command("issue books first.json")
+    if call == 149 { expect result == printed(1) }
+    expect result.exit_code == if result.stdout == "1\n" { 0 } else { 3 }
+  })
+}
+
+test "nor does an audit blame the folder's name for it" {
+  call = each(0..20)
+  with_books(() => {
+    main_host().edit_disk(disk => disk.failing_calls = [call])
+    result = audit()
+    if call == 19 { expect result.exit_code == 0 }
+    expect result.exit_code == if result.stdout == "no problems\n" { 0 } else { 3 }
+  })
+}
+
 test "an old series that's moved away behind a link holds nobody up, and keeps its orders" {
   with_books(() => {
     expect submit(draft("a")) == printed(1)
