@@ -40,7 +40,10 @@
   or is backdated, the audit says so once the first is back.
 - A register that's lost is rebuilt by each series' next writer, from the invoices that it finds.
 - Files that aren't named like an invoice are ignored, by the audit too, and so are stray files in
-  the register. But if part of the register can't be listed, or is a symbolic link, the audit and
-  every new order fail with 3.
+  the register. But one that's in the place of a folder that a writer needs stops it with 4, before
+  a number is used.
+- If part of the register or a series' folder can't be listed, the audit and every new order fail
+  with 3. A symbolic link in place of a register's folder stops them too: the audit with 3, and a
+  writer with 4.
 - A folder or a symbolic link in an invoice's place counts as damage, as does a series' folder that
   has been replaced by a link.

@@ -29,7 +29,7 @@ is in the file's name. **A retry has to send the same bytes.**
 | 1 | Refused: the reference has other contents, or the date is before the series' latest |
 | 2 | The command line, the draft or the folder's name is wrong |
 | 3 | A file operation failed. As after a kill, the draft may have been issued, so submit it again |
-| 4 | Someone has removed or changed an invoice |
+| 4 | An invoice was removed or changed, or the audit can't read one, or a file or link is in a folder's place |
 
 The folder needs a local disk with hard links. For several users to share it, make it group-writable
 and setgid, but not sticky, and use umask 002.

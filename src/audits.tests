@@ -154,8 +154,10 @@ test "a register that can't be listed isn't taken for an empty one" {
       }
     })
 
-    for result in [audit(), submit(draft("e")), submit(draft("d", series: "NC"))] {
-      expect result.exit_code == 3 and result.stdout == ""
+    report = audit()
+    expect report.exit_code == 3 and report.stdout == ""
+    for result in [submit(draft("e")), submit(draft("d", series: "NC"))] {
+      expect result.exit_code == (if is_link { 4 } else { 3 }) and result.stdout == ""
     }
 
     expect names_in("FT").size == 3 and names_in("NC").is_empty()

@@ -73,11 +73,12 @@ fn issue(books_path: Path, draft_path: Path?) -> u8 {
   claim never uses Stdout except [io.write_stdout]
 
   draft = drafts.parse(io.reader_or_stdin(draft_path).read_all()) catch e {
-    return report(:bad_input, "can't read the draft: {e}")
+    failure = if e is io.Error(cause) { failure_to_open(cause) } else { :bad_input }
+    return report(failure, "can't read the draft: {e}")
   }
 
   // The folder is never made here, or a slip in its name would start every series again from 1.
-  books = io.Folder.open_to_edit(books_path) catch e { return report(:bad_input, "{e}") }
+  books = io.Folder.open_to_edit(books_path) catch e { return report(failure_to_open(e), "{e}") }
   number = {
     io.sync_parent(books_path)
     issuing.issue(books, draft)
@@ -85,6 +86,8 @@ fn issue(books_path: Path, draft_path: Path?) -> u8 {
     return match e {
       Refusal(refusal) => report(:refused, "refused: {explain(refusal, draft)}")
       Damaged(damage) => report(:damaged, "{damage.message()}; audit the folder")
+      io.Error(cause) if cause.reason is :not_folder | :link =>
+        report(:damaged, "{cause}; move it out of the way")
       io.Error(cause) => report(:interrupted, "{cause}; submit the same draft again")
     }
   }
@@ -101,10 +104,18 @@ fn audit(books_path: Path) -> u8 {
     last auditing.audit returned audited and audited.problems == 0
   }
 
-  books = io.Folder.open_to_read(books_path) catch e { return report(:bad_input, "{e}") }
+  books = io.Folder.open_to_read(books_path) catch e { return report(failure_to_open(e), "{e}") }
   findings = auditing.audit(books) catch e { return report(:interrupted, "{e}") }
   io.write_stdout(findings.report()) catch e { return report(:interrupted, "{e}") }
   if findings.problems == 0 { 0 } else { Failure.damaged.code }
+}
+
+// Tells a mistake on the command line from a failure of the machine, after which a retry may work.
+fn failure_to_open(cause: io.Error) -> Failure {
+  match cause.reason {
+    :missing | :denied | :invalid | :not_folder | :is_folder | :not_file | :link => :bad_input
+    else => :interrupted
+  }
 }
 
 fn explain(refusal: Refusal, draft: Draft) -> Text {
