@@ -68,6 +68,21 @@ test "a printed number outlasts a power cut, even in a folder that was only just
   })
 }
 
+test "a new folder outlasts a power cut when it's named through a link, too" {
+  with_books(() => {
+    main_host().run_function(() => {
+      io.make_folders("years")
+      file_details.make_symlink("years/2027", "current")
+      io.sync(".")
+      io.make_folders("years/2027", durable: false)
+    })
+
+    expect run_command("issue current -", input: draft("a")) == printed(1)
+    power_loss()
+    expect run_command("issue current -", input: draft("b")) == printed(2)
+  })
+}
+
 test "a hole that someone made isn't filled with another order" {
   with_books(() => {
     for order in ["a", "b"] { expect submit(draft(order)).exit_code == 0 }

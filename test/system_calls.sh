@@ -36,6 +36,24 @@ sync register
 print
 END
 
+# However the folder is named, it's the one that really holds it that's synced.
+mkdir -p years/2027/below
+ln -s years/2027 current
+top=$(pwd -P)
+while read -r from name; do
+  (cd "$from" && strace -y -o "$top/calls" -e trace=fsync "$PROGRAM" issue "$name" "$top/a.json")
+  grep -qF "<$top/years>" calls || { echo "years isn't synced for $name from $from"; exit 1; }
+done <<END
+. years/2027
+. years/2027/
+. years/2027/.
+. years/2027/below/..
+. current
+. current/
+years/2027 .
+years/2027/below ..
+END
+
 for call in openat2 flock pwrite64 fsync linkat unlinkat write; do
   nth=1
   while :; do
