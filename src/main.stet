@@ -80,7 +80,7 @@ fn issue(books_path: Path, draft_path: Path?) -> u8 {
   // The folder is never made here, or a slip in its name would start every series again from 1.
   books = io.Folder.open_to_edit(books_path) catch e { return report(failure_to_open(e), "{e}") }
   number = {
-    io.sync_parent(books_path)
+    sync_name(books_path)
     issuing.issue(books, draft)
   } catch e {
     return match e {
@@ -108,6 +108,18 @@ fn audit(books_path: Path) -> u8 {
   findings = auditing.audit(books) catch e { return report(:interrupted, "{e}") }
   io.write_stdout(findings.report()) catch e { return report(:interrupted, "{e}") }
   if findings.problems == 0 { 0 } else { Failure.damaged.code }
+}
+
+// The folder may have just been made. Its path may be a link, or end in a dot, so this syncs the
+// name that it really has too, unless the system can't say, as when /proc isn't mounted.
+fn sync_name(books_path: Path) {
+  io.sync_parent(books_path)
+  real_path = io.real_path(books_path) catch e {
+    if e.reason is :missing | :unsupported | :denied { return }
+    fail e
+  }
+
+  io.sync_parent(system.any_path(real_path))
 }
 
 // Tells a mistake on the command line from a failure of the machine, after which a retry may work.

@@ -54,6 +54,10 @@ years/2027 .
 years/2027/below ..
 END
 
+# A plain name still works where its real path can't be found out.
+strace -o /dev/null -e inject=readlinkat:error=ENOENT "$PROGRAM" issue years/2027 b.json > number
+[ "$(cat number)" = 2 ]
+
 for call in openat2 flock pwrite64 fsync linkat unlinkat write; do
   nth=1
   while :; do
