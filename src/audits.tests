@@ -164,6 +164,33 @@ test "a register that can't be listed isn't taken for an empty one" {
   })
 }
 
+test "a series that's behind a link is never passed over in silence" {
+  lost = each("nothing", ".register", ".register/FT")
+  with_books(() => {
+    expect submit(draft("a")) == printed(1)
+    spare = spare_of(1)
+    by_hand(books => {
+      books.rename("FT", ".archive")
+      file_details.make_symlink_below(books, "FT", ".archive")
+      books.remove_tree(lost)
+    })
+
+    if lost == "nothing" {
+      expect audit() == damage_report([
+        "FT: the last number is 1",
+        "FT/000001.json isn't a plain file in its series' folder",
+        "  order a of 2027-01-31 is kept as {spare}",
+        "1 problem",
+      ])
+    } else {
+      // Nothing shows that it was a series, and not a shortcut to something else.
+      expect audit() == CommandResult {
+        stdout: "FT is a symbolic link, so any invoices behind it weren't checked\nno problems\n",
+      }
+    }
+  })
+}
+
 test "a number that was taken twice is reported with both of its orders" {
   with_four_invoices(() => {
     // Order e takes number 4 as if it had loaded the series before d was issued and removed.
