@@ -46,4 +46,5 @@
   with 3. A symbolic link in place of a register's folder stops them too: the audit with 3, and a
   writer with 4.
 - A folder or a symbolic link in an invoice's place counts as damage, as does a series' folder that
-  has been replaced by a link.
+  has been replaced by a link. If that series has no register, the audit only mentions the link, and
+  other series don't see its orders.

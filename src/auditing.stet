@@ -60,7 +60,15 @@ fn Audit.check_series(edit self, books: io.Folder, series: Series) {
     registered.get_or_insert(record.number, []).push(record)
   }
 
-  last = (registered.keys() + invoices.list(books, series)).max() else return
+  last = (registered.keys() + invoices.list(books, series)).max() else {
+    // It may be an innocent shortcut, so it doesn't count as a problem.
+    if books.stat(series)?.kind is some(:link) {
+      @lines.push("{series} is a symbolic link, so any invoices behind it weren't checked")
+    }
+
+    return
+  }
+
   prove every record in records { record.number <= last }
   @lines.push("{series}: the last number is {last}")
 

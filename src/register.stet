@@ -36,10 +36,11 @@ fn record_in(name: Str) -> Record? {
   }
 }
 
-// Returns every series that has a folder, or that has had one.
+// Returns every series that has a folder, or a link in its place, or that has had one.
 pub fn list_series(books: io.Folder) -> List<Series> {
   registered = books.list_names(top) catch io.Error { reason: :missing, .. } { [] }
-  present = books.list().filter(entry => entry.stat.kind is :folder).map(entry => entry.name)
+  present =
+    books.list().filter(entry => entry.stat.kind is :folder | :link).map(entry => entry.name)
   var names = (registered + present).sorted()
   names.dedup()
   names.filter_map(name => Series.of(name))
