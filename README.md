@@ -104,4 +104,5 @@ satisfy them.
 - Reading and hashing a draft, listing the series and their files, and how those files are named.
 - Clearing leftover copies.
 
-Sharing a folder between users is only tested by simulating a link that's denied.
+Of sharing a folder between users, only registering another user's invoice is tested: in a
+simulation, and against the real kernel if the scripts are run as root.
