@@ -9,6 +9,20 @@
 - **Should a date far in the future be refused?** The spec gives no limit, so it isn't. But one
   draft dated 2072 in place of 2027 closes its series until then, and billing has to move to a new
   series.
+- **Should a folder have to be set up by a command?** Any folder that exists is accepted. So `issue`
+  on books/FT2027, or on an empty mount point, starts the series again from 1, and `audit` there
+  says "no problems". A marker file would stop that, but existing folders would each need one.
+- **Should the audit fail if the register is lost, or a link may hide a series?** It exits with 0,
+  since a killed writer leaves an invoice unregistered too, and a link may be just a shortcut. But
+  until the register is rebuilt, the latest invoice can be removed unnoticed and its number given
+  out again, and an order behind such a link can be billed again in another series.
+- **Should invisible characters in a reference be refused?** They aren't, so `PO-1` with a
+  byte-order mark or a zero-width space is another order, and is billed too. And half a surrogate
+  pair reads as U+FFFD, so references that differ only there are taken for one, and the second is
+  refused. A stricter rule would have to spare the invoices that are already issued.
+- **Is it enough to detect a removal during a race?** A writer can link into the place of an invoice
+  that has just been removed, and the series then needs mending by hand (see below). To prevent
+  that, the link in the register would have to be the moment of issue.
 
 ## Rules that must always hold
 1. The numbers in a series run 1, 2, 3 with no holes, and each has one complete invoice, whenever a
@@ -21,9 +35,10 @@
 5. Dates never go backward in a series. A draft that's dated before the latest invoice is refused,
    and uses up no number.
 6. If someone removes an invoice by hand, even the latest, the audit tells me which.
+7. If I'm refused because of an invoice, that invoice is on the disk.
 
 ## Other rules
-- The folder has to exist already, so that a mistyped name can't start the series again from 1.
+- The folder has to exist already, so that a mistyped name doesn't make a new one that starts from 1.
 - References and series are compared exactly, so `po-1` isn't `PO-1`. A reference is a JSON string
   that isn't blank, has no control characters, and has no space at either end.
 - A series has at most 255 characters and doesn't begin with a dot, since it names a folder.
@@ -38,7 +53,10 @@
   remove the newcomer and its link in the register, and put the first invoice back. Any writer that
   was already running and links after the newcomer exits with 4 too. If its invoice repeats an order
   or is backdated, the audit says so once the first is back.
-- A register that's lost is rebuilt by each series' next writer, from the invoices that it finds.
+- If an invoice is removed before its own writer has registered it, the newcomer may print that
+  number, and it's the first writer that exits with 4. Then keep the newcomer, remove the link whose
+  copy the audit calls altered, and submit the first draft again.
+- A series' lost register is rebuilt from its invoices by the next new order or retry in it.
 - Files that aren't named like an invoice are ignored, by the audit too, and so are stray files in
   the register. But one that's in the place of a folder that a writer needs stops it with 4, before
   a number is used.

@@ -40,10 +40,10 @@ and setgid, but not sticky, and use umask 002.
    it reads what was issued, applies the rules again, and tries the next number.
 3. It syncs the series' folder, makes a second link in `.register/`, syncs that, and prints.
 
-No writer waits for another, even one that's suspended. Each finishes the syncs and the second links
-of any that died before it. A copy is locked while its writer lives, and every `issue` removes the
-unlocked ones. An `issue` lists the whole register, which took 0.2 s at 100,000 invoices and 4 s at
-a million.
+No writer waits for another, even one that's suspended. Each that prints a number finishes the syncs
+and the second links of any that died before it in that series. A copy is locked while its writer
+lives, and every `issue` removes the unlocked ones. An `issue` lists the whole register, which took
+0.2 s at 100,000 invoices and 4 s at a million.
 
 ## When someone removes an invoice
 The register shows that it was issued, even if it was the latest, and still has its bytes. Its
@@ -72,12 +72,15 @@ never made. The second can only be so of a number that hasn't been printed.
 - It only issues a copy that it has filled with the draft's bytes and synced, and only under the
   number that the rules have just given. Before that link:
   - the series' folder has been synced since every earlier invoice was found.
+  - the series has a folder in the register.
   - with its copy in place, it has removed the listed copies of that order for other series, and has
     then searched each other series for the order, and not found it.
 - The only other link that the program makes is in the register. It's to an invoice whose folder has
   been synced, or to a copy of one, under the name that belongs to what was found at that number.
 - Before a number is printed, the series' folder has been synced, that invoice and all before it
   have been linked into the register or found there, and then the register has been synced.
+- A draft is only refused if the rules refuse it, or its order was found in another series. The
+  invoice behind the refusal is in the register, or its folder has been synced since it was found.
 - The audit only exits with 0 if, in each series, it has read an invoice for every number up to the
   highest that was listed, and each that's in the register is as it was registered.
 - The program never renames a file, and writes only while it makes a copy. Outside `.pending/` it
@@ -102,7 +105,7 @@ satisfy them.
   says. Generated histories of drafts, refusals, removals and repairs over three series are compared
   with a plain model after every step.
 - Reading and hashing a draft, listing the series and their files, and how those files are named.
-- Clearing leftover copies.
+- Clearing leftover copies, syncing the folder's own name, and which exit code a failure gets.
 
 Of sharing a folder between users, only registering another user's invoice is tested: in a
 simulation, and against the real kernel if the scripts are run as root.
