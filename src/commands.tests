@@ -214,7 +214,10 @@ test "a file or a link in a folder's place isn't taken for a failure that a retr
       "it isn't a folder"
     }
 
-    expect submit(draft("a")) == failed(4, "\"books/{place}\": {reason}; move it out of the way")
+    expect submit(draft("a")) == failed(
+      4,
+      "\"books/{place}\": {reason}; put the real folder back, or if there was none, move this",
+    )
 
     by_hand(books => books.remove(place))
     expect submit(draft("b")) == printed(1)

@@ -87,7 +87,7 @@ fn issue(books_path: Path, draft_path: Path?) -> u8 {
       Refusal(refusal) => report(:refused, "refused: {explain(refusal, draft)}")
       Damaged(damage) => report(:damaged, "{damage.message()}; audit the folder")
       io.Error(cause) if cause.reason is :not_folder | :link =>
-        report(:damaged, "{cause}; move it out of the way")
+        report(:damaged, "{cause}; put the real folder back, or if there was none, move this")
       io.Error(cause) => report(:interrupted, "{cause}; submit the same draft again")
     }
   }
