@@ -18,7 +18,8 @@ data Gap { first: Int, last: Int }
 pub fn audit(books: io.Folder) -> Audit {
   claim never uses files except [files.read]
 
-  // It only finds no problems if no invoice of any series has been removed or altered.
+  // It only finds no problems if each listed series has no hole, and has every invoice that's in
+  // its register, unaltered.
   claim if succeeds and result.problems == 0 {
     last register.list_series returned all_series
       and every series in all_series { was_whole(series) }
