@@ -35,6 +35,7 @@ claim never uses io.File.add except [copies.write]
 claim never uses file_details.make_hard_link_in except [invoices.add, register.add]
 claim never uses invoices.add except [issuing.contend]
 claim never uses issuing.contend except [issuing.issue]
+claim never uses issuing.issue except [issue]
 claim never uses register.add except [ledgers.Ledger.settle]
 claim never uses ledgers.Ledger.settle except [issuing.issue]
 
@@ -72,6 +73,10 @@ fn issue(books_path: Path, draft_path: Path?) -> u8 {
 
   claim never uses Stdout except [io.write_stdout]
 
+  // It issues nothing and changes nothing, unless it has found that the folder was set up as books.
+  claim before issuing.issue(folder, _) { has_register(folder) }
+  claim never uses files except [files.read, io.Folder.open_to_edit, io.sync_parent, issuing.issue]
+
   draft = drafts.parse(io.reader_or_stdin(draft_path).read_all()) catch e {
     failure = if e is io.Error(cause) { failure_to_open(cause) } else { :bad_input }
     return report(failure, "can't read the draft: {e}")
@@ -104,10 +109,18 @@ fn audit(books_path: Path) -> u8 {
     last auditing.audit returned audited and audited.problems == 0
   }
 
+  claim before auditing.audit(folder) { has_register(folder) }
+
   books = io.Folder.open_to_read(books_path) catch e { return report(failure_to_open(e), "{e}") }
   findings = auditing.audit(books) catch e { return report(:interrupted, "{e}") }
   io.write_stdout(findings.report()) catch e { return report(:interrupted, "{e}") }
   if findings.problems == 0 { 0 } else { Failure.damaged.code }
+}
+
+spec fn has_register(books: io.Folder) -> Bool {
+  any io.Folder.stat(folder, path) returned some(found) {
+    folder.name == books.name and path == ".register" and found.kind is :folder
+  }
 }
 
 // The folder may have just been made. Its path may be a link, or end in a dot, so this syncs the
