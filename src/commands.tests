@@ -6,7 +6,9 @@ import server/scenarios {
   CommandResult, main_host, power_loss, remove_file, run_command, set_disk_fault, start_command,
   write_file,
 }
-import ./office { audit, by_hand, draft, failed, issued, names_in, printed, submit, with_books }
+import ./office {
+  all_paths, init, audit, by_hand, draft, failed, issued, names_in, printed, submit, with_books,
+}
 
 with scenarios
 
@@ -51,15 +53,15 @@ test "a bad draft or a mistyped folder changes nothing" {
     expect run_command("issue books absent.json").exit_code == 2
     expect run_command("issue boks -", input: draft("a"))
       == failed(2, `"boks": no such file or folder`)
-    expect names_in("").is_empty()
+    expect all_paths() == [".register"]
   })
 }
 
 test "a printed number outlasts a power cut, even in a folder that was only just made" {
   with_books(() => {
     main_host().run_function(() => {
-      io.remove("books")
-      io.make_folders("books", durable: false)
+      io.remove_tree("books")
+      io.make_folders("books/.register", durable: false)
     })
 
     expect submit(draft("a")) == printed(1)
@@ -74,7 +76,7 @@ test "a new folder outlasts a power cut when it's named through a link, too" {
       io.make_folders("years")
       file_details.make_symlink("years/2027", "current")
       io.sync(".")
-      io.make_folders("years/2027", durable: false)
+      io.make_folders("years/2027/.register", durable: false)
     })
 
     expect run_command("issue current -", input: draft("a")) == printed(1)
@@ -200,7 +202,7 @@ test "a file or a link in a folder's place isn't taken for a failure that a retr
   is_link = each(false, true)
   with_books(() => {
     by_hand(books => {
-      if place == ".register/FT" { books.make_folders(".register") }
+      books.remove(place)
       if is_link {
         file_details.make_symlink_below(books, place, "elsewhere")
       } else {
@@ -220,6 +222,7 @@ test "a file or a link in a folder's place isn't taken for a failure that a retr
     )
 
     by_hand(books => books.remove(place))
+    expect init().exit_code == 0
     expect submit(draft("b")) == printed(1)
   })
 }

@@ -48,6 +48,13 @@ pub fn list(books: io.Folder, series: Series) -> List<Number> {
   names.filter_map(name => number_in(name))
 }
 
+// Returns a name that shows the folder to be a series' own. A series may be named like an invoice,
+// so folders don't count.
+pub fn find_at_top(folder: io.Folder) -> Text? {
+  entries = folder.list().filter(entry => entry.stat.kind is not :folder)
+  entries.first_where(entry => number_in(entry.name) is not none)?.name
+}
+
 pub fn read(books: io.Folder, series: Series, number: Number) -> Draft? {
   contents = books.read(path(series, number)) catch e {
     match e.reason {

@@ -13,6 +13,7 @@ import ./register
 
 // Gives invoices consecutive numbers, with no holes and no duplicates.
 type Command =
+  | init(books: cli.File)                          // set up an existing folder as books
   | issue(books: cli.File, draft: cli.FileOrDash)  // issue a draft, and print its number
   | audit(books: cli.File)                         // report invoices that were removed or changed
 
@@ -57,9 +58,40 @@ claim never uses files except [
 fn main() -> u8 {
   command = cli.read<Command>("invoices") catch e { return cli.report(e) }
   match command {
+    :init(books) => init(books.path())
     :issue(books, draft) => issue(books.path(), draft.path())
     :audit(books) => audit(books.path())
   }
+}
+
+fn init(books_path: Path) -> u8 {
+  claim if result == 0 {
+    io.Folder.make_folders(path: ".register", durable: true) returned _
+  }
+
+  // It makes nothing else. A series' folder in the register would hide that its links were lost.
+  claim before io.Folder.make_folders(_, path, _, _) { path == ".register" }
+  claim never uses files except [
+    files.read,
+    io.Folder.open_to_edit,
+    io.Folder.make_folders,
+    io.sync_parent,
+  ]
+
+  // The folder is never made here, or a slip in its name would start every series again from 1.
+  books = io.Folder.open_to_edit(books_path) catch e { return report(failure_to_open(e), "{e}") }
+  {
+    if invoices.find_at_top(books) is some(name) {
+      return report(:bad_input, "\"{books.name}\" holds {name}, so it's a series and not the books")
+    }
+
+    sync_name(books_path)
+    register.create(books)
+  } catch e {
+    return report_failed_change(e, "run init again")
+  }
+
+  0
 }
 
 fn issue(books_path: Path, draft_path: Path?) -> u8 {
@@ -82,7 +114,6 @@ fn issue(books_path: Path, draft_path: Path?) -> u8 {
     return report(failure, "can't read the draft: {e}")
   }
 
-  // The folder is never made here, or a slip in its name would start every series again from 1.
   books = io.Folder.open_to_edit(books_path) catch e { return report(failure_to_open(e), "{e}") }
   number = {
     sync_name(books_path)
@@ -91,9 +122,7 @@ fn issue(books_path: Path, draft_path: Path?) -> u8 {
     return match e {
       Refusal(refusal) => report(:refused, "refused: {explain(refusal, draft)}")
       Damaged(damage) => report(:damaged, "{damage.message()}; audit the folder")
-      io.Error(cause) if cause.reason is :not_folder | :link =>
-        report(:damaged, "{cause}; put the real folder back, or if there was none, move this")
-      io.Error(cause) => report(:interrupted, "{cause}; submit the same draft again")
+      io.Error(cause) => report_failed_change(cause, "submit the same draft again")
     }
   }
 
@@ -148,6 +177,14 @@ fn explain(refusal: Refusal, draft: Draft) -> Text {
     :conflict(series, number) =>
       "order {draft.order} is already {invoices.path(series, number)}, with different contents"
     :backdated(latest) => "{draft.date} is before {latest}, the latest date in {draft.series}"
+  }
+}
+
+fn report_failed_change(cause: io.Error, how_to_retry: Str) -> u8 {
+  if cause.reason is :not_folder | :link {
+    report(:damaged, "{cause}; put the real folder back, or if there was none, move this")
+  } else {
+    report(:interrupted, "{cause}; {how_to_retry}")
   }
 }
 

@@ -4,6 +4,13 @@ import server/scenarios { CommandResult, main_host, read_file, run_command }
 import ./main
 
 pub fn with_books(scene: fn()) {
+  with_bare_folder(() => {
+    expect init() == CommandResult {}
+    scene()
+  })
+}
+
+pub fn with_bare_folder(scene: fn()) {
   scenarios.run(main.main, autostart: false, () => {
     main_host().run_function(() => io.make_folders("books"))
     scene()
@@ -13,6 +20,8 @@ pub fn with_books(scene: fn()) {
 pub fn draft(order: Str, date: Str = "2027-01-31", series: Str = "FT", cents: Int = 100) -> Text {
   "\{\"series\":\"{series}\",\"date\":\"{date}\",\"order\":\"{order}\",\"cents\":{cents}}\n"
 }
+
+pub fn init() -> CommandResult { run_command("init books") }
 
 pub fn submit(text: Str) -> CommandResult { run_command("issue books -", input: text) }
 
@@ -32,6 +41,10 @@ pub fn by_hand<R: Owned>(work: fn(io.Folder) -> R) -> R {
 
 pub fn names_in(folder: Str) -> List<Text> {
   by_hand(books => books.list_names(folder) catch io.Error { reason: :missing, .. } { [] })
+}
+
+pub fn all_paths() -> List<Text> {
+  by_hand(books => books.walk("", _ => true).map(entry => entry.name))
 }
 
 // Returns the contents of invoice 1, 2 and so on. It fails the test if the series has a hole, or

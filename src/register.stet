@@ -36,6 +36,8 @@ fn record_in(name: Str) -> Record? {
   }
 }
 
+pub fn create(books: io.Folder) { books.make_folders(top) }
+
 // Returns every series that has a folder, or a link in its place, or that has had one.
 pub fn list_series(books: io.Folder) -> List<Series> {
   registered = books.list_names(top) catch io.Error { reason: :missing, .. } { [] }

@@ -1,6 +1,13 @@
 // Which folders count as books.
-import server/scenarios { run_command }
-import ./office { draft, failed, names_in, printed, submit, with_books }
+import file_details
+import io
+import sim
+import tasks
+import server/scenarios { CommandResult, main_host, power_loss, run_command, write_file }
+import ./office {
+  all_paths, audit, by_hand, draft, failed, init, issued, names_in, printed, submit,
+  with_bare_folder, with_books,
+}
 
 with scenarios
 
@@ -15,5 +22,78 @@ test "a series' own folder isn't taken for the books" {
 
     expect names_in("FT") == ["000001.json", "000002.json"]
     expect submit(draft("PO-3")) == printed(3)
+  })
+}
+
+test "init outlasts a power cut, even in a folder that was only just made" {
+  with_bare_folder(() => {
+    main_host().run_function(() => {
+      io.remove("books")
+      io.make_folders("books", durable: false)
+    })
+
+    expect init() == CommandResult {}
+    power_loss()
+    expect all_paths() == [".register"]
+  })
+}
+
+test "whatever fails under init, it can be run again, and what it finished outlasts a power cut" {
+  with_bare_folder(() => {
+    if simulate(() => init()).exit_code != 0 { expect init() == CommandResult {} }
+    power_loss()
+    expect all_paths() == [".register"]
+  })
+}
+
+test "repeating init changes nothing, even if a series is named like an invoice" {
+  with_books(() => {
+    expect submit(draft("a", series: each("FT", "000001.json"))) == printed(1)
+    write_file("books/{each("draft.json", "17.json")}", draft("b"))
+    paths = all_paths()
+    expect init() == CommandResult {} and all_paths() == paths
+  })
+}
+
+test "init is harmless beside writers, and beside itself" {
+  with_books(() => {
+    (numbers, setups) = simulate(
+      only: [],
+      () => tasks.all(
+        () => tasks.map_index(2, at => submit(draft("order {at}")).stdout),
+        () => tasks.map_index(2, _ => init()),
+      ),
+    )
+
+    expect setups.all(setup => setup == CommandResult {})
+    expect numbers.sorted() == ["1\n", "2\n"] and audit().exit_code == 0
+  })
+}
+
+test "init refuses a missing folder, a file, and a folder that holds an invoice" {
+  with_books(() => {
+    for order in ["a", "b"] { expect submit(draft(order)).exit_code == 0 }
+    by_hand(books => books.remove("FT/000001.json"))
+    paths = all_paths()
+    expect run_command("init books/new") == failed(2, `"books/new": no such file or folder`)
+    expect run_command("init books/FT/000002.json").exit_code == 2
+    expect run_command("init books/FT")
+      == failed(2, `"books/FT" holds 000002.json, so it's a series and not the books`)
+    expect all_paths() == paths
+  })
+}
+
+test "init doesn't take a file or a link for the register" {
+  with_bare_folder(() => {
+    by_hand(books => {
+      books.make_folders("elsewhere")
+      if each(false, true) {
+        file_details.make_symlink_below(books, ".register", "elsewhere")
+      } else {
+        books.save(".register", "")
+      }
+    })
+
+    expect init().exit_code == 4
   })
 }

@@ -23,6 +23,8 @@ for number in range(1, COUNT + 1):
         file.write(draft(number))
 
 issue = "issue books -"
+check("setting up a series' folder", "init books/FT", "", 2, "")
+check("setting up the books", "init books", "", 0, "")
 check("building the register", issue, draft("a"), 0, f"{COUNT + 1}\n")
 check("a new order", issue, draft("b"), 0, f"{COUNT + 2}\n")
 check("a retry", issue, draft(7), 0, "7\n")

@@ -72,6 +72,7 @@ def issued(series):
 
 
 os.mkdir("books")
+subprocess.run([PROGRAM, "init", "books"], check=True)
 
 # Each order comes twice as it is, once with another amount, and once in the other series.
 texts = []

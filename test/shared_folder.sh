@@ -10,6 +10,7 @@ for order in a b; do
 done
 
 mkdir -p books/FT
+"$PROGRAM" init books
 install -m 444 a.json books/FT/000001.json
 if ! chown 12345 books/FT/000001.json || ! as_ordinary true || as_ordinary ln books/FT/* probe; then
   echo "this needs root, setpriv and fs.protected_hardlinks" > "$SKIP_FILE"

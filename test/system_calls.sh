@@ -15,6 +15,7 @@ done
 start_books() {
   rm -rf books
   mkdir books
+  "$PROGRAM" init books
   [ "$("$PROGRAM" issue books a.json)" = 1 ]
 }
 
@@ -40,9 +41,14 @@ END
 mkdir -p years/2027/below
 ln -s years/2027 current
 top=$(pwd -P)
+expect_years_synced() {
+  (cd "$from" && strace -y -o "$top/calls" -e trace=fsync "$PROGRAM" "$@")
+  grep -qF "<$top/years>" calls || { echo "years isn't synced by $* from $from"; exit 1; }
+}
+
 while read -r from name; do
-  (cd "$from" && strace -y -o "$top/calls" -e trace=fsync "$PROGRAM" issue "$name" "$top/a.json")
-  grep -qF "<$top/years>" calls || { echo "years isn't synced for $name from $from"; exit 1; }
+  expect_years_synced init "$name"
+  expect_years_synced issue "$name" "$top/a.json"
 done <<END
 . years/2027
 . years/2027/
