@@ -9,9 +9,6 @@
 - **Should a date far in the future be refused?** The spec gives no limit, so it isn't. But one
   draft dated 2072 in place of 2027 closes its series until then, and billing has to move to a new
   series.
-- **Should a folder have to be set up by a command?** Any folder that exists is accepted. So `issue`
-  on books/FT2027, or on an empty mount point, starts the series again from 1, and `audit` there
-  says "no problems". A marker file would stop that, but existing folders would each need one.
 - **Should the audit fail if the register is lost, or a link may hide a series?** It exits with 0,
   since a killed writer leaves an invoice unregistered too, and a link may be just a shortcut. But
   until the register is rebuilt, the latest invoice can be removed unnoticed and its number given
@@ -36,9 +33,13 @@
    and uses up no number.
 6. If someone removes an invoice by hand, even the latest, the audit tells me which.
 7. If I'm refused because of an invoice, that invoice is on the disk.
+8. No number is ever issued in a folder that wasn't set up as books.
 
 ## Other rules
-- The folder has to exist already, so that a mistyped name doesn't make a new one that starts from 1.
+- A folder counts as books if it has a folder named `.register`, whoever made that. A file or a link
+  of that name stops `init` and a writer with 4, and the audit with 3.
+- `init` refuses a folder that holds a file or a link named like an invoice, even if it has a
+  register. A folder of such a name doesn't count, since it may be a series.
 - References and series are compared exactly, so `po-1` isn't `PO-1`. A reference is a JSON string
   that isn't blank, has no control characters, and has no space at either end.
 - A series has at most 255 characters and doesn't begin with a dot, since it names a folder.

@@ -6,6 +6,7 @@ retries leave no holes and no duplicates.
 Build it with `stet build`, and put tmp/main on your PATH as `invoices`.
 
     $ mkdir books
+    $ invoices init books
     $ echo '{"series":"FT2027","date":"2027-01-29","order":"PO-88","total":"123.00"}' > draft.json
     $ invoices issue books draft.json
     1
@@ -19,6 +20,10 @@ Build it with `stet build`, and put tmp/main on your PATH as `invoices`.
     FT2027: the last number is 2
     no problems
 
+`init` gives an existing folder its register, `.register/`, and `issue` and `audit` refuse a folder
+that has none. Books that have theirs need no `init`, and repeating it is harmless. It refuses a
+folder that directly holds a file named like an invoice, since that's a series.
+
 A draft is a JSON object with a `series` (ASCII letters, digits, `-`, `_` and `.`), a `date` and an
 `order` reference, and whatever else you like. It becomes the invoice byte for byte, and its number
 is in the file's name. **A retry has to send the same bytes.**
@@ -27,7 +32,7 @@ is in the file's name. **A retry has to send the same bytes.**
 |-|-|
 | 0 | The number was printed, or the audit found no problems |
 | 1 | Refused: the reference has other contents, or the date is before the series' latest |
-| 2 | The command line, the draft or the folder's name is wrong |
+| 2 | The command line, the draft or the folder's name is wrong, or the folder has no register |
 | 3 | A file operation failed. As after a kill, the draft may have been issued, so submit it again |
 | 4 | An invoice was removed or changed, or the audit can't read one, or a file or link is in a folder's place |
 

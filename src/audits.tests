@@ -1,7 +1,7 @@
 // What the audit says once someone has been at the folder by hand.
 import file_details
 import server/scenarios { CommandResult, run_command, write_file }
-import ./office { audit, by_hand, draft, names_in, printed, submit, with_books }
+import ./office { audit, by_hand, draft, init, names_in, printed, submit, with_books }
 
 with scenarios
 
@@ -61,6 +61,7 @@ test "a series that was removed whole is still reported" {
 test "holes are reported without the register, however wide" {
   with_four_invoices(() => {
     by_hand(books => for path in [".register", "FT/000002.json"] { books.remove_tree(path) })
+    expect init().exit_code == 0
     write_file("books/FT/9223372036854775807.json", draft("z"))
     expect audit() == damage_report([
       "FT: the last number is 9223372036854775807",
@@ -175,6 +176,7 @@ test "a series that's behind a link is never passed over in silence" {
       books.remove_tree(lost)
     })
 
+    expect init().exit_code == 0
     if lost == "nothing" {
       expect audit() == damage_report([
         "FT: the last number is 1",

@@ -140,6 +140,7 @@ test "a register that's lost is rebuilt from the invoices" {
     for order in ["a", "b"] { expect submit(draft(order)).exit_code == 0 }
     records = names_in(".register/FT")
     by_hand(books => books.remove_tree(".register"))
+    expect init().exit_code == 0
     expect submit(draft("a")) == printed(1)
     expect records.size == 2 and names_in(".register/FT") == records
   })
@@ -161,6 +162,7 @@ test "an order isn't billed again in another series, even if one of its two link
   with_books(() => {
     expect submit(draft("a")) == printed(1)
     by_hand(books => books.remove_tree(each("nothing", "FT", ".register")))
+    expect init().exit_code == 0
     expect submit(draft("a", series: "NC"))
       == failed(1, "refused: order a is already FT/000001.json, with different contents")
     expect names_in("NC").is_empty() and names_in(".pending").is_empty()

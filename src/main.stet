@@ -9,7 +9,7 @@ import ./drafts { Draft }
 import ./invoices { Damaged }
 import ./issuing { Refusal }
 import ./ledgers
-import ./register
+import ./register { NoRegister }
 
 // Gives invoices consecutive numbers, with no holes and no duplicates.
 type Command =
@@ -116,10 +116,12 @@ fn issue(books_path: Path, draft_path: Path?) -> u8 {
 
   books = io.Folder.open_to_edit(books_path) catch e { return report(failure_to_open(e), "{e}") }
   number = {
+    register.check_exists(books)
     sync_name(books_path)
     issuing.issue(books, draft)
   } catch e {
     return match e {
+      NoRegister(_) => report_no_register(books)
       Refusal(refusal) => report(:refused, "refused: {explain(refusal, draft)}")
       Damaged(damage) => report(:damaged, "{damage.message()}; audit the folder")
       io.Error(cause) => report_failed_change(cause, "submit the same draft again")
@@ -141,7 +143,16 @@ fn audit(books_path: Path) -> u8 {
   claim before auditing.audit(folder) { has_register(folder) }
 
   books = io.Folder.open_to_read(books_path) catch e { return report(failure_to_open(e), "{e}") }
-  findings = auditing.audit(books) catch e { return report(:interrupted, "{e}") }
+  findings = {
+    register.check_exists(books)
+    auditing.audit(books)
+  } catch e {
+    return match e {
+      NoRegister(_) => report_no_register(books)
+      io.Error(cause) => report(:interrupted, "{cause}")
+    }
+  }
+
   io.write_stdout(findings.report()) catch e { return report(:interrupted, "{e}") }
   if findings.problems == 0 { 0 } else { Failure.damaged.code }
 }
@@ -178,6 +189,11 @@ fn explain(refusal: Refusal, draft: Draft) -> Text {
       "order {draft.order} is already {invoices.path(series, number)}, with different contents"
     :backdated(latest) => "{draft.date} is before {latest}, the latest date in {draft.series}"
   }
+}
+
+fn report_no_register(books: io.Folder) -> u8 {
+  advice = `if it's the right folder, set it up with "invoices init"`
+  report(:bad_input, "\"{books.name}\" has no register; {advice}")
 }
 
 fn report_failed_change(cause: io.Error, how_to_retry: Str) -> u8 {

@@ -16,6 +16,9 @@ const top = ".register"
 
 pub data Record { number: Number, entry: Entry }
 
+// The folder was never set up as books, or is a copy that left the register behind.
+pub data NoRegister {}
+
 fn folder(series: Series) -> Text { "{top}/{series}" }
 
 pub fn path(series: Series, record: Record) -> Text { "{folder(series)}/{record.file_name()}" }
@@ -37,6 +40,15 @@ fn record_in(name: Str) -> Record? {
 }
 
 pub fn create(books: io.Folder) { books.make_folders(top) }
+
+pub fn check_exists(books: io.Folder) {
+  found = books.stat(top) else fail NoRegister {}
+  match found.kind {
+    :folder => {}
+    :link => fail books.error(top, :link)
+    else => fail books.error(top, :not_folder)
+  }
+}
 
 // Returns every series that has a folder, or a link in its place, or that has had one.
 pub fn list_series(books: io.Folder) -> List<Series> {

@@ -11,17 +11,31 @@ import ./office {
 
 with scenarios
 
+fn no_register(folder: Str) -> CommandResult {
+  advice = `if it's the right folder, set it up with "invoices init"`
+  failed(2, "\"{folder}\" has no register; {advice}")
+}
+
 test "a series' own folder isn't taken for the books" {
   command = each("issue books/FT -", "audit books/FT")
   with_books(() => {
     for order in ["PO-1", "PO-2"] { expect submit(draft(order)).exit_code == 0 }
-    expect run_command(command, input: draft("PO-1")) == failed(
-      2,
-      `"books/FT" has no register; if it's the right folder, set it up with "invoices init"`,
-    )
-
+    expect run_command(command, input: draft("PO-1")) == no_register("books/FT")
     expect names_in("FT") == ["000001.json", "000002.json"]
     expect submit(draft("PO-3")) == printed(3)
+  })
+}
+
+test "a folder with no register is left as it is, even by a retry" {
+  command = each("issue books -", "audit books")
+  with_bare_folder(() => {
+    if each(false, true) {
+      for path in ["FT/000001.json", ".pending/dead"] { write_file("books/{path}", draft("a")) }
+    }
+
+    paths = all_paths()
+    expect run_command(command, input: draft(each("a", "b"))) == no_register("books")
+    expect all_paths() == paths
   })
 }
 
@@ -83,7 +97,7 @@ test "init refuses a missing folder, a file, and a folder that holds an invoice"
   })
 }
 
-test "init doesn't take a file or a link for the register" {
+test "no command takes a file or a link for the register" {
   with_bare_folder(() => {
     by_hand(books => {
       books.make_folders("elsewhere")
@@ -94,6 +108,7 @@ test "init doesn't take a file or a link for the register" {
       }
     })
 
-    expect init().exit_code == 4
+    expect (init().exit_code, submit(draft("a")).exit_code, audit().exit_code) == (4, 4, 3)
+    expect all_paths() == [".register", "elsewhere"]
   })
 }
