@@ -1,5 +1,6 @@
 // Helpers for the tests that run the real main on a simulated machine, whose folder is "books".
 import io
+import time
 import server/scenarios { CommandResult, main_host, read_file, run_command }
 import ./main
 
@@ -12,9 +13,15 @@ pub fn with_books(scene: fn()) {
 
 pub fn with_bare_folder(scene: fn()) {
   scenarios.run(main.main, autostart: false, () => {
+    set_clock("2027-01-31T12:00:00Z")
     main_host().run_function(() => io.make_folders("books"))
     scene()
   })
+}
+
+pub fn set_clock(to: Str) {
+  moment = time.parse(to) else panic("a test's time is wrong")
+  main_host().move_clock(moment - main_host().run_function(() => Clock.now()))
 }
 
 pub fn draft(order: Str, date: Str = "2027-01-31", series: Str = "FT", cents: Int = 100) -> Text {
