@@ -39,6 +39,11 @@ pub fn issue(books: io.Folder, draft: Draft) -> Number {
       and copies.is_copy_of(draft, copies.path(private_copy.name))
   }
 
+  // No invoice is dated more than a week ahead, so none can close its series for longer.
+  claim before invoices.add(_, _, _, _) {
+    last Clock.now returned now and time.days_between(time.date(now), draft.date) <= 7
+  }
+
   // By then the series' folder is on the disk, and so are all the invoices before that number.
   claim before invoices.add(_, series, number, _) {
     io.Folder.make_folders(path: series, durable: true) returned _
