@@ -6,9 +6,6 @@
   is unique in the whole folder, and an order that's resubmitted in January's new series isn't
   billed again. A credit note needs a reference of its own, and companies whose references overlap
   need a folder each.
-- **Should a date far in the future be refused?** The spec gives no limit, so it isn't. But one
-  draft dated 2072 in place of 2027 closes its series until then, and billing has to move to a new
-  series.
 - **Should the audit fail if the register is lost, or a link may hide a series?** It exits with 0,
   since a killed writer leaves an invoice unregistered too, and a link may be just a shortcut. But
   until the register is rebuilt, the latest invoice can be removed unnoticed and its number given
@@ -34,6 +31,8 @@
 6. If someone removes an invoice by hand, even the latest, the audit tells me which.
 7. If I'm refused because of an invoice, that invoice is on the disk.
 8. No number is ever issued in a folder that wasn't set up as books.
+9. A new order that's dated more than seven days after today, in UTC, is refused. It uses up no
+   number, and can be corrected and sent again. An issued invoice never loses its retry to the clock.
 
 ## Other rules
 - A folder counts as books if it has a folder named `.register`, whoever made that. A file or a link

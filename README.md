@@ -28,10 +28,13 @@ A draft is a JSON object with a `series` (ASCII letters, digits, `-`, `_` and `.
 `order` reference, and whatever else you like. It becomes the invoice byte for byte, and its number
 is in the file's name. **A retry has to send the same bytes.**
 
+A new order may be dated at most seven days after today, by the machine's clock in UTC. A retry and
+the audit ignore the clock.
+
 | Exit code | Meaning |
 |-|-|
 | 0 | The number was printed, or the audit found no problems |
-| 1 | Refused: the reference has other contents, or the date is before the series' latest |
+| 1 | Refused: the reference has other contents, or the date is before the series' latest or too far in the future |
 | 2 | The command line, the draft or the folder's name is wrong, or the folder has no register |
 | 3 | A file operation failed. As after a kill, the draft may have been issued, so submit it again |
 | 4 | An invoice was removed or changed, or the audit can't read one, or a file or link is in a folder's place |

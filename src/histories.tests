@@ -2,7 +2,9 @@
 // program has to agree with a plain model that's written from SPEC.md and NOTES.md.
 import file_details
 import server/scenarios { CommandResult, power_loss }
-import ./office { audit, by_hand, draft, failed, names_in, printed, submit, with_books }
+import ./office {
+  audit, by_hand, draft, failed, names_in, postdated, printed, set_clock, submit, with_books,
+}
 
 with scenarios
 
@@ -14,6 +16,7 @@ table Series | folder: Str {
 }
 
 type Day = Int where 28 <= it <= 31
+type Today = Int where 21 <= it <= 24
 type Reference = Int where 1 <= it <= 12
 
 data Bill { series: Series, day: Day, order: Reference, is_corrected: Bool = false }
@@ -34,13 +37,14 @@ type Step =
   | damage(Damage, Series, back: u8)
   | put_back(Series)  // every invoice that has a copy, as README.md says to
   | cut_power
+  | change_day(Today)
 
 type History = List<Step> where it.size <= 30
 
 // What's left under one number: the invoice, and its copy in the register.
 data Slot { file: Bill?, spare: Bill? }
 
-data Model { slots: [List<Slot>; 3] = [[], [], []], sent: List<Bill> = [] }
+data Model { slots: [List<Slot>; 3] = [[], [], []], sent: List<Bill> = [], today: Int = 31 }
 
 fn Bill.date(self) -> Text { "2027-01-{@day}" }
 
@@ -82,6 +86,9 @@ fn Model.submit(edit self, bill: Bill) -> CommandResult {
       "{path(bill.series, at)} has been altered since it was issued; audit the folder",
     )
   }
+
+  is_new = @slots.all(others => others.all(slot => slot.bill()?.order != bill.order))
+  if is_new and bill.day > @today + 7 { return postdated(bill.date(), "2027-01-{@today + 7}") }
 
   if slots.filter_map(slot => slot.bill()).max_by(earlier => earlier.day) is some(latest)
       and bill.day < latest.day {
@@ -207,6 +214,10 @@ fn Model.take_step(edit self, step: Step) {
     }
     :put_back(series) => @put_back(series)
     :cut_power => power_loss()
+    :change_day(today) => {
+      set_clock("2027-01-{today}T12:00:00Z")
+      @today = today
+    }
   }
 }
 

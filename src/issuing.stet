@@ -9,6 +9,7 @@ import ./invoices
 import ./ledgers { Ledger }
 import ./register
 import ./numbering { Entry, Number, Verdict }
+import ./slips { Slip }
 
 const pause_limit_ms = 60_000
 
@@ -90,14 +91,38 @@ pub fn issue(books: io.Folder, draft: Draft) -> Number {
         and was_synced_since_judged(series))
   }
 
+  // Only an order that no series has is turned away for a slip, so no invoice loses its retry.
+  claim if fails Slip(_) {
+    last numbering.judge(issued, _) returned _
+      and (every invoice in issued { invoice.order != numbering.fingerprint(draft.order) })
+      and is_in_no_other_series(draft)
+  }
+
+  // That uses no number, and leaves nothing behind.
+  claim if fails Slip(_) { has_added_nothing() }
+
+  claim if fails Slip(slip) {
+    last Clock.now returned now and slips.find(draft, time.date(now)) == slip
+  }
+
   entry = Entry.of(draft)
+  found_slip = slips.find(draft, time.date(Clock.now()))
   copies.clear_leftovers(books)
   var longest_pause_ms = 10
   loop {
+    invariant found_slip is none or has_added_nothing()
+
     var ledger = ledgers.load(books, draft.series)
 
     // Asking first means that a retry or a refusal writes no copy, and works on a full disk.
-    if numbering.judge(ledger.entries, entry) is :next(_) {
+    first_verdict = numbering.judge(ledger.entries, entry)
+    if first_verdict is :next(_) | :backdated(_) and found_slip is some(slip) {
+      // An order that another series has isn't new, so it's refused as if it had no slip.
+      conflict = find_in_another_series(books, draft) else fail slip
+      if first_verdict is :next(_) { fail conflict }
+    }
+
+    if first_verdict is :next(_) {
       _ = copies.with_copy(
         books,
         draft,
@@ -125,6 +150,10 @@ pub fn issue(books: io.Folder, draft: Draft) -> Number {
   }
 }
 
+spec fn has_added_nothing() -> Bool {
+  invoices.add never called and io.Folder.make_folders never called
+}
+
 spec fn was_synced_since_judged(series: Series) -> Bool {
   after numbering.judge returned _ { io.Folder.sync(path: series) returned _ }
 }
@@ -135,11 +164,18 @@ fn contend(books: io.Folder, edit ledger: Ledger, draft: Draft, private_copy: Pr
 
   // The copy that it links existed before the other series were searched.
   claim before invoices.add(_, _, _, linked) {
-    linked.name == private_copy.name and refuse_if_in_another_series(draft: draft) returned _
+    linked.name == private_copy.name and find_in_another_series(draft: draft) returned none
   }
 
+  claim before register.list_series(_) { copies.remove_rivals(draft: draft) returned _ }
+
+  // Links in different series can't collide, so they don't keep one order out of two series. These
+  // two steps do, since our own copy exists. Of two rivals, whichever made its copy second finds
+  // the other's and removes it, and then sees the other's invoice if there's ever to be one.
+  copies.remove_rivals(books, draft)
+  if find_in_another_series(books, draft) is some(conflict) { fail conflict }
+
   entry = Entry.of(draft)
-  refuse_if_in_another_series(books, draft)
   books.make_folders(draft.series)
   register.make_room(books, draft.series)
   while numbering.judge(ledger.entries, entry) is :next(number) {
@@ -154,26 +190,25 @@ fn contend(books: io.Folder, edit ledger: Ledger, draft: Draft, private_copy: Pr
   }
 }
 
-// Links in different series can't collide, so they don't keep one order out of two series. This
-// does, if it's called once our own copy exists. Of two rivals, whichever made its copy second
-// finds the other's and removes it, and then sees the other's invoice if there's ever to be one.
-fn refuse_if_in_another_series(books: io.Folder, draft: Draft) {
-  claim before register.list_series(_) { copies.remove_rivals(draft: draft) returned _ }
+fn find_in_another_series(books: io.Folder, draft: Draft) -> Refusal? {
   claim before ledgers.find_order(_, _, _) { register.list_series returned _ }
-  claim if succeeds {
-    last register.list_series returned all_series
-      and every series in all_series { is_ruled_out(series, draft) }
-  }
+  claim if succeeds and result is none { is_in_no_other_series(draft) }
 
-  copies.remove_rivals(books, draft)
   all_series = register.list_series(books)
   for done, series in all_series {
     invariant every earlier in all_series[..done] { is_ruled_out(earlier, draft) }
 
     if series != draft.series and ledgers.find_order(books, series, draft.order) is some(number) {
-      fail Refusal.conflict(series, number)
+      return Refusal.conflict(series, number)
     }
   }
+
+  none
+}
+
+spec fn is_in_no_other_series(draft: Draft) -> Bool {
+  last register.list_series returned all_series
+    and every series in all_series { is_ruled_out(series, draft) }
 }
 
 spec fn is_ruled_out(series: Series, draft: Draft) -> Bool {

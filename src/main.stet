@@ -10,6 +10,7 @@ import ./invoices { Damaged }
 import ./issuing { Refusal }
 import ./ledgers
 import ./register { NoRegister }
+import ./slips { Slip }
 
 // Gives invoices consecutive numbers, with no holes and no duplicates.
 type Command =
@@ -123,6 +124,7 @@ fn issue(books_path: Path, draft_path: Path?) -> u8 {
     return match e {
       NoRegister(_) => report_no_register(books)
       Refusal(refusal) => report(:refused, "refused: {explain(refusal, draft)}")
+      Slip(slip) => report_slip(slip, draft)
       Damaged(damage) => report(:damaged, "{damage.message()}; audit the folder")
       io.Error(cause) => report_failed_change(cause, "submit the same draft again")
     }
@@ -188,6 +190,15 @@ fn explain(refusal: Refusal, draft: Draft) -> Text {
     :conflict(series, number) =>
       "order {draft.order} is already {invoices.path(series, number)}, with different contents"
     :backdated(latest) => "{draft.date} is before {latest}, the latest date in {draft.series}"
+  }
+}
+
+fn report_slip(slip: Slip, draft: Draft) -> u8 {
+  match slip {
+    :future(last_allowed) => report(
+      :refused,
+      "refused: {draft.date} is too far in the future; the last date allowed is {last_allowed}",
+    )
   }
 }
 

@@ -40,6 +40,10 @@ pub fn failed(exit_code: Int, message: Str) -> CommandResult {
   CommandResult { exit_code, stderr: "invoices: {message}\n" }
 }
 
+pub fn postdated(date: Str, last_allowed: Str) -> CommandResult {
+  failed(1, "refused: {date} is too far in the future; the last date allowed is {last_allowed}")
+}
+
 // Works in the folder as a person would. The scene's own `read_file` and `remove_file` won't do,
 // since they know a hard-linked file by only one of its names.
 pub fn by_hand<R: Owned>(work: fn(io.Folder) -> R) -> R {

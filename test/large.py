@@ -6,7 +6,7 @@ COUNT = int(sys.argv[1]) if len(sys.argv) > 1 else 100_000
 
 
 def draft(order, series="FT", **rest):
-    return json.dumps({"series": series, "date": "2027-01-31", "order": str(order)} | rest)
+    return json.dumps({"series": series, "date": "2025-01-31", "order": str(order)} | rest)
 
 
 def check(what, arguments, text, code, output):

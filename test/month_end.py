@@ -10,7 +10,7 @@ exit_codes = []  # of the writers that were sent a kill
 job_numbers = itertools.count()
 
 
-def draft(order, series, cents=100, date="2027-01-31"):
+def draft(order, series, cents=100, date="2025-01-31"):
     fields = {"series": series, "date": date, "order": f"PO-{order}", "cents": cents}
     return json.dumps(fields | {"padding": "x" * 20_000})
 
@@ -94,7 +94,7 @@ assert numbers == [invoices.get(text) for text in texts], "a writer was told som
 texts = []
 for order in range(ORDERS, 2 * ORDERS):
     days = order // 4 - (30 if order % 10 == 9 else 0)
-    date = datetime.date(2027, 1, 1) + datetime.timedelta(days)
+    date = datetime.date(2025, 1, 1) + datetime.timedelta(days)
     texts += [draft(order, "FR", date=str(date))] * 2
 
 numbers = race(texts, b"the latest date in FR")

@@ -6,7 +6,7 @@ set -eu
 as_ordinary() { setpriv --bounding-set -fowner,-dac_override "$@"; }
 
 for order in a b; do
-  echo "{\"series\":\"FT\",\"date\":\"2027-01-31\",\"order\":\"$order\"}" > $order.json
+  echo "{\"series\":\"FT\",\"date\":\"2025-01-31\",\"order\":\"$order\"}" > $order.json
 done
 
 mkdir -p books/FT
@@ -23,4 +23,4 @@ cmp a.json books/.register/FT/000001_*
 [ -z "$(ls books/.pending)" ]
 
 rm -f books/FT/000001.json
-as_ordinary "$PROGRAM" audit books | grep "order a of 2027-01-31 is kept as"
+as_ordinary "$PROGRAM" audit books | grep "order a of 2025-01-31 is kept as"

@@ -9,7 +9,7 @@ if ! strace -o /dev/null true 2> /dev/null; then
 fi
 
 for order in a b c; do
-  echo "{\"series\":\"FT\",\"date\":\"2027-01-31\",\"order\":\"$order\"}" > $order.json
+  echo "{\"series\":\"FT\",\"date\":\"2025-01-31\",\"order\":\"$order\"}" > $order.json
 done
 
 start_books() {
