@@ -1,7 +1,9 @@
 // What the audit says once someone has been at the folder by hand.
 import file_details
 import server/scenarios { CommandResult, run_command, write_file }
-import ./office { audit, by_hand, draft, init, names_in, printed, submit, with_books }
+import ./office {
+  audit, by_hand, draft, init, names_in, printed, submit, with_bare_folder, with_books,
+}
 
 with scenarios
 
@@ -208,5 +210,26 @@ test "a number that was taken twice is reported with both of its orders" {
     expect report.contains("FT/000004.json was removed, and then its number was taken again\n")
     expect report.contains("  order d of ") and report.contains("  order e of ")
     expect submit(draft("f")).exit_code == 4
+  })
+}
+
+// The books as `cp -r books/* new` and then `init` leave them.
+fn with_copied_invoices(scene: fn()) {
+  with_bare_folder(() => {
+    for at, order in ["a", "b", "c"] { write_file("books/FT/00000{at + 1}.json", draft(order)) }
+    expect init() == CommandResult {}
+    scene()
+  })
+}
+
+fn lost_register(last: Int) -> CommandResult {
+  damage_report(["FT: the last number is {last}", "FT has lost its register", "1 problem"])
+}
+
+test "a copy that left the register behind doesn't pass the audit" {
+  with_copied_invoices(() => {
+    expect audit() == lost_register(3)
+    by_hand(books => books.remove("FT/000003.json"))
+    expect audit() == lost_register(2)
   })
 }
