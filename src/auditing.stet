@@ -25,11 +25,19 @@ pub fn audit(books: io.Folder) -> Audit {
       and every series in all_series { was_whole(series) }
   }
 
+  // Each that has invoices has a register too, or nothing could show that its latest was removed.
+  claim if succeeds and result.problems == 0 {
+    last register.list_series returned all_series
+      and every series in all_series { was_empty_or_had_register(series) }
+  }
+
   var findings = Audit {}
   all_series = register.list_series(books)
   for done, series in all_series {
     invariant findings.problems >= 0
-    invariant findings.problems > 0 or every earlier in all_series[..done] { was_whole(earlier) }
+    invariant findings.problems > 0 or every earlier in all_series[..done] {
+      was_whole(earlier) and was_empty_or_had_register(earlier)
+    }
 
     findings.check_series(books, series)
   }
@@ -50,6 +58,7 @@ fn Audit.add_problem(edit self, take line: Text) {
 fn Audit.check_series(edit self, books: io.Folder, series: Series) {
   claim @problems >= old @problems
   claim if succeeds and @problems == old @problems { was_whole(series) }
+  claim if succeeds and @problems == old @problems { was_empty_or_had_register(series) }
 
   var registered = Map<Number, List<Record>>()
   records = register.list(books, series)
@@ -187,6 +196,13 @@ spec fn was_whole(series: Series) -> Bool {
   })
     and any invoices.list(_, listed) returned numbers {
       listed == series and every number in numbers { were_read(series, number) }
+    }
+}
+
+spec fn was_empty_or_had_register(series: Series) -> Bool {
+  (any invoices.list(_, listed) returned numbers { listed == series and numbers.is_empty() })
+    or any io.Folder.stat(_, path) returned some(found) {
+      path == ".register/{series}" and found.kind is :folder
     }
 }
 

@@ -44,7 +44,12 @@ type History = List<Step> where it.size <= 30
 // What's left under one number: the invoice, and its copy in the register.
 data Slot { file: Bill?, spare: Bill? }
 
-data Model { slots: [List<Slot>; 3] = [[], [], []], sent: List<Bill> = [], today: Int = 31 }
+data Model {
+  slots: [List<Slot>; 3] = [[], [], []],
+  has_register: [Bool; 3] = [false; 3],
+  sent: List<Bill> = [],
+  today: Int = 31,
+}
 
 fn Bill.date(self) -> Text { "2027-01-{@day}" }
 
@@ -108,6 +113,7 @@ fn Model.submit(edit self, bill: Bill) -> CommandResult {
 }
 
 fn Model.register_all(edit self, series: Series) {
+  @has_register[Int(series)] = true
   for edit slot in @slots[Int(series)] { slot.spare = slot.bill() }
 }
 
@@ -117,6 +123,10 @@ fn Model.audit(self) -> CommandResult {
     slots = @slots[Int(series)]
     if not slots.is_empty() {
       report.add("{series.folder}: the last number is {slots.size}\n")
+      if not @has_register[Int(series)] {
+        report.add("{series.folder} has lost its register\n")
+        problems += 1
+      }
     }
 
     for at, slot in slots {
@@ -177,6 +187,7 @@ fn Model.damage(edit self, damage: Damage, series: Series, at: Int) {
   if damage is :remove_register {
     by_hand(books => books.remove_tree(".register/{series.folder}"))
     for edit slot in slots { slot.spare = none }
+    @has_register[Int(series)] = false
   }
 
   // The latest invoices leave no trace once both of their links are gone.

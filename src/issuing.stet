@@ -53,8 +53,10 @@ pub fn issue(books: io.Folder, draft: Draft) -> Number {
   }
 
   // The series has a place in the register too, without which its number could never be printed.
+  // That's on the disk, or a power cut could leave an invoice whose register looks lost.
   claim before invoices.add(_, series, _, _) {
-    io.Folder.make_folders(path: ".register/{series}") returned _
+    io.Folder.make_folders(path: ".register", durable: true) returned _
+      and io.Folder.make_folders(path: ".register/{series}", durable: true) returned _
   }
 
   // The last checks are made against what the rules saw.
