@@ -6,10 +6,6 @@
   is unique in the whole folder, and an order that's resubmitted in January's new series isn't
   billed again. A credit note needs a reference of its own, and companies whose references overlap
   need a folder each.
-- **Should the audit fail if the register is lost, or a link may hide a series?** It exits with 0,
-  since a killed writer leaves an invoice unregistered too, and a link may be just a shortcut. But
-  until the register is rebuilt, the latest invoice can be removed unnoticed and its number given
-  out again, and an order behind such a link can be billed again in another series.
 - **Should invisible characters in a reference be refused?** They aren't, so `PO-1` with a
   byte-order mark or a zero-width space is another order, and is billed too. And half a surrogate
   pair reads as U+FFFD, so references that differ only there are taken for one, and the second is
@@ -33,6 +29,8 @@
 8. No number is ever issued in a folder that wasn't set up as books.
 9. A new order that's dated more than seven days after today, in UTC, is refused. It uses up no
    number, and can be corrected and sent again. An issued invoice never loses its retry to the clock.
+10. If a series has invoices but no folder in the register, the audit tells me. `init` doesn't hide
+    that, and no kill, power cut or running writer causes it.
 
 ## Other rules
 - A folder counts as books if it has a folder named `.register`, whoever made that. A file or a link
@@ -56,7 +54,7 @@
 - If an invoice is removed before its own writer has registered it, the newcomer may print that
   number, and it's the first writer that exits with 4. Then keep the newcomer, remove the link whose
   copy the audit calls altered, and submit the first draft again.
-- A series' lost register is rebuilt from its invoices by the next new order or retry in it.
+- A refused draft doesn't rebuild a lost register. One with a plain file in its place counts as lost.
 - Files that aren't named like an invoice are ignored, by the audit too, and so are stray files in
   the register. But one that's in the place of a folder that a writer needs stops it with 4, before
   a number is used.

@@ -69,6 +69,26 @@ The audit also reports invoices that were altered, are out of date order, or rep
 Removing the latest invoices leaves no trace if their links in the register are gone too, or were
 never made. The second can only be so of a number that hasn't been printed.
 
+## Copying books, and recovering a lost register
+Stop the writers, and copy the folder itself, with `cp -a books new` or `rsync -aH books/ new/`.
+**Don't use `cp -r books/* new`,** which leaves the hidden register behind. Such a copy needs `init`,
+and then fails the audit:
+
+    $ invoices init new
+    $ invoices audit new
+    FT2027: the last number is 2
+    FT2027 has lost its register
+    1 problem
+
+If you still have the original, copy it again. Otherwise keep the writers stopped, since a series'
+next new order or retry rebuilds its register from whatever invoices are there. For each series:
+
+1. Check the last number against the office's own records. Nothing in the folder can show that later
+   invoices were lost, and their numbers would be given out again. Put back any that are missing.
+2. Resubmit one of its invoices, as in `invoices issue new new/FT2027/000002.json`. If that's
+   interrupted, repeat it until it prints the number, since the audit accepts a half-built register.
+3. Audit again.
+
 ## What's proved and what's tested
 **Proved**
 - Given a series' invoices, the rules give a new order the next number, and a resubmitted draft its

@@ -82,6 +82,9 @@ fn Audit.check_series(edit self, books: io.Folder, series: Series) {
   prove every record in records { record.number <= last }
   @lines.push("{series}: the last number is {last}")
 
+  // A writer makes this folder before its link, so look only now that an invoice has been seen.
+  if not register.has_series(books, series) { @add_problem("{series} has lost its register") }
+
   // A listing can miss what's issued while it's made, but this second one has all up to `last`.
   listed = invoices.list(books, series).filter(number => number <= last)
   known = Set.of(registered.keys() + listed + [last]).keys().sorted()

@@ -67,9 +67,10 @@ test "holes are reported without the register, however wide" {
     write_file("books/FT/9223372036854775807.json", draft("z"))
     expect audit() == damage_report([
       "FT: the last number is 9223372036854775807",
+      "FT has lost its register",
       "FT/000002.json is missing, with no copy in the register",
       "FT/000005.json to FT/9223372036854775806.json are missing, with no copy in the register",
-      "2 problems",
+      "3 problems",
     ])
     expect submit(draft("e")).exit_code == 4
   })
@@ -103,8 +104,9 @@ test "files that were added by hand are held to the rules" {
       "FT/000006.json isn't an invoice of this series",
       "FT/000007.json isn't a plain file in its series' folder",
       "NC: the last number is 1",
+      "NC has lost its register",
       "NC/000001.json repeats order b of FT/000002.json",
-      "4 problems",
+      "5 problems",
     ])
   })
 }
@@ -113,6 +115,7 @@ test "an invoice that can't be read doesn't end the audit" {
   with_books(() => {
     write_file("books/FT/000001.json", draft("a"))
     write_file("books/NC/000001.json", draft("b", series: "NC"))
+    by_hand(books => for series in ["FT", "NC"] { books.make_folders(".register/{series}") })
     by_hand(books => file_details.set_metadata(books, "FT/000001.json", mode: 0))
     expect audit() == damage_report([
       "FT: the last number is 1",
@@ -231,5 +234,38 @@ test "a copy that left the register behind doesn't pass the audit" {
     expect audit() == lost_register(3)
     by_hand(books => books.remove("FT/000003.json"))
     expect audit() == lost_register(2)
+  })
+}
+
+test "neither init, a refusal nor a file in its place hides a lost register" {
+  with_copied_invoices(() => {
+    expect submit(draft("z", series: "NC")) == printed(1)
+    report = damage_report([
+      "FT: the last number is 3",
+      "FT has lost its register",
+      "NC: the last number is 1",
+      "1 problem",
+    ])
+    expect init() == CommandResult {} and audit() == report
+    for text in [
+      draft("a", cents: 1),
+      draft("d", "2027-01-30"),
+      draft("d", "2072-01-31"),
+      draft("z"),
+    ] {
+      expect submit(text).exit_code == 1 and audit() == report
+    }
+
+    write_file("books/.register/FT", "")
+    expect audit() == report
+  })
+}
+
+test "a new order or a retry rebuilds a lost register, which then guards the latest invoice" {
+  (order, number) = each(("a", 1), ("d", 4))
+  with_copied_invoices(() => {
+    expect submit(draft(order)) == printed(number) and audit().exit_code == 0
+    by_hand(books => books.remove("FT/000003.json"))
+    expect audit().stdout.contains("FT/000003.json is missing\n  order c of ")
   })
 }

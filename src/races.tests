@@ -368,3 +368,34 @@ test "an audit beside writers finds nothing wrong" {
     expect report.exit_code == 0
   })
 }
+
+test "a series' first writer never makes its register look lost, wherever it's stopped" {
+  operation = each(1..=operations)
+  with_books(() => {
+    (_, kill) = sim.pause_at_file_operation(
+      operation,
+      1m,
+      () => submit(draft("a")),
+      writer => sim.kill(writer),
+    )
+    if operation == operations { expect kill is none }
+    expect audit().exit_code == 0
+
+    // The kernel may write the series' folder out before anything else.
+    by_hand(books => books.sync("FT"))
+    power_loss()
+    expect audit().exit_code == 0
+  })
+}
+
+test "nor does a series that begins while an audit is paused" {
+  operation = each(1..=operations)
+  with_books(() => {
+    by_hand(books => books.make_folders("FT"))
+    (report, writer) =
+      sim.pause_at_file_operation(operation, 1m, () => audit(), _ => submit(draft("a")))
+    if operation == operations { expect writer is none }
+    if writer is some(result) { expect result == printed(1) }
+    expect report.exit_code == 0
+  })
+}

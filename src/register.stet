@@ -70,9 +70,14 @@ pub fn list(books: io.Folder, series: Series) -> List<Record> {
   names.filter_map(name => record_in(name))
 }
 
-// Fails if something is in the way of the series' register. It's `add` that syncs the folders.
+pub fn has_series(books: io.Folder, series: Series) -> Bool {
+  books.stat(folder(series))?.kind is some(:folder)
+}
+
+// Puts the series' folder in the register on the disk, or fails if something is in its way.
 pub fn make_room(books: io.Folder, series: Series) {
-  books.make_folders(folder(series), durable: false)
+  books.make_folders(top)
+  books.make_folders(folder(series))
 }
 
 // The invoices have to be on the disk already, or a power cut could make one look removed.
@@ -94,8 +99,7 @@ pub fn add(books: io.Folder, series: Series, records: [Record]) {
     every record in records { is_linked(path(series, record)) }
   }
 
-  books.make_folders(top)
-  books.make_folders(folder(series))
+  make_room(books, series)
   for record in records {
     invoice_path = invoices.path(series, record.number)
     file_details.make_hard_link_in(books, invoice_path, path(series, record)) catch e {
