@@ -49,3 +49,13 @@ test "a date that's before the latest is called in the future only if its order 
       == failed(1, "refused: 2071-01-04 is before 2072-01-04, the latest date in FT")
   })
 }
+
+test "an order isn't billed twice for a character that nobody can see" {
+  (order, look_alike) = each(("PO-1", `\ufeffPO-1`), (`Jos\u00e9`, `Jose\u0301`))
+  with_books(() => {
+    expect submit(draft(order)) == printed(1)
+    result = submit(draft(look_alike))
+    expect result.exit_code == 2 and result.stderr.contains(`"order"`)
+    expect submit(draft("PO-2")) == printed(2)
+  })
+}
