@@ -45,6 +45,9 @@ pub fn issue(books: io.Folder, draft: Draft) -> Number {
     last Clock.now returned now and time.days_between(time.date(now), draft.date) <= 7
   }
 
+  // Nor has any invoice a reference with more to it than a person can see.
+  claim before invoices.add(_, _, _, _) { slips.is_plain(draft.order) }
+
   // By then the series' folder is on the disk, and so are all the invoices before that number.
   claim before invoices.add(_, series, number, _) {
     io.Folder.make_folders(path: series, durable: true) returned _
