@@ -6,10 +6,6 @@
   is unique in the whole folder, and an order that's resubmitted in January's new series isn't
   billed again. A credit note needs a reference of its own, and companies whose references overlap
   need a folder each.
-- **Should invisible characters in a reference be refused?** They aren't, so `PO-1` with a
-  byte-order mark or a zero-width space is another order, and is billed too. And half a surrogate
-  pair reads as U+FFFD, so references that differ only there are taken for one, and the second is
-  refused. A stricter rule would have to spare the invoices that are already issued.
 - **Is it enough to detect a removal during a race?** A writer can link into the place of an invoice
   that has just been removed, and the series then needs mending by hand (see below). To prevent
   that, the link in the register would have to be the moment of issue.
@@ -31,6 +27,9 @@
    number, and can be corrected and sent again. An issued invoice never loses its retry to the clock.
 10. If a series has invoices but no folder in the register, the audit tells me. `init` doesn't hide
     that, and no kill, power cut or running writer causes it.
+11. A new reference with an invisible or garbled character, an odd space, or a spelling that isn't
+    NFC is rejected. It uses up no number, and can be corrected and sent again. An issued invoice
+    never loses its retry to that rule.
 
 ## Other rules
 - A folder counts as books if it has a folder named `.register`, whoever made that. A file or a link
@@ -41,6 +40,8 @@
   that isn't blank, has no control characters, and has no space at either end.
 - A series has at most 255 characters and doesn't begin with a dot, since it names a folder.
 - A draft may have the same date as the latest invoice. A resubmission is never refused for its date.
+- An order is new if no series has it. Its reference is checked first, then whether its date is in
+  the future, and then whether it's before the latest.
 - A refused draft doesn't reserve its reference, so it can be corrected and submitted again.
 - A retry or a refusal within a series writes no copy, so a full disk doesn't usually stop it.
 - A series with a missing invoice refuses every draft, retries too. Other series go on, and still

@@ -28,8 +28,15 @@ A draft is a JSON object with a `series` (ASCII letters, digits, `-`, `_` and `.
 `order` reference, and whatever else you like. It becomes the invoice byte for byte, and its number
 is in the file's name. **A retry has to send the same bytes.**
 
-A new order may be dated at most seven days after today, by the machine's clock in UTC. A retry and
-the audit ignore the clock.
+A new order is turned away, and uses no number, if:
+- it's dated more than seven days after today, by the machine's clock in UTC (exit 1).
+- its reference has a character that Unicode calls default ignorable, a space other than U+0020,
+  U+FFFD or half a surrogate pair, or isn't in the composed form, NFC (exit 2). `Enc/São João-7` is
+  fine.
+
+Neither rule applies to an order that's already invoiced, or to the audit. References are compared
+exactly, so **other look-alikes count as different orders,** such as `PO-1` with a Cyrillic O, a zero
+or an en dash.
 
 | Exit code | Meaning |
 |-|-|

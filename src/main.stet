@@ -195,6 +195,7 @@ fn explain(refusal: Refusal, draft: Draft) -> Text {
 
 fn report_slip(slip: Slip, draft: Draft) -> u8 {
   match slip {
+    :reference(flaw) => report(:bad_input, "the draft's \"order\" {flaw.message()}")
     :future(last_allowed) => report(
       :refused,
       "refused: {draft.date} is too far in the future; the last date allowed is {last_allowed}",

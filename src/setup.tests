@@ -112,3 +112,16 @@ test "no command takes a file or a link for the register" {
     expect all_paths() == [".register", "elsewhere"]
   })
 }
+
+test "a copied series is set up, turns two slips away, and goes on from its last number" {
+  with_bare_folder(() => {
+    write_file("books/FT/000001.json", draft("PO-1", "2025-01-30"))
+    expect run_command("issue books/FT -", input: draft("PO-2")) == no_register("books/FT")
+    expect audit() == no_register("books")
+    expect init() == CommandResult {}
+    expect audit().stdout == "FT: the last number is 1\nFT has lost its register\n1 problem\n"
+    expect submit(draft("Enc/São João-7", "2072-01-31")).exit_code == 1
+    expect submit(draft(`\ufeffPO-1`, "2025-01-30")).exit_code == 2
+    expect submit(draft("Enc/São João-7", "2025-01-31")) == printed(2)
+  })
+}

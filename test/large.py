@@ -30,5 +30,6 @@ check("a new order", issue, draft("b"), 0, f"{COUNT + 2}\n")
 check("a retry", issue, draft(7), 0, "7\n")
 check("an order that another series has", issue, draft(COUNT, "NC"), 1, "")
 check("a large draft", issue, draft("c", "NC", scan="x" * 50_000_000), 0, "1\n")
+check("a reference of a million accents", issue, draft("e" + "\u0301\u0323" * 500_000), 2, "")
 report = f"FT: the last number is {COUNT + 2}\nNC: the last number is 1\nno problems\n"
 check("the audit", "audit books", "", 0, report)
