@@ -1,14 +1,15 @@
 # Notes
 
 ## Open questions about the spec
-- **Is an order reference unique in its series, or in the whole folder?** The spec refuses "the same
-  reference with different contents", and the series is part of a draft's contents. So a reference
-  is unique in the whole folder, and an order that's resubmitted in January's new series isn't
-  billed again. A credit note needs a reference of its own, and companies whose references overlap
-  need a folder each.
-- **Is it enough to detect a removal during a race?** A writer can link into the place of an invoice
-  that has just been removed, and the series then needs mending by hand (see below). To prevent
-  that, the link in the register would have to be the moment of issue.
+- **Should a register that a wrong `issue` once made count as setting a folder up?** It does, since
+  books that have a register need no `init`. So if `issue books/FT` was ever run before `init`
+  existed, it works there until books/FT/.register is moved away by hand.
+- **Should the audit report a half-rebuilt register?** It only looks for the series' folder there,
+  which a rebuild makes first. If that writer is killed, the audit passes, and the latest invoice is
+  unguarded until the series' next new order or retry.
+- **Are references that differ only in half a surrogate pair the same?** Each half reads as U+FFFD,
+  and that's what the register has. So if one is already invoiced, the other is refused with 1 as its
+  changed draft, and not with 2 as a new reference. Neither uses a number.
 
 ## Rules that must always hold
 1. The numbers in a series run 1, 2, 3 with no holes, and each has one complete invoice, whenever a
@@ -36,10 +37,13 @@
   of that name stops `init` and a writer with 4, and the audit with 3.
 - `init` refuses a folder that holds a file or a link named like an invoice, even if it has a
   register. A folder of such a name doesn't count, since it may be a series.
+- A reference is unique in the whole folder. So a credit note needs one of its own, and companies
+  whose references overlap need a folder each.
 - References and series are compared exactly, so `po-1` isn't `PO-1`. A reference is a JSON string
   that isn't blank, has no control characters, and has no space at either end.
 - A series has at most 255 characters and doesn't begin with a dot, since it names a folder.
 - A draft may have the same date as the latest invoice. A resubmission is never refused for its date.
+- A series that already has an invoice far in the future stays closed until a week before that date.
 - An order is new if no series has it. Its reference is checked first, then whether its date is in
   the future, and then whether it's before the latest.
 - A refused draft doesn't reserve its reference, so it can be corrected and submitted again.
@@ -63,5 +67,4 @@
   with 3. A symbolic link in place of a register's folder stops them too: the audit with 3, and a
   writer with 4.
 - A folder or a symbolic link in an invoice's place counts as damage, as does a series' folder that
-  has been replaced by a link. If that series has no register, the audit only mentions the link, and
-  other series don't see its orders.
+  has been replaced by a link.

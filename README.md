@@ -74,7 +74,12 @@ series issues nothing until it's put back.
 
 The audit also reports invoices that were altered, are out of date order, or repeat an order.
 Removing the latest invoices leaves no trace if their links in the register are gone too, or were
-never made. The second can only be so of a number that hasn't been printed.
+never made. Unless the register was lost, the second is only so of a number that hasn't been printed.
+A removal in the middle of a race is detected, and not prevented.
+
+If a series' folder is a symbolic link and it has no register, the audit only mentions the link, and
+counts no problem. The invoices behind it aren't checked, and their orders can be billed again in
+another series.
 
 ## Copying books, and recovering a lost register
 Stop the writers, and copy the folder itself, with `cp -a books new` or `rsync -aH books/ new/`.
@@ -98,26 +103,35 @@ next new order or retry rebuilds its register from whatever invoices are there. 
 
 ## What's proved and what's tested
 **Proved**
-- Given a series' invoices, the rules give a new order the next number, and a resubmitted draft its
-  original one, however many have followed. They refuse just a reference with other contents, or a
-  date before the latest. So no order repeats in that series, and no date goes backward. References
-  and contents are compared by 128 bits of their SHA-256.
+- Given a series' invoices, the numbering rules give a new order the next number, and a resubmitted
+  draft its original one, however many have followed. They refuse just a reference with other
+  contents, or a date before the latest. So no order repeats in that series, and no date goes
+  backward. References and contents are compared by 128 bits of their SHA-256.
 - A writer asks those rules about its own draft and its own series. They see every invoice up to the
   highest number that the folder or the register listed, each as it was found under its number.
 - It only issues a copy that it has filled with the draft's bytes and synced, and only under the
   number that the rules have just given. Before that link:
   - the series' folder has been synced since every earlier invoice was found.
-  - the series has a folder in the register.
+  - the series has a folder in the register, which is on the disk.
+  - the draft's date is at most seven days after the clock's, and its reference meets the Unicode
+    rules above.
   - with its copy in place, it has removed the listed copies of that order for other series, and has
     then searched each other series for the order, and not found it.
 - The only other link that the program makes is in the register. It's to an invoice whose folder has
   been synced, or to a copy of one, under the name that belongs to what was found at that number.
 - Before a number is printed, the series' folder has been synced, that invoice and all before it
   have been linked into the register or found there, and then the register has been synced.
-- A draft is only refused if the rules refuse it, or its order was found in another series. The
-  invoice behind the refusal is in the register, or its folder has been synced since it was found.
+- Once a draft has been read, it's only turned away for a future date or for its reference if it
+  breaks that rule, and its order was found in no series. By then nothing has been linked, and no
+  folder made.
+- Otherwise it's only refused if the numbering rules refuse it, or its order was found in another
+  series. The invoice behind that refusal is in the register, or its folder has been synced since it
+  was found.
 - The audit only exits with 0 if, in each series, it has read an invoice for every number up to the
-  highest that was listed, and each that's in the register is as it was registered.
+  highest that was listed, and each that's in the register is as it was registered. Each series
+  with invoices was also found to have a folder in the register.
+- Nothing is issued, changed or audited in a folder until `.register` has been found there as a
+  folder, except by `init`. That makes nothing else, and only exits with 0 once it's synced.
 - The program never renames a file, and writes only while it makes a copy. Outside `.pending/` it
   removes nothing, and adds only folders and hard links. The audit only reads.
 
@@ -137,8 +151,11 @@ satisfy them.
   share or differ in order, contents, date and series. The scripts in test/ race and kill real
   processes, and check the order of the syncs and links.
 - That a valid draft is issued, that a sound folder passes the audit, and what the audit's report
-  says. Generated histories of drafts, refusals, removals and repairs over three series are compared
-  with a plain model after every step.
+  says. Generated histories of drafts, refusals, removals, repairs and changes of the clock over
+  three series are compared with a plain model after every step.
+- That no kill, power cut or running writer makes a register look lost, and that a lost one is rebuilt.
+- Which folders `init` refuses, and that it's harmless beside writers.
+- That half a surrogate pair is rejected, and that an invoice with a flawed reference can still be read.
 - Reading and hashing a draft, listing the series and their files, and how those files are named.
 - Clearing leftover copies, syncing the folder's own name, and which exit code a failure gets.
 
