@@ -143,6 +143,7 @@ fn audit(books_path: Path) -> u8 {
   }
 
   claim before auditing.audit(folder) { has_register(folder) }
+  claim never uses files except [files.read]
 
   books = io.Folder.open_to_read(books_path) catch e { return report(failure_to_open(e), "{e}") }
   findings = {
