@@ -1,24 +1,23 @@
 # Notes
 
 ## Open questions about the spec
-- **Should a register that a wrong `issue` once made count as setting a folder up?** It does, since
-  books that have a register need no `init`. So if `issue books/FT` was ever run before `init`
-  existed, it works there until books/FT/.register is moved away by hand.
-- **Should the audit report a half-rebuilt register?** It only looks for the series' folder there,
-  which a rebuild makes first. If that writer is killed, the audit passes, and the latest invoice is
-  unguarded until the series' next new order or retry.
-- **Are references that differ only in half a surrogate pair the same?** Each half reads as U+FFFD,
-  and that's what the register has. So if one is already invoiced, the other is refused with 1 as its
-  changed draft, and not with 2 as a new reference. Neither uses a number.
+- **Is a file that isn't in the register an old invoice or a correction?** The books can't tell, so
+  it's a correction if it has one well-formed `cancels` or `replaces`. An old invoice that's taken
+  for one keeps its order and its retry, but the audit names it. README.md says how to mend that.
+- **May an invoice be credited if it has a replacement, but its credit note has left no trace?** No,
+  that's refused with 1, since the replacement shows that it was credited once. That takes a removal
+  by hand of both of the credit note's links, or a replacement that was added by hand.
 
 ## Rules that must always hold
 1. The numbers in a series run 1, 2, 3 with no holes, and each has one complete invoice, whenever a
    writer is killed or the power fails.
 2. A number that I've been given is mine for good: my invoice is on the disk, nothing changes or
    removes it, and nobody else gets that number.
-3. No order is invoiced twice. If I resubmit it, I get its original number back, even when two
-   retries race.
-4. The same reference with different contents is refused, and uses up no number.
+3. An order never has two standing invoices, and no invoice is credited twice, even when writers race
+   in different series. If I resubmit any document, I get its original number back, even when two
+   retries race, and whatever has followed it.
+4. The same reference with different contents is refused, and uses up no number. The only exceptions
+   are one credit note for each of the order's invoices, and one replacement for each that's cancelled.
 5. Dates never go backward in a series. A draft that's dated before the latest invoice is refused,
    and uses up no number.
 6. If someone removes an invoice by hand, even the latest, the audit tells me which.
@@ -30,17 +29,27 @@
     that, and no kill, power cut or running writer causes it.
 11. A new reference with an invisible or garbled character, an odd space, or a spelling that isn't
     NFC is rejected. It uses up no number, and can be corrected and sent again. An issued invoice
-    never loses its retry to that rule.
+    never loses its retry to that rule, and can still be cancelled and replaced.
+12. No kill or power cut leaves a credit note without its invoice, or a replacement without its credit
+    note. Neither is dated before the document that it follows, or is issued while that's removed
+    or altered.
+13. An invoice from before there were credit notes keeps its order and its retry, whatever its fields.
+14. `history` changes nothing, and shows an order as it stood at some moment. It lists a removed or
+    altered document too, and tells me which.
+15. The audit names each document that repeats a credit note or a replacement, is dated before the
+    one that it follows, or follows nothing that was issued. No running writer causes that.
 
 ## Other rules
-- A folder counts as books if it has a folder named `.register`, whoever made that. A file or a link
-  of that name stops `init` and a writer with 4, and the audit with 3.
+- A folder counts as books if it has a folder named `.register`, whoever made that, even a mistaken
+  `issue` from before `init` existed. A file or a link of that name stops `init` and a writer with 4,
+  and the audit and `history` with 3.
 - `init` refuses a folder that holds a file or a link named like an invoice, even if it has a
   register. A folder of such a name doesn't count, since it may be a series.
-- A reference is unique in the whole folder. So a credit note needs one of its own, and companies
-  whose references overlap need a folder each.
+- A reference is unique in the whole folder. So companies whose references overlap need a folder
+  each.
 - References and series are compared exactly, so `po-1` isn't `PO-1`. A reference is a JSON string
   that isn't blank, has no control characters, and has no space at either end.
+- References that differ only in half a surrogate pair are the same, since each half reads as U+FFFD.
 - A series has at most 255 characters and doesn't begin with a dot, since it names a folder.
 - A draft may have the same date as the latest invoice. A resubmission is never refused for its date.
 - A series that already has an invoice far in the future stays closed until a week before that date.
@@ -59,6 +68,8 @@
 - If an invoice is removed before its own writer has registered it, the newcomer may print that
   number, and it's the first writer that exits with 4. Then keep the newcomer, remove the link whose
   copy the audit calls altered, and submit the first draft again.
+- The audit passes a half-rebuilt register, in which the latest invoice is unguarded until the series'
+  next new order or retry.
 - A refused draft doesn't rebuild a lost register. One with a plain file in its place counts as lost.
 - Files that aren't named like an invoice are ignored, by the audit too, and so are stray files in
   the register. But one that's in the place of a folder that a writer needs stops it with 4, before
@@ -68,3 +79,10 @@
   writer with 4.
 - A folder or a symbolic link in an invoice's place counts as damage, as does a series' folder that
   has been replaced by a link.
+- A draft that gives `cancels` or `replaces` twice exits with 2, since it can be read in two ways.
+- A draft with neither field is refused in the name of its order's first invoice, not of a correction.
+- A replacement in another series needs its credit note intact, and not the invoice that it replaces.
+- A named file with no link in the register counts as removed (4) if it's gone and its series has a
+  later number, or if it's no longer an invoice. If it's gone and was the latest, it was never issued (1).
+- `history` also exits with 4 for a document that the audit would name for its place in the order,
+  and for any file that it can't read and that may be the order's.
