@@ -38,3 +38,50 @@ test "a heading that's missing, or that can be read in two ways, is refused" {
 
   expect parse(text) fails json.Error { .. }
 }
+
+fn kind_with(fields: Str) -> Kind { parse(sample.replace(`"lines"`, "{fields},\"lines\"")).kind }
+
+test "a draft may name an invoice that it cancels or replaces, and null counts as absent" {
+  expect parse(sample).kind == :plain
+  expect kind_with(each(`"cancels":null,"replaces":null`, `"note":{"cancels":7}`)) == :plain
+  expect kind_with(`"cancels":"FT/000017.json","replaces":null`)
+    == :correction(Correction { action: :cancels, series: "FT", number: 17 })
+  expect kind_with(`"replaces":"FT.2\/1000000.json"`)
+    == :correction(Correction { action: :replaces, series: "FT.2", number: 1_000_000 })
+}
+
+test "an invoice's name has one spelling" {
+  name = each(
+    "",
+    "FT",
+    "000001.json",
+    "FT/1.json",
+    "FT/000001",
+    "FT/0000001.json",
+    "FT/000000.json",
+    "/000001.json",
+    "./FT/000001.json",
+    "FT//000001.json",
+    "../000001.json",
+    "FT/000001.json ",
+    "books/FT/000001.json",
+    "FT/000001.JSON",
+    "FT/99999999999999999999.json",
+  )
+
+  expect kind_with("\"{each(Action.all).name}\":\"{name}\"") == :malformed
+}
+
+test "a draft can be read whatever those fields hold, since an old invoice may hold anything" {
+  fields = each(
+    `"cancels":"FT/000001.json","replaces":"FT/000001.json"`,
+    `"cancels":"FT/000001.json","cancels":"FT/000002.json"`,
+    `"cancels":null,"cancels":"FT/000002.json"`,
+    `"cancels":1e999`,
+    `"replaces":false`,
+    `"replaces":{"a":1,"a":2}`,
+    `"replaces":["FT/000001.json"]`,
+  )
+
+  expect kind_with(fields) == :malformed
+}

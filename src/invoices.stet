@@ -20,6 +20,11 @@ pub fn Damaged.message(self) -> Text { "{path(@series, @number)} {@problem.words
 
 pub fn path(series: Series, number: Number) -> Text { "{series}/{file_name(number)}" }
 
+pub fn parse_path(text: Str) -> (Series, Number)? {
+  (folder, name) = text.cut('/')
+  (try Series.of(folder), try number_in(try name))
+}
+
 fn file_name(number: Number) -> Text { "{number.zero_pad(6)}.json" }
 
 // A number has only one spelling, since that's what makes a second link to it fail.

@@ -15,6 +15,9 @@ const pause_limit_ms = 60_000
 
 pub type Refusal = conflict(series: Series, number: Number) | backdated(latest: Date)
 
+// The draft isn't a retry, and its `cancels` or `replaces` can't be understood.
+pub data Malformed {}
+
 // Returns the draft's number, once its invoice is safely on the disk.
 pub fn issue(books: io.Folder, draft: Draft) -> Number {
   // The rules are only asked about this draft, and about all that has been found in its series.
@@ -121,6 +124,7 @@ pub fn issue(books: io.Folder, draft: Draft) -> Number {
 
     // Asking first means that a retry or a refusal writes no copy, and works on a full disk.
     first_verdict = numbering.judge(ledger.entries, entry)
+    if draft.kind is :malformed and first_verdict is not :repeat(_) { fail Malformed {} }
     if first_verdict is :next(_) | :backdated(_) and found_slip is some(slip) {
       // An order that another series has isn't new, so it's refused as if it had no slip.
       conflict = find_in_another_series(books, draft) else fail slip

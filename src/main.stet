@@ -7,7 +7,7 @@ import ./auditing
 import ./copies
 import ./drafts { Draft }
 import ./invoices { Damaged }
-import ./issuing { Refusal }
+import ./issuing { Malformed, Refusal }
 import ./ledgers
 import ./register { NoRegister }
 import ./slips { Slip }
@@ -125,6 +125,7 @@ fn issue(books_path: Path, draft_path: Path?) -> u8 {
       NoRegister(_) => report_no_register(books)
       Refusal(refusal) => report(:refused, "refused: {explain(refusal, draft)}")
       Slip(slip) => report_slip(slip, draft)
+      Malformed(_) => report_malformed()
       Damaged(damage) => report(:damaged, "{damage.message()}; audit the folder")
       io.Error(cause) => report_failed_change(cause, "submit the same draft again")
     }
@@ -202,6 +203,11 @@ fn report_slip(slip: Slip, draft: Draft) -> u8 {
       "refused: {draft.date} is too far in the future; the last date allowed is {last_allowed}",
     )
   }
+}
+
+fn report_malformed() -> u8 {
+  rule = `a draft may have one "cancels" or one "replaces", and not both`
+  report(:bad_input, "{rule}, whose value is an invoice's name such as \"FT/000001.json\"")
 }
 
 fn report_no_register(books: io.Folder) -> u8 {

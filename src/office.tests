@@ -28,6 +28,8 @@ pub fn draft(order: Str, date: Str = "2027-01-31", series: Str = "FT", cents: In
   "\{\"series\":\"{series}\",\"date\":\"{date}\",\"order\":\"{order}\",\"cents\":{cents}}\n"
 }
 
+pub fn with_fields(text: Str, fields: Str) -> Text { text.replace(`"cents"`, "{fields},\"cents\"") }
+
 pub fn init() -> CommandResult { run_command("init books") }
 
 pub fn submit(text: Str) -> CommandResult { run_command("issue books -", input: text) }
