@@ -4,7 +4,7 @@ import io
 import time { Date }
 import ./drafts { Draft, Order, Series }
 import ./invoices { Damaged }
-import ./numbering { Entry, Number }
+import ./numbering { Number }
 import ./register { Record }
 
 pub type Audit {
@@ -139,7 +139,7 @@ fn Audit.read_intact(
     if records.size > 1 { fail Damaged { series, number, problem: :reused } }
     invoice = invoices.read(books, series, number)
       else fail Damaged { series, number, problem: :missing }
-    if records.any(record => record.entry != Entry.of(invoice)) {
+    if records.any(record => not record.entry.describes(invoice)) {
       fail Damaged { series, number, problem: :altered }
     }
 
@@ -161,7 +161,7 @@ fn describe_spare(books: io.Folder, series: Series, record: Record) -> Text {
   contents = books.read(path) catch e { return "its copy can't be read: {e}" }
   altered = "it was dated {record.entry.date}, and its copy has been altered"
   spare = drafts.parse(contents) catch _ { return altered }
-  if Entry.of(spare) != record.entry { return altered }
+  if not record.entry.describes(spare) { return altered }
   "order {spare.order} of {spare.date} is kept as {path}"
 }
 
@@ -211,7 +211,7 @@ spec fn was_empty_or_had_register(series: Series) -> Bool {
 
 spec fn was_intact(series: Series, record: Record) -> Bool {
   any invoices.read(_, read_series, number) returned some(invoice) {
-    read_series == series and number == record.number and Entry.of(invoice) == record.entry
+    read_series == series and number == record.number and record.entry.describes(invoice)
   }
 }
 

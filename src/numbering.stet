@@ -4,7 +4,8 @@
 import codec
 import sha256
 import time { Date }
-import ./drafts { Draft }
+import ./drafts { Action, Draft, Series }
+import ./invoices
 
 pub type Number = Int where it >= 1
 
@@ -12,7 +13,10 @@ pub type Number = Int where it >= 1
 pub type Fingerprint = Text where it.size == 32
 
 // All that the rules need to know about an invoice or a draft.
-pub data Entry { date: Date, order: Fingerprint, contents: Fingerprint }
+pub data Entry { date: Date, order: Fingerprint, contents: Fingerprint, tie: Tie? }
+
+// What ties a credit note or a replacement to the invoice that it names.
+pub data Tie { action: Action, invoice: Fingerprint }
 
 pub type Verdict =
   | next(Number)      // The order is new, and may take this number.
@@ -22,12 +26,40 @@ pub type Verdict =
 
 pub fn fingerprint(bytes: [u8]) -> Fingerprint { codec.hex(sha256.sha256(bytes)[..16]) }
 
+// A series' name may be too long to go in another file's name, so an invoice is known by this.
+pub fn fingerprint_path(series: Series, number: Number) -> Fingerprint {
+  fingerprint(invoices.path(series, number))
+}
+
 pub fn Entry.of(draft: Draft) -> Entry {
   // Other claims speak of a draft by its entry, so a slip here would change them all.
   claim result.date == draft.date
   claim result.order == fingerprint(draft.order) and result.contents == fingerprint(draft.contents)
+  claim match draft.kind {
+    :correction(named) => result.tie is some(tie)
+      and tie.action == named.action
+      and tie.invoice == fingerprint_path(named.series, named.number)
+    :plain | :malformed => result.tie is none
+  }
 
-  Entry { date: draft.date, order: fingerprint(draft.order), contents: fingerprint(draft.contents) }
+  tie: Tie? = match draft.kind {
+    :correction(named) => Tie {
+      action: named.action,
+      invoice: fingerprint_path(named.series, named.number),
+    }
+    :plain | :malformed => none
+  }
+
+  (order, contents) = (fingerprint(draft.order), fingerprint(draft.contents))
+  Entry { date: draft.date, order, contents, tie }
+}
+
+pub fn Entry.untied(self) -> Entry { Entry { ..self, tie: none } }
+
+// An invoice from before there were corrections was registered with no tie, whatever its fields.
+pub fn Entry.describes(self, invoice: Draft) -> Bool {
+  entry = Entry.of(invoice)
+  self == entry or self == entry.untied()
 }
 
 pub fn judge(issued: [Entry], draft: Entry) -> Verdict {

@@ -1,7 +1,9 @@
 // Helpers for the tests that run the real main on a simulated machine, whose folder is "books".
+import codec
 import io
+import sha256
 import time
-import server/scenarios { CommandResult, main_host, read_file, run_command }
+import server/scenarios { CommandResult, main_host, read_file, run_command, write_file }
 import ./main
 
 pub fn with_books(scene: fn()) {
@@ -29,6 +31,14 @@ pub fn draft(order: Str, date: Str = "2027-01-31", series: Str = "FT", cents: In
 }
 
 pub fn with_fields(text: Str, fields: Str) -> Text { text.replace(`"cents"`, "{fields},\"cents\"") }
+
+pub fn credit_note(invoice: Str, date: Str = "2027-01-31", series: Str = "NC") -> Text {
+  with_fields(draft("a", date, series, cents: -100), "\"cancels\":\"{invoice}\"")
+}
+
+pub fn replacement(invoice: Str, date: Str = "2027-01-31", series: Str = "FT") -> Text {
+  with_fields(draft("a", date, series), "\"replaces\":\"{invoice}\"")
+}
 
 pub fn init() -> CommandResult { run_command("init books") }
 
@@ -66,4 +76,13 @@ pub fn issued(series: Str = "FT") -> List<Text> {
   names = names_in(series)
   for at, name in names { expect name == "{(at + 1).zero_pad(6)}.json" }
   names.map(name => by_hand(books => books.read_text("{series}/{name}")))
+}
+
+// Leaves an invoice of order a as the build from before corrections did, and returns its copy's
+// path.
+pub fn write_old_invoice(series: Str, number: Str, text: Str) -> Text {
+  hashes = ["a", text].map(part => codec.hex(sha256.sha256(part)[..16]))
+  spare = ".register/{series}/{number}_2027-01-31_{hashes.join("_")}"
+  for path in ["{series}/{number}.json", spare] { write_file("books/{path}", text) }
+  spare
 }

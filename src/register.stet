@@ -1,16 +1,17 @@
 // A second hard link to each invoice, in a hidden folder, under a name that holds its entry:
 // .register/SERIES/NUMBER_DATE_ORDER_CONTENTS. It shows that a number was issued even after the
 // invoice is removed, which nothing else can for the latest one. It also keeps the bytes, and lets
-// a writer learn a whole series from a listing.
+// a writer learn a whole series from a listing. A correction's name goes on with its tie, as
+// _cancels_INVOICE or _replaces_INVOICE.
 //
 // It may lag behind a series, since a writer can die between its two links, but it's never ahead.
 import file_details
 import io
 import time { Date }
 import ./copies
-import ./drafts { Series }
+import ./drafts { Action, Series }
 import ./invoices { Damaged }
-import ./numbering { Entry, Fingerprint, Number }
+import ./numbering { Entry, Fingerprint, Number, Tie }
 
 const top = ".register"
 
@@ -24,17 +25,29 @@ fn folder(series: Series) -> Text { "{top}/{series}" }
 pub fn path(series: Series, record: Record) -> Text { "{folder(series)}/{record.file_name()}" }
 
 fn Record.file_name(self) -> Text {
-  "{@number.zero_pad(6)}_{@entry.date}_{@entry.order}_{@entry.contents}"
+  name = "{@number.zero_pad(6)}_{@entry.date}_{@entry.order}_{@entry.contents}"
+  if @entry.tie is some(tie) { "{name}_{tie.action.name}_{tie.invoice}" } else { name }
 }
 
 fn record_in(name: Str) -> Record? {
-  [number, date, order, contents] = name.split('_').list() else return none
+  parts = name.split('_').list()
+  [number, date, order, contents, ..] = parts else return none
+  tie: Tie? = match parts[4..] {
+    [] => none
+    [action, invoice] => Tie {
+      action: try Action.from_name(action),
+      invoice: try Fingerprint.of(invoice),
+    }
+    else => return none
+  }
+
   Record {
     number: try Number.of(try number.parse_digits(10)),
     entry: Entry {
       date: try Date.parse(date),
       order: try Fingerprint.of(order),
       contents: try Fingerprint.of(contents),
+      tie,
     },
   }
 }
@@ -67,7 +80,21 @@ pub fn list(books: io.Folder, series: Series) -> List<Record> {
     return []
   }
 
-  names.filter_map(name => record_in(name))
+  var records = List<Record>()
+  for name in names {
+    record = record_in(name) else continue
+
+    // A build from before corrections registers one again, with no tie. That name sorts just
+    // before.
+    if record.entry.tie is not none
+        and records.last() == Record { ..record, entry: record.entry.untied() } {
+      _ = records.pop()
+    }
+
+    records.push(record)
+  }
+
+  records
 }
 
 pub fn has_series(books: io.Folder, series: Series) -> Bool {
@@ -142,10 +169,15 @@ pub fn sync(books: io.Folder, series: Series) {
 }
 
 test "a record's name reads back" (number: Number, date: Date, order: Text, contents: Text) {
+  action: Action? = each(none, :cancels, :replaces)
   entry = Entry {
     date,
     order: numbering.fingerprint(order),
     contents: numbering.fingerprint(contents),
+    tie: action.map(chosen => Tie {
+      action: chosen,
+      invoice: numbering.fingerprint_path("FT", number),
+    }),
   }
 
   record = Record { number, entry }
