@@ -3,7 +3,7 @@
 import io
 import time { Date }
 import ./drafts { Draft, Order, Series }
-import ./invoices { Damaged }
+import ./invoices { Damaged, Unreadable }
 import ./numbering { Number }
 import ./register { Record }
 
@@ -147,7 +147,7 @@ fn Audit.read_intact(
   } catch e {
     problem = match e {
       Damaged(damage) => damage.message()
-      io.Error(cause) => "{invoices.path(series, number)} can't be read: {cause.reason}"
+      io.Error(cause) => Unreadable { series, number, cause }.message()
     }
 
     @add_problem(problem)

@@ -18,6 +18,12 @@ pub table Problem | words: Str {
 
 pub fn Damaged.message(self) -> Text { "{path(@series, @number)} {@problem.words}" }
 
+pub data Unreadable { series: Series, number: Number, cause: io.Error }
+
+pub fn Unreadable.message(self) -> Text {
+  "{path(@series, @number)} can't be read: {@cause.reason}"
+}
+
 pub fn path(series: Series, number: Number) -> Text { "{series}/{file_name(number)}" }
 
 pub fn parse_path(text: Str) -> (Series, Number)? {

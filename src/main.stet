@@ -4,11 +4,14 @@ import file_details
 import io
 import system
 import ./auditing
+import ./chains
 import ./copies
+import ./documents
 import ./drafts { Draft }
 import ./invoices { Damaged }
 import ./issuing { Malformed, Refusal }
 import ./ledgers
+import ./numbering
 import ./register { NoRegister }
 import ./slips { Slip }
 
@@ -17,6 +20,7 @@ type Command =
   | init(books: cli.File)                          // set up an existing folder as books
   | issue(books: cli.File, draft: cli.FileOrDash)  // issue a draft, and print its number
   | audit(books: cli.File)                         // report invoices that were removed or changed
+  | history(books: cli.File, order: Text)          // list an order's invoices and credit notes
 
 Command is cli.Cli
 
@@ -62,6 +66,7 @@ fn main() -> u8 {
     :init(books) => init(books.path())
     :issue(books, draft) => issue(books.path(), draft.path())
     :audit(books) => audit(books.path())
+    :history(books, order) => history(books.path(), order)
   }
 }
 
@@ -159,6 +164,28 @@ fn audit(books_path: Path) -> u8 {
 
   io.write_stdout(findings.report()) catch e { return report(:interrupted, "{e}") }
   if findings.problems == 0 { 0 } else { Failure.damaged.code }
+}
+
+fn history(books_path: Path, order: Str) -> u8 {
+  claim before documents.history(folder, _) { has_register(folder) }
+  claim never uses files except [files.read]
+
+  books = io.Folder.open_to_read(books_path) catch e { return report(failure_to_open(e), "{e}") }
+  found = {
+    register.check_exists(books)
+    documents.history(books, numbering.fingerprint(order))
+  } catch e {
+    return match e {
+      NoRegister(_) => report_no_register(books)
+      io.Error(cause) => report(:interrupted, "{cause}")
+    }
+  }
+
+  problems = found.find_problems(books)
+  io.write_stdout(chains.describe(found.steps)) catch e { return report(:interrupted, "{e}") }
+  for problem in problems { _ = report(:damaged, problem) }
+  if not problems.is_empty() { return Failure.damaged.code }
+  if found.steps.is_empty() { Failure.refused.code } else { 0 }
 }
 
 spec fn has_register(books: io.Folder) -> Bool {

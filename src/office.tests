@@ -46,6 +46,8 @@ pub fn submit(text: Str) -> CommandResult { run_command("issue books -", input: 
 
 pub fn audit() -> CommandResult { run_command("audit books") }
 
+pub fn history(order: Str = "a") -> CommandResult { run_command("history books {order}") }
+
 pub fn printed(number: Int) -> CommandResult { CommandResult { stdout: "{number}\n" } }
 
 pub fn failed(exit_code: Int, message: Str) -> CommandResult {

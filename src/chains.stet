@@ -1,0 +1,127 @@
+// An order's documents form a chain: its first invoice, the credit note that cancels that, the
+// replacement that bills it again, and so on. Nothing here touches a file.
+import ./drafts { Series }
+import ./invoices
+import ./numbering { Entry, Fingerprint, Number, Tie }
+
+// An invoice or a credit note that was issued, whatever has become of its file.
+pub data Document { series: Series, number: Number, entry: Entry, trace: Trace }
+
+// Whether the register has no link under the document's number, one, or several.
+pub type Trace = unregistered | registered | reused
+
+pub data Step { document: Document, fault: Fault? }
+
+// Why a document can't have been issued by the rules.
+pub type Fault = repeats(Document) | dated_before(Document) | follows_nothing
+
+pub fn Document.path(self) -> Text { invoices.path(@series, @number) }
+
+pub fn Document.is_credit_note(self) -> Bool { @entry.tie is some(Tie { action: :cancels, .. }) }
+
+fn Document.fingerprint(self) -> Fingerprint { numbering.fingerprint_path(@series, @number) }
+
+fn Document.identity(self) -> (Series, Number, Fingerprint) { (@series, @number, @entry.contents) }
+
+// Returns each document that was seen, after the one that it follows. It takes from `others` only
+// those that one of these follows, directly or not.
+pub fn arrange(seen: [Document], others: [Document] = []) -> List<Step> {
+  identities = Set.of(seen.map(document => document.identity()))
+  documents = seen + others.filter(document => not identities.has(document.identity()))
+
+  // Both give a position in `documents`, and their keys begin with the order.
+  var invoices_by_path = Map<(Fingerprint, Fingerprint), Int>()
+  var first_with_tie = Map<(Fingerprint, Tie?), Int>()
+  for at, document in reverse documents {
+    first_with_tie[(document.entry.order, document.entry.tie)] = at
+    if not document.is_credit_note() {
+      invoices_by_path[(document.entry.order, document.fingerprint())] = at
+    }
+  }
+
+  follows: List<Int?> = documents.map(document => {
+    tie = try document.entry.tie
+    match tie.action {
+      :cancels => invoices_by_path.get((document.entry.order, tie.invoice))
+      :replaces => first_with_tie.get((document.entry.order, Tie { ..tie, action: :cancels }))
+    }
+  })
+
+  var steps = List<Step>(), is_listed = List.filled(documents.size, false)
+  for at in put_in_order(follows, seen.size) {
+    document = documents[at]
+    first = first_with_tie.get((document.entry.order, document.entry.tie))
+      else panic("every document was put in")
+
+    // In a ring of documents, the one that's listed first follows nothing.
+    followed: Document? = if follows[at] is some(before) and is_listed[before] {
+      documents[before]
+    } else {
+      none
+    }
+
+    fault: Fault? = if first != at {
+      :repeats(documents[first])
+    } else {
+      find_fault(document, followed)
+    }
+
+    steps.push(Step { document, fault })
+    is_listed[at] = true
+  }
+
+  steps
+}
+
+// Returns the first `count` positions and all that they follow, each after the one that it follows.
+fn put_in_order(follows: [Int?], count: Int) -> List<Int> {
+  var positions = List<Int>(), is_reached = List.filled(follows.size, false)
+  for start in 0..count {
+    var way_back = List<Int>(), next: Int? = start
+    while next is some(at) and not is_reached[at] {
+      is_reached[at] = true
+      way_back.push(at)
+      next = follows[at]
+    }
+
+    positions.append(way_back.reversed())
+  }
+
+  positions
+}
+
+fn find_fault(document: Document, followed: Document?) -> Fault? {
+  if document.entry.tie is none { return none }
+  earlier = followed else return :follows_nothing
+  if document.entry.date < earlier.entry.date { :dated_before(earlier) } else { none }
+}
+
+pub fn Step.problem(self) -> Text? {
+  noun = @document.entry.tie?.action.noun else "invoice"
+  what = match try @fault {
+    :repeats(first) => "repeats the {noun} {first.path()}"
+    :dated_before(followed) => "is dated before {followed.path()}, which it follows"
+    :follows_nothing => "is a {noun} that follows nothing that was issued for its order"
+  }
+
+  "{@document.path()} {what}"
+}
+
+// Returns a line for each of one order's documents.
+pub fn describe(steps: [Step]) -> Text {
+  ties = Set.of(steps.filter_map(step => step.document.entry.tie))
+  var lines = ""
+  for Step { document, .. } in steps {
+    state = if document.is_credit_note() {
+      "credit note"
+    } else if ties.has(Tie { action: :cancels, invoice: document.fingerprint() }) {
+      "cancelled"
+    } else {
+      "standing"
+    }
+
+    lines.add("{document.path()} {document.entry.date} {state}\n")
+  }
+
+  lines
+}
