@@ -2,15 +2,18 @@
 // and may run beside writers.
 import io
 import time { Date }
+import ./chains { Document }
+import ./documents
 import ./drafts { Draft, Order, Series }
 import ./invoices { Damaged, Unreadable }
-import ./numbering { Number }
+import ./numbering { Entry, Number }
 import ./register { Record }
 
 pub type Audit {
   lines: List<Text> = [],
   pub readonly problems: Int = 0,
   first_invoices: Map<Order, Text> = Map(),  // the path at which each order was first seen
+  corrections: List<Document> = [],          // the credit notes and replacements that were seen
 }
 
 data Gap { first: Int, last: Int }
@@ -42,6 +45,7 @@ pub fn audit(books: io.Folder) -> Audit {
     findings.check_series(books, series)
   }
 
+  findings.check_corrections(books)
   findings
 }
 
@@ -68,6 +72,14 @@ fn Audit.check_series(edit self, books: io.Folder, series: Series) {
     }
 
     registered.get_or_insert(record.number, []).push(record)
+    if record.entry.tie is not none {
+      @corrections.push(Document {
+        series,
+        number: record.number,
+        entry: record.entry,
+        trace: :registered,
+      })
+    }
   }
 
   last = (registered.keys() + invoices.list(books, series)).max() else {
@@ -107,6 +119,13 @@ fn Audit.check_series(edit self, books: io.Folder, series: Series) {
     }
 
     previous_date = invoice.date
+    if registered.get(number) is some([record]) {
+      if record.entry.tie is not none { continue }
+    } else if invoice.kind is :correction(_) {
+      @corrections.push(Document { series, number, entry: Entry.of(invoice), trace: :unregistered })
+      continue
+    }
+
     first = copy @first_invoices.get_or_insert(invoice.order, path)
     if first != path {
       @add_problem("{path} repeats order {invoice.order} of {first}")
@@ -117,6 +136,22 @@ fn Audit.check_series(edit self, books: io.Folder, series: Series) {
   prove @problems > old @problems or were_read(series, last)
   prove @problems > old @problems or every record in records { known.has(record.number) }
   prove @problems > old @problems or every record in records { was_intact(series, record) }
+}
+
+fn Audit.check_corrections(edit self, books: io.Folder) {
+  claim @problems >= old @problems
+
+  if @corrections.is_empty() { return }
+  traced = documents.trace_back(books, @corrections)
+  reported = Set.of(@lines)
+  for file in traced.unreadable {
+    if not reported.has(file.message()) { @add_problem(file.message()) }
+  }
+
+  // A plain invoice that repeats an order has been reported with its series.
+  for step in traced.steps {
+    if step.document.entry.tie is not none and step.problem() is some(line) { @add_problem(line) }
+  }
 }
 
 // Returns the invoice if it's as it was issued, and otherwise adds a problem.

@@ -2,7 +2,8 @@
 import file_details
 import server/scenarios { CommandResult, run_command, write_file }
 import ./office {
-  audit, by_hand, draft, init, names_in, printed, submit, with_bare_folder, with_books,
+  audit, by_hand, credit_note, draft, history, init, names_in, printed, replacement, submit,
+  with_bare_folder, with_books,
 }
 
 with scenarios
@@ -267,5 +268,105 @@ test "a new order or a retry rebuilds a lost register, which then guards the lat
     expect submit(draft(order)) == printed(number) and audit().exit_code == 0
     by_hand(books => books.remove("FT/000003.json"))
     expect audit().stdout.contains("FT/000003.json is missing\n  order c of ")
+  })
+}
+
+// Each is the first of its own series, which its retry has then registered.
+fn add_by_hand(series: Str, text: Str) {
+  write_file("books/{series}/000001.json", text)
+  expect submit(text) == printed(1)
+}
+
+fn with_correction(scene: fn()) {
+  with_books(() => {
+    add_by_hand("FT", draft("a", "2027-01-29"))
+    add_by_hand("NC", credit_note("FT/000001.json", "2027-01-30"))
+    add_by_hand("FR", replacement("FT/000001.json", "2027-01-31", "FR"))
+    scene()
+  })
+}
+
+fn problems_found() -> List<Text> {
+  audit().stdout.lines().filter(line => not line.contains("the last number")).map(line => "{line}")
+}
+
+test "a corrected order passes the audit, and losing its register is its only problem" {
+  with_correction(() => {
+    expect audit().exit_code == 0
+    series = each("FR", "FT", "NC")
+    by_hand(books => books.remove_tree(".register/{series}"))
+    expect problems_found() == ["{series} has lost its register", "1 problem"]
+  })
+}
+
+test "a correction that breaks a rule is named, by the audit and by history" {
+  stray = "that follows nothing that was issued for its order"
+  (text, problem) = each(
+    (credit_note("FT/000001.json", series: "X"), "repeats the credit note NC/000001.json"),
+    (replacement("FT/000001.json", series: "X"), "repeats the replacement FR/000001.json"),
+    (
+      credit_note("FR/000001.json", "2027-01-30", "X"),
+      "is dated before FR/000001.json, which it follows",
+    ),
+    (credit_note("FT/000002.json", series: "X"), "is a credit note {stray}"),
+    (credit_note("NC/000001.json", series: "X"), "is a credit note {stray}"),
+    (credit_note("B/000001.json", series: "X"), "is a credit note {stray}"),
+    (credit_note("X/000001.json", series: "X"), "is a credit note {stray}"),
+    (replacement("FR/000001.json", series: "X"), "is a replacement {stray}"),
+  )
+
+  with_correction(() => {
+    add_by_hand("B", draft("b", series: "B"))
+    write_file("books/X/000001.json", text)
+    by_hand(books => books.make_folders(".register/X"))
+
+    // Its retry registers it, which hides nothing.
+    for _ in 0..2 {
+      expect problems_found() == ["X/000001.json {problem}", "1 problem"]
+      result = history()
+      expect result.exit_code == 4 and result.stderr == "invoices: X/000001.json {problem}\n"
+      expect result.stdout.lines().size == 4
+      expect submit(text) == printed(1)
+    }
+  })
+}
+
+test "a replacement's date is held to its credit note's, and not just to its invoice's" {
+  with_books(() => {
+    add_by_hand("FT", draft("a", "2027-01-29"))
+    add_by_hand("NC", credit_note("FT/000001.json"))
+    add_by_hand("FR", replacement("FT/000001.json", "2027-01-30", "FR"))
+    expect problems_found()
+      == ["FR/000001.json is dated before NC/000001.json, which it follows", "1 problem"]
+  })
+}
+
+test "documents that only follow each other don't pass" {
+  with_books(() => {
+    add_by_hand("FT", replacement("FT/000001.json"))
+    add_by_hand("NC", credit_note("FT/000001.json"))
+    expect audit().exit_code == 4 and history().stdout.lines().size == 2
+  })
+}
+
+test "a removed document was still issued, so those that follow it aren't blamed" {
+  path = "{each("FR", "FT", "NC")}/000001.json"
+  with_correction(() => {
+    by_hand(books => books.remove(path))
+    problems = problems_found()
+    expect problems.size == 3 and problems[0] == "{path} is missing" and problems[2] == "1 problem"
+  })
+}
+
+test "a file that can't be read is reported once, and corrections are still checked" {
+  with_correction(() => {
+    write_file("books/FT/000002.json", draft("b"))
+    by_hand(books => file_details.set_metadata(books, "FT/000002.json", mode: 0))
+    write_file("books/NC/000002.json", credit_note("FT/000001.json"))
+    expect problems_found() == [
+      "FT/000002.json can't be read: access is denied",
+      "NC/000002.json repeats the credit note NC/000001.json",
+      "2 problems",
+    ]
   })
 }
