@@ -1,5 +1,6 @@
 // An order's documents form a chain: its first invoice, the credit note that cancels that, the
 // replacement that bills it again, and so on. Nothing here touches a file.
+import time { Date }
 import ./drafts { Series }
 import ./invoices
 import ./numbering { Entry, Fingerprint, Number, Tie }
@@ -15,6 +16,11 @@ pub data Step { document: Document, fault: Fault? }
 // Why a document can't have been issued by the rules.
 pub type Fault = repeats(Document) | dated_before(Document) | follows_nothing
 
+pub type Ruling = follows(Document) | refused(Reason, Document) | no_such_invoice
+
+// Each is said of the document that's in the way.
+pub type Reason = is_credit_note | not_cancelled | has_replaced_it | is_dated_later
+
 pub fn Document.path(self) -> Text { invoices.path(@series, @number) }
 
 pub fn Document.is_credit_note(self) -> Bool { @entry.tie is some(Tie { action: :cancels, .. }) }
@@ -22,6 +28,30 @@ pub fn Document.is_credit_note(self) -> Bool { @entry.tie is some(Tie { action: 
 fn Document.fingerprint(self) -> Fingerprint { numbering.fingerprint_path(@series, @number) }
 
 fn Document.identity(self) -> (Series, Number, Fingerprint) { (@series, @number, @entry.contents) }
+
+// Finds what a new correction would follow, among its order's documents. That it's the only one of
+// its kind is for `Entry.rules_out` to say, since that can change until the moment of its link.
+pub fn judge(documents: [Document], tie: Tie, date: Date) -> Ruling {
+  invoice = documents.first_where(document => document.fingerprint() == tie.invoice)
+    else return :no_such_invoice
+  if invoice.is_credit_note() { return :refused(:is_credit_note, invoice) }
+
+  credit_note = find_tied(documents, Tie { ..tie, action: :cancels })
+  replacement = find_tied(documents, Tie { ..tie, action: :replaces })
+  followed = match (tie.action, credit_note, replacement) {
+    // Its credit note has left no trace, but there must have been one.
+    (:cancels, none, some(later)) => return :refused(:has_replaced_it, later)
+    (:cancels, _, _) => invoice
+    (:replaces, none, _) => return :refused(:not_cancelled, invoice)
+    (:replaces, some(note), _) => note
+  }
+
+  if date < followed.entry.date { :refused(:is_dated_later, followed) } else { :follows(followed) }
+}
+
+fn find_tied(documents: [Document], tie: Tie) -> Document? {
+  documents.first_where(document => document.entry.tie == tie)
+}
 
 // Returns each document that was seen, after the one that it follows. It takes from `others` only
 // those that one of these follows, directly or not.

@@ -4,16 +4,17 @@ import io
 import tasks
 import time { Date }
 import ./copies { PrivateCopy }
+import ./corrections
 import ./drafts { Draft, Series }
 import ./invoices
 import ./ledgers { Ledger }
-import ./register
+import ./register { Record }
 import ./numbering { Entry, Number, Verdict }
 import ./slips { Slip }
 
 const pause_limit_ms = 60_000
 
-pub type Refusal = conflict(series: Series, number: Number) | backdated(latest: Date)
+pub type Refusal = conflict(series: Series, Record) | backdated(latest: Date)
 
 // The draft isn't a retry, and its `cancels` or `replaces` can't be understood.
 pub data Malformed {}
@@ -48,8 +49,10 @@ pub fn issue(books: io.Folder, draft: Draft) -> Number {
     last Clock.now returned now and time.days_between(time.date(now), draft.date) <= 7
   }
 
-  // Nor has any invoice a reference with more to it than a person can see.
-  claim before invoices.add(_, _, _, _) { slips.is_plain(draft.order) }
+  // Nor has any new order a reference with more to it than a person can see.
+  claim before invoices.add(_, _, _, _) {
+    draft.kind is :correction(_) or slips.is_plain(draft.order)
+  }
 
   // By then the series' folder is on the disk, and so are all the invoices before that number.
   claim before invoices.add(_, series, number, _) {
@@ -86,23 +89,23 @@ pub fn issue(books: io.Folder, draft: Draft) -> Number {
     ledgers.Ledger.confirm(number: result, draft: draft) returned _
   }
 
-  // A refusal is the rules' own, or else names this order's invoice in another series. Either way,
+  // A refusal is the rules' own, or else names a document in its way in another series. Either way,
   // the invoice behind it is on the disk.
   claim if fails Refusal.backdated(latest) {
     last numbering.judge returned :backdated(latest) and was_synced_since_judged(draft.series)
   }
 
-  claim if fails Refusal.conflict(series, number) {
-    ledgers.find_order(series: series, order: draft.order) returned some(number)
+  claim if fails Refusal.conflict(series, record) {
+    ledgers.find_conflict(series: series, draft: Entry.of(draft)) returned some(record)
       or (series == draft.series
-        and last numbering.judge returned :conflict(number)
+        and last numbering.judge returned :conflict(record.number)
         and was_synced_since_judged(series))
   }
 
-  // Only an order that no series has is turned away for a slip, so no invoice loses its retry.
+  // Only a draft that no series has is turned away for a slip, so no invoice loses its retry.
   claim if fails Slip(_) {
     last numbering.judge(issued, _) returned _
-      and (every invoice in issued { invoice.order != numbering.fingerprint(draft.order) })
+      and (every invoice in issued { not numbering.is_in_the_way(invoice, Entry.of(draft)) })
       and is_in_no_other_series(draft)
   }
 
@@ -127,11 +130,12 @@ pub fn issue(books: io.Folder, draft: Draft) -> Number {
     if draft.kind is :malformed and first_verdict is not :repeat(_) { fail Malformed {} }
     if first_verdict is :next(_) | :backdated(_) and found_slip is some(slip) {
       // An order that another series has isn't new, so it's refused as if it had no slip.
-      conflict = find_in_another_series(books, draft) else fail slip
+      conflict = find_in_another_series(books, draft, entry) else fail slip
       if first_verdict is :next(_) { fail conflict }
     }
 
     if first_verdict is :next(_) {
+      if draft.kind is :correction(correction) { corrections.check(books, draft, correction) }
       _ = copies.with_copy(
         books,
         draft,
@@ -148,7 +152,8 @@ pub fn issue(books: io.Folder, draft: Draft) -> Number {
         ledger.confirm(books, number, draft)
         return number
       }
-      :conflict(number) => fail Refusal.conflict(draft.series, number)
+      :conflict(number) =>
+        fail Refusal.conflict(draft.series, Record { number, entry: ledger.entries[number - 1] })
       :backdated(latest) => fail Refusal.backdated(latest)
       :next(_) => {}  // Another writer removed our copy.
     }
@@ -181,10 +186,11 @@ fn contend(books: io.Folder, edit ledger: Ledger, draft: Draft, private_copy: Pr
   // Links in different series can't collide, so they don't keep one order out of two series. These
   // two steps do, since our own copy exists. Of two rivals, whichever made its copy second finds
   // the other's and removes it, and then sees the other's invoice if there's ever to be one.
+  // That goes for two credit notes or two replacements too, since they have the same order.
   copies.remove_rivals(books, draft)
-  if find_in_another_series(books, draft) is some(conflict) { fail conflict }
-
   entry = Entry.of(draft)
+  if find_in_another_series(books, draft, entry) is some(conflict) { fail conflict }
+
   books.make_folders(draft.series)
   register.make_room(books, draft.series)
   while numbering.judge(ledger.entries, entry) is :next(number) {
@@ -199,16 +205,17 @@ fn contend(books: io.Folder, edit ledger: Ledger, draft: Draft, private_copy: Pr
   }
 }
 
-fn find_in_another_series(books: io.Folder, draft: Draft) -> Refusal? {
-  claim before ledgers.find_order(_, _, _) { register.list_series returned _ }
+fn find_in_another_series(books: io.Folder, draft: Draft, entry: Entry) -> Refusal? {
+  proved require entry == Entry.of(draft)
+  claim before ledgers.find_conflict(_, _, _) { register.list_series returned _ }
   claim if succeeds and result is none { is_in_no_other_series(draft) }
 
   all_series = register.list_series(books)
   for done, series in all_series {
     invariant every earlier in all_series[..done] { is_ruled_out(earlier, draft) }
 
-    if series != draft.series and ledgers.find_order(books, series, draft.order) is some(number) {
-      return Refusal.conflict(series, number)
+    if series != draft.series and ledgers.find_conflict(books, series, entry) is some(record) {
+      return Refusal.conflict(series, record)
     }
   }
 
@@ -221,5 +228,6 @@ spec fn is_in_no_other_series(draft: Draft) -> Bool {
 }
 
 spec fn is_ruled_out(series: Series, draft: Draft) -> Bool {
-  series == draft.series or ledgers.find_order(series: series, order: draft.order) returned none
+  series == draft.series
+    or ledgers.find_conflict(series: series, draft: Entry.of(draft)) returned none
 }

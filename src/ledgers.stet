@@ -1,9 +1,9 @@
 // What one writer knows of a series. Other writers may have added to it since, but an invoice never
 // changes, so a ledger is always a true beginning of its series.
 import io
-import ./drafts { Draft, Order, Series }
+import ./drafts { Draft, Series }
 import ./invoices { Damaged }
-import ./numbering { Entry, Number }
+import ./numbering { Entry, Number, is_in_the_way }
 import ./register { Record }
 
 pub type Ledger {
@@ -66,62 +66,64 @@ pub fn load(books: io.Folder, series: Series) -> Ledger {
   ledger
 }
 
-// Looks for an order in a series that we won't add to. Damage there doesn't hold up our own series,
-// and an invoice that was removed or altered still counts as it was registered.
-pub fn find_order(books: io.Folder, series: Series, order: Order) -> Number? {
-  // It only finds nothing if no record has the order, and nor does any invoice without a record.
+// Looks for a document that rules out a draft, in a series that we won't add to. Damage there
+// doesn't hold up our own series, and one that was removed or altered still counts as it was
+// registered.
+pub fn find_conflict(books: io.Folder, series: Series, draft: Entry) -> Record? {
+  // It only finds nothing if no record is in the way, and nor is any invoice without a record.
   claim if succeeds and result is none {
     last register.list(_, series) returned records
-      and (every record in records { record.entry.order != numbering.fingerprint(order) })
+      and (every record in records { not is_in_the_way(record.entry, draft) })
       and last invoices.list(_, series) returned numbers
       and every number in numbers {
-        records.any(record => record.number == number) or lacks_order(series, number, order)
+        records.any(record => record.number == number) or is_harmless(series, number, draft)
       }
   }
 
-  // What it finds is that order's invoice, and is on the disk. A registered one always is.
-  claim if succeeds and result is some(number) {
-    (last register.list(_, series) returned records and any record in records {
-      record.number == number and record.entry.order == numbering.fingerprint(order)
-    })
-      or (last invoices.read(_, series, number) returned some(invoice)
-        and invoice.order == order
+  // What it finds is in the draft's way, and is on the disk. A registered one always is.
+  claim if succeeds and result is some(found) { is_in_the_way(found.entry, draft) }
+  claim if succeeds and result is some(found) {
+    (last register.list(_, series) returned records and records.has(found))
+      or (last invoices.read(_, series, found.number) returned some(invoice)
+        and Entry.of(invoice) == found.entry
         and after invoices.read returned _ { io.Folder.sync(path: series) returned _ })
   }
 
-  wanted = numbering.fingerprint(order)
   var registered = Set<Number>()
   records = register.list(books, series)
   for done, record in records {
-    invariant every earlier in records[..done] { earlier.entry.order != wanted }
+    invariant every earlier in records[..done] { not is_in_the_way(earlier.entry, draft) }
     invariant every number in registered { records.any(each => each.number == number) }
 
-    if record.entry.order == wanted { return record.number }
+    if record.entry.rules_out(draft) { return record }
     registered.add(record.number)
   }
 
   numbers = invoices.list(books, series)
   for done, number in numbers {
     invariant every earlier in numbers[..done] {
-      registered.has(earlier) or lacks_order(series, earlier, order)
+      registered.has(earlier) or is_harmless(series, earlier, draft)
     }
 
     if registered.has(number) { continue }
     invoice = invoices.read(books, series, number) catch Damaged(_) { continue }
-    if invoice?.order == order {
+    found = invoice else continue
+    if numbering.fingerprint(found.order) == draft.order and Entry.of(found).rules_out(draft) {
       books.sync(series)  // Its writer may have been killed before doing so.
-      return number
+      return Record { number, entry: Entry.of(found) }
     }
   }
 
   none
 }
 
-// The file was read, and it's another order's, or it's gone, or it isn't an invoice.
-spec fn lacks_order(series: Series, number: Number, order: Order) -> Bool {
+// The file was read, and it isn't in the draft's way, or it's gone, or it isn't an invoice.
+spec fn is_harmless(series: Series, number: Number, draft: Entry) -> Bool {
   invoices.read(series: series, number: number) failed Damaged(_)
     or any invoices.read(_, read_series, read_number) returned invoice {
-      read_series == series and read_number == number and invoice?.order != order
+      read_series == series
+        and read_number == number
+        and not (invoice is some(found) and is_in_the_way(Entry.of(found), draft))
     }
 }
 

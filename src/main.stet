@@ -6,6 +6,7 @@ import system
 import ./auditing
 import ./chains
 import ./copies
+import ./corrections { Objection }
 import ./documents
 import ./drafts { Draft }
 import ./invoices { Damaged }
@@ -128,7 +129,8 @@ fn issue(books_path: Path, draft_path: Path?) -> u8 {
   } catch e {
     return match e {
       NoRegister(_) => report_no_register(books)
-      Refusal(refusal) => report(:refused, "refused: {explain(refusal, draft)}")
+      Refusal(refusal) => report(:refused, "refused: {explain(books, refusal, draft)}")
+      Objection(objection) => report(:refused, "refused: {objection.message(draft)}")
       Slip(slip) => report_slip(slip, draft)
       Malformed(_) => report_malformed()
       Damaged(damage) => report(:damaged, "{damage.message()}; audit the folder")
@@ -214,12 +216,31 @@ fn failure_to_open(cause: io.Error) -> Failure {
   }
 }
 
-fn explain(refusal: Refusal, draft: Draft) -> Text {
+fn explain(books: io.Folder, refusal: Refusal, draft: Draft) -> Text {
   match refusal {
-    :conflict(series, number) =>
-      "order {draft.order} is already {invoices.path(series, number)}, with different contents"
+    :conflict(series, record) => {
+      path = invoices.path(series, record.number)
+      if draft.kind is :correction(correction) {
+        invoice = invoices.path(correction.series, correction.number)
+        return "{invoice} already has a different {correction.action.noun}, {path}"
+      }
+
+      first = if record.entry.tie is none {
+        path
+      } else {
+        find_first_invoice(books, draft) else path
+      }
+
+      "order {draft.order} is already {first}, with different contents"
+    }
     :backdated(latest) => "{draft.date} is before {latest}, the latest date in {draft.series}"
   }
+}
+
+// This only makes for a better message, so a failure here doesn't change the refusal.
+fn find_first_invoice(books: io.Folder, draft: Draft) -> Text? {
+  found = documents.history(books, numbering.fingerprint(draft.order)) catch _ { return none }
+  found.steps.first_where(step => step.document.entry.tie is none)?.document.path()
 }
 
 fn report_slip(slip: Slip, draft: Draft) -> u8 {

@@ -4,7 +4,7 @@
 import codec
 import sha256
 import time { Date }
-import ./drafts { Action, Draft, Series }
+import ./drafts { Action, Correction, Draft, Series }
 import ./invoices
 
 pub type Number = Int where it >= 1
@@ -19,9 +19,9 @@ pub data Entry { date: Date, order: Fingerprint, contents: Fingerprint, tie: Tie
 pub data Tie { action: Action, invoice: Fingerprint }
 
 pub type Verdict =
-  | next(Number)      // The order is new, and may take this number.
+  | next(Number)      // The draft is new, and may take this number.
   | repeat(Number)    // This very draft has been issued, under this number.
-  | conflict(Number)  // This invoice has the same reference and different contents.
+  | conflict(Number)  // This document has the draft's place in its order, and different contents.
   | backdated(latest: Date)
 
 pub fn fingerprint(bytes: [u8]) -> Fingerprint { codec.hex(sha256.sha256(bytes)[..16]) }
@@ -29,6 +29,10 @@ pub fn fingerprint(bytes: [u8]) -> Fingerprint { codec.hex(sha256.sha256(bytes)[
 // A series' name may be too long to go in another file's name, so an invoice is known by this.
 pub fn fingerprint_path(series: Series, number: Number) -> Fingerprint {
   fingerprint(invoices.path(series, number))
+}
+
+pub fn Tie.of(correction: Correction) -> Tie {
+  Tie { action: correction.action, invoice: fingerprint_path(correction.series, correction.number) }
 }
 
 pub fn Entry.of(draft: Draft) -> Entry {
@@ -42,14 +46,7 @@ pub fn Entry.of(draft: Draft) -> Entry {
     :plain | :malformed => result.tie is none
   }
 
-  tie: Tie? = match draft.kind {
-    :correction(named) => Tie {
-      action: named.action,
-      invoice: fingerprint_path(named.series, named.number),
-    }
-    :plain | :malformed => none
-  }
-
+  tie: Tie? = if draft.kind is :correction(named) { Tie.of(named) } else { none }
   (order, contents) = (fingerprint(draft.order), fingerprint(draft.contents))
   Entry { date: draft.date, order, contents, tie }
 }
@@ -62,23 +59,39 @@ pub fn Entry.describes(self, invoice: Draft) -> Bool {
   self == entry or self == entry.untied()
 }
 
+// Whether this document leaves no room for the draft. Any of an order's documents shows that it was
+// billed, and an invoice has room for one credit note and one replacement.
+pub fn Entry.rules_out(self, draft: Entry) -> Bool {
+  @order == draft.order and (draft.tie is none or @tie == draft.tie)
+}
+
 pub fn judge(issued: [Entry], draft: Entry) -> Verdict {
   claim match result {
     :next(number) => number == issued.size + 1
       and is_new(issued, draft)
       and (issued.is_empty() or issued[issued.size - 1].date <= draft.date)
-    :repeat(number) =>
-      is_first_of_order(issued, number, draft) and issued[number - 1].contents == draft.contents
+    :repeat(number) => 1 <= number <= issued.size
+      and is_same(issued[number - 1], draft)
+      and (draft.tie is not none or is_first_in_the_way(issued, number, draft))
+      and every entry in issued[..number - 1] { not is_same(entry, draft) }
     :conflict(number) =>
-      is_first_of_order(issued, number, draft) and issued[number - 1].contents != draft.contents
+      is_first_in_the_way(issued, number, draft) and issued[number - 1].contents != draft.contents
     :backdated(latest) => is_new(issued, draft)
       and not issued.is_empty()
       and latest == issued[issued.size - 1].date
       and draft.date < latest
   }
 
+  // An old invoice may read as a correction, though its entry has no tie. It still has its retry.
+  if draft.tie is not none
+      and issued.find_where(
+        entry => entry.order == draft.order and entry.contents == draft.contents
+      ) is some(at) {
+    return :repeat(at + 1)
+  }
+
   // The order comes before the date, since a retry may arrive after later invoices.
-  if issued.find_where(entry => entry.order == draft.order) is some(at) {
+  if issued.find_where(entry => entry.rules_out(draft)) is some(at) {
     return if issued[at].contents == draft.contents { :repeat(at + 1) } else { :conflict(at + 1) }
   }
 
@@ -87,20 +100,36 @@ pub fn judge(issued: [Entry], draft: Entry) -> Verdict {
 }
 
 spec fn is_new(issued: [Entry], draft: Entry) -> Bool {
-  every entry in issued { entry.order != draft.order }
+  every entry in issued {
+    not is_in_the_way(entry, draft) and not is_same(entry, draft)
+  }
 }
 
-spec fn is_first_of_order(issued: [Entry], number: Int, draft: Entry) -> Bool {
+spec fn is_same(entry: Entry, draft: Entry) -> Bool {
+  entry.order == draft.order and entry.contents == draft.contents
+}
+
+pub spec fn is_in_the_way(entry: Entry, draft: Entry) -> Bool {
+  entry.order == draft.order and match draft.tie {
+    none => true
+    some(tie) => entry.tie == tie
+  }
+}
+
+spec fn is_first_in_the_way(issued: [Entry], number: Int, draft: Entry) -> Bool {
   1 <= number <= issued.size
-    and issued[number - 1].order == draft.order
+    and is_in_the_way(issued[number - 1], draft)
     and is_new(issued[..number - 1], draft)
 }
 
-// What an inspector would ask of a series: no order is billed twice, and no date goes backward.
+// What an inspector would ask of a series: no date goes backward, and an order only comes again in
+// a correction that hasn't been made before.
 spec fn is_sound(issued: [Entry]) -> Bool {
   every later in 0..issued.size {
     every earlier in 0..later {
-      issued[earlier].order != issued[later].order and issued[earlier].date <= issued[later].date
+      issued[earlier].date <= issued[later].date
+        and (issued[earlier].order != issued[later].order
+          or (issued[later].tie is not none and issued[later].tie != issued[earlier].tie))
     }
   }
 }

@@ -1,4 +1,4 @@
-// Slips in a draft that would spoil the books for good. These rules are only for new orders. They
+// Slips in a draft that would spoil the books for good. These rules are only for new drafts. They
 // can't be part of reading a draft, since an issued invoice may break them and still has its retry.
 import time { Date }
 import unicode
@@ -15,13 +15,18 @@ pub type Slip = reference(Flaw) | future(last_allowed: Date)
 pub type Flaw = invisible(Char) | odd_space(Char) | garbled | not_composed
 
 pub fn find(draft: Draft, today: Date) -> Slip? {
-  claim (result is some(:reference(_))) == not is_plain(draft.order)
+  claim (result is some(:reference(_)))
+    == (draft.kind is not :correction(_) and not is_plain(draft.order))
   claim if result is none { time.days_between(today, draft.date) <= 7 }
   claim if result is some(:future(last_allowed)) {
     time.days_between(today, draft.date) > 7 and time.days_between(today, last_allowed) == 7
   }
 
-  if find_flaw(draft.order) is some(flaw) { return :reference(flaw) }
+  // A correction's reference isn't new, since it has to be that of the invoice that it names.
+  if draft.kind is not :correction(_) and find_flaw(draft.order) is some(flaw) {
+    return :reference(flaw)
+  }
+
   last_allowed = try today.plus_days(max_days_ahead)  // No date is past the calendar's end.
   if draft.date > last_allowed { :future(last_allowed) } else { none }
 }

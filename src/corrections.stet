@@ -1,0 +1,73 @@
+// What a writer makes sure of before it issues a credit note or a replacement. Documents are only
+// ever added, so what it finds here still holds when it makes its link.
+import io
+import ./chains { Document, Reason }
+import ./documents
+import ./drafts { Correction, Draft }
+import ./invoices { Damaged }
+import ./numbering { Fingerprint, Tie }
+import ./register
+
+pub type Objection =
+  | never_issued(path: Text)
+  | another_order(path: Text)
+  | in_the_way(Reason, Document)
+
+// Returns once the document that the draft follows is known to be intact, and on the disk.
+pub fn check(books: io.Folder, draft: Draft, correction: Correction) {
+  order = numbering.fingerprint(draft.order)
+  history = documents.history(books, order)
+  if history.unreadable.first() is some(file) { fail file.cause }
+
+  // The writer of any of these may have been killed before syncing it.
+  match chains.judge(history.steps.map(step => step.document), Tie.of(correction), draft.date) {
+    :follows(followed) => {
+      documents.check_intact(books, followed)
+      books.sync(followed.series)
+    }
+    :refused(reason, document) => {
+      if document.trace is :unregistered { books.sync(document.series) }
+      fail Objection.in_the_way(reason, document)
+    }
+    :no_such_invoice => {
+      path = invoices.path(correction.series, correction.number)
+
+      // If it's this order's, it has been issued since the search.
+      if find_order(books, correction) is some(other) and other != order {
+        fail Objection.another_order(path)
+      }
+
+      fail Objection.never_issued(path)
+    }
+  }
+}
+
+// Returns the order of the invoice that a correction names, or none if that was never issued.
+fn find_order(books: io.Folder, correction: Correction) -> Fingerprint? {
+  Correction { series, number, .. } = correction
+  records = register.list(books, series)
+  if records.first_where(record => record.number == number) is some(record) {
+    return record.entry.order
+  }
+
+  numbers = records.map(record => record.number) + invoices.list(books, series)
+  if numbers.all(listed => listed < number) { return none }
+  invoice = invoices.read(books, series, number)
+    else fail Damaged { series, number, problem: :missing }
+  books.sync(series)
+  numbering.fingerprint(invoice.order)
+}
+
+pub fn Objection.message(self, draft: Draft) -> Text {
+  match self {
+    :never_issued(path) => "{path} was never issued"
+    :another_order(path) => "{path} belongs to another order, and not to {draft.order}"
+    :in_the_way(reason, document) => "{document.path()} " + match reason {
+      :is_credit_note => "is a credit note, and not an invoice"
+      :not_cancelled => "isn't cancelled, so it can't be replaced"
+      :has_replaced_it => "has replaced that invoice, so it already had a credit note"
+      :is_dated_later =>
+        "is dated {document.entry.date}, so what follows it can't be dated before, on {draft.date}"
+    }
+  }
+}
