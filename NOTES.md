@@ -7,6 +7,8 @@
 - **May an invoice be credited if it has a replacement, but its credit note has left no trace?** No,
   that's refused with 1, since the replacement shows that it was credited once. That takes a removal
   by hand of both of the credit note's links, or a replacement that was added by hand.
+- **May a cancelled invoice be replaced while its order has another that stands?** No, that's refused
+  with 1, to keep rule 3. It too only arises in books that were changed by hand.
 
 ## Rules that must always hold
 1. The numbers in a series run 1, 2, 3 with no holes, and each has one complete invoice, whenever a

@@ -19,7 +19,7 @@ pub type Fault = repeats(Document) | dated_before(Document) | follows_nothing
 pub type Ruling = follows(Document) | refused(Reason, Document) | no_such_invoice
 
 // Each is said of the document that's in the way.
-pub type Reason = is_credit_note | not_cancelled | has_replaced_it | is_dated_later
+pub type Reason = is_credit_note | not_cancelled | has_replaced_it | still_stands | is_dated_later
 
 pub fn Document.path(self) -> Text { invoices.path(@series, @number) }
 
@@ -43,10 +43,25 @@ pub fn judge(documents: [Document], tie: Tie, date: Date) -> Ruling {
     (:cancels, none, some(later)) => return :refused(:has_replaced_it, later)
     (:cancels, _, _) => invoice
     (:replaces, none, _) => return :refused(:not_cancelled, invoice)
-    (:replaces, some(note), _) => note
+    (:replaces, some(note), some(_)) => note
+    (:replaces, some(note), none) => {
+      // Only books that were changed by hand have one, and it mustn't get a second beside it.
+      if find_standing(documents) is some(other) { return :refused(:still_stands, other) }
+      note
+    }
   }
 
   if date < followed.entry.date { :refused(:is_dated_later, followed) } else { :follows(followed) }
+}
+
+fn find_standing(documents: [Document]) -> Document? {
+  ties = Set.of(documents.map(document => document.entry.tie))
+  documents.first_where(document => document.is_standing(ties))
+}
+
+// `ties` are those of all its order's documents.
+fn Document.is_standing(self, ties: Set<Tie?>) -> Bool {
+  not @is_credit_note() and not ties.has(Tie { action: :cancels, invoice: @fingerprint() })
 }
 
 fn find_tied(documents: [Document], tie: Tie) -> Document? {
@@ -139,15 +154,15 @@ pub fn Step.problem(self) -> Text? {
 
 // Returns a line for each of one order's documents.
 pub fn describe(steps: [Step]) -> Text {
-  ties = Set.of(steps.filter_map(step => step.document.entry.tie))
+  ties = Set.of(steps.map(step => step.document.entry.tie))
   var lines = ""
   for Step { document, .. } in steps {
     state = if document.is_credit_note() {
       "credit note"
-    } else if ties.has(Tie { action: :cancels, invoice: document.fingerprint() }) {
-      "cancelled"
-    } else {
+    } else if document.is_standing(ties) {
       "standing"
+    } else {
+      "cancelled"
     }
 
     lines.add("{document.path()} {document.entry.date} {state}\n")

@@ -66,6 +66,7 @@ pub fn Objection.message(self, draft: Draft) -> Text {
       :is_credit_note => "is a credit note, and not an invoice"
       :not_cancelled => "isn't cancelled, so it can't be replaced"
       :has_replaced_it => "has replaced that invoice, so it already had a credit note"
+      :still_stands => "still stands for order {draft.order}"
       :is_dated_later =>
         "is dated {document.entry.date}, so what follows it can't be dated before, on {draft.date}"
     }

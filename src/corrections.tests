@@ -229,3 +229,24 @@ test "a correction that an old build has registered again is still a correction"
     expect submit(replacement("FT/000001.json")) == printed(2) and audit().exit_code == 0
   })
 }
+
+test "an order that was billed twice by hand can lose one invoice, and not get it back" {
+  with_books(() => {
+    expect submit(draft("a")) == printed(1)
+    write_file("books/FR/000001.json", draft("a", series: "FR"))
+    expect submit(credit_note("FR/000001.json")) == printed(1)
+    expect submit(replacement("FR/000001.json"))
+      == refused("FT/000001.json still stands for order a")
+  })
+}
+
+test "a replacement that has left no trace isn't made again while a later one stands" {
+  with_correction(() => {
+    expect submit(credit_note("FT/000002.json")) == printed(1)
+    expect submit(replacement("FT/000002.json", series: "FR")) == printed(1)
+    lose_register()
+    by_hand(books => books.remove("FT/000002.json"))
+    expect submit(replacement("FT/000001.json", series: "NC"))
+      == refused("FR/000001.json still stands for order a")
+  })
+}
