@@ -1,0 +1,176 @@
+// Credit notes and replacements whose writers race, are killed, lose power or meet a failing disk.
+import sim
+import tasks
+import server/scenarios { CommandResult, power_loss }
+import ./office {
+  audit, credit_note, draft, history, issued, printed, replacement, submit, with_books,
+}
+
+with scenarios
+
+// This is more file operations than one command makes here.
+const operations = 250
+
+// Each goes to a series of its own, whose name sorts before that of the one that it follows.
+fn chain() -> List<Text> {
+  [
+    draft("a", series: "D"),
+    credit_note("D/000001.json", series: "C"),
+    replacement("D/000001.json", series: "B"),
+    credit_note("B/000001.json", series: "A"),
+  ]
+}
+
+// What `history` prints once that many of the chain have been issued.
+fn history_after(count: Int) -> CommandResult {
+  states = [
+    if count > 1 { "cancelled" } else { "standing" },
+    "credit note",
+    if count > 3 { "cancelled" } else { "standing" },
+    "credit note",
+  ]
+
+  lines =
+    List.filled_by(count, at => "{["D", "C", "B", "A"][at]}/000001.json 2027-01-31 {states[at]}\n")
+  CommandResult { exit_code: if count == 0 { 1 } else { 0 }, stdout: lines.join("") }
+}
+
+fn issue_all(texts: [Text]) {
+  for text in texts { expect submit(text) == printed(1) }
+}
+
+fn submit_together(texts: [Text]) -> List<CommandResult> {
+  tasks.map_index(texts.size, at => submit(texts[at]))
+}
+
+fn count_issued() -> Int { ["A", "B", "C", "D", "X"].sum(series => issued(series).size) }
+
+// Runs `others` while `first` is paused at that file operation, or after it if it makes fewer.
+fn interleave<R: Owned>(
+  operation: Int,
+  first: fn() -> CommandResult,
+  others: fn() -> R,
+) -> (CommandResult, R) {
+  (result, meanwhile) = sim.pause_at_file_operation(operation, 1m, () => first(), _ => others())
+  if operation == operations { expect meanwhile is none }
+  (result, meanwhile else others())
+}
+
+fn kill_at(operation: Int, text: Str) {
+  (_, kill) =
+    sim.pause_at_file_operation(operation, 1m, () => submit(text), writer => sim.kill(writer))
+  if operation == operations { expect kill is none }
+}
+
+fn in_other_series(text: Str) -> Text { text.replace(`"C"`, `"X"`).replace(`"B"`, `"X"`) }
+
+test "of two corrections to one invoice, one is issued, wherever the first writer is paused" {
+  set_time_limit(120s)
+  at = each(1, 2)
+  rival = each(in_other_series(chain()[at]), chain()[at].replace("100", "999"))
+  with_books(() => {
+    issue_all(chain()[..at])
+    (first, second) =
+      interleave(each(1..=operations), () => submit(chain()[at]), () => submit(rival))
+    expect (first.exit_code, second.exit_code) is (0, 1) | (1, 0)
+    expect count_issued() == at + 1 and audit().exit_code == 0
+  })
+}
+
+test "a paused correction gets its twin's number, whatever has followed that meanwhile" {
+  set_time_limit(120s)
+  at = each(1, 2)
+  with_books(() => {
+    issue_all(chain()[..at])
+    (result, _) =
+      interleave(each(1..=operations), () => submit(chain()[at]), () => issue_all(chain()[at..]))
+    expect result == printed(1) and count_issued() == 4
+  })
+}
+
+test "a correction outlasts a power cut with what it follows, even if that one's writer was killed" {
+  set_time_limit(120s)
+  at = each(0, 1)
+  with_books(() => {
+    issue_all(chain()[..at])
+    kill_at(each(1..=operations), chain()[at])
+    was_linked = count_issued() > at
+    expect submit(chain()[at + 1]).exit_code == if was_linked { 0 } else { 1 }
+    power_loss()
+    expect history() == history_after(if was_linked { at + 2 } else { at })
+  })
+}
+
+test "the document behind a correction's refusal outlasts a power cut" {
+  set_time_limit(120s)
+  (at, refused) = each(
+    (0, replacement("D/000001.json", series: "X")),
+    (0, credit_note("D/000001.json", series: "X").replace(`"a"`, `"b"`)),
+    (1, in_other_series(chain()[1])),
+  )
+
+  with_books(() => {
+    issue_all(chain()[..at])
+    kill_at(each(1..=operations), chain()[at])
+    if count_issued() == at { return }
+    expect submit(refused).exit_code == 1
+    power_loss()
+    expect history() == history_after(at + 1)
+  })
+}
+
+test "whatever fails under rival corrections, the order has one chain, and retries finish it" {
+  set_time_limit(120s)
+  credit_notes: List<Text> = [chain()[1], in_other_series(chain()[1])]
+  replacements: List<Text> = [chain()[2], replacement("D/000001.json", series: "A")]
+  texts = credit_notes + replacements
+  with_books(() => {
+    issue_all(chain()[..1])
+    results = simulate(() => submit_together(texts))
+    power_loss()
+    expect audit().exit_code == 0 and history().exit_code == 0
+
+    retries = submit_together(credit_notes) + submit_together(replacements)
+    for pair in retries.chunks(2) { expect pair.map(retry => retry.exit_code) is [0, 1] | [1, 0] }
+    for at, result in results {
+      if result.exit_code == 0 { expect result == printed(1) and retries[at] == printed(1) }
+    }
+
+    expect count_issued() == 3 and history().stdout.count("standing") == 1
+  })
+}
+
+// Here the series' names sort in the chain's order, or against it, or neither.
+fn renamed(text: Str, names: [Str]) -> Text {
+  var result = copy text
+  for at, name in ["D", "C", "B", "A"] {
+    result = result.replace("\"{name}\"", "\"{names[at]}\"").replace("{name}/", "{names[at]}/")
+  }
+
+  result
+}
+
+test "a paused audit finds nothing wrong, and a paused history shows a moment that there was" {
+  set_time_limit(120s)
+  names: List<Str> = each(["p", "q", "r", "s"], ["s", "r", "q", "p"], ["r", "p", "s", "q"])
+  texts = chain().map(text => renamed(text, names))
+  (before, is_audit) = (each(0, 1), each(false, true))
+  with_books(() => {
+    office.by_hand(books => for name in names { books.make_folders(name) })
+    issue_all(texts[..before])
+    (result, _) = interleave(
+      each(1..=operations),
+      () => if is_audit { audit() } else { history() },
+      () => issue_all(texts[before..]),
+    )
+
+    moments = List.filled_by(5 - before, more => history_after(before + more))
+    if is_audit {
+      expect result.exit_code == 0
+    } else {
+      expect moments.any(
+        moment => result == CommandResult { ..moment, stdout: renamed(moment.stdout, names) }
+      )
+    }
+  })
+}
