@@ -133,7 +133,7 @@ test "whatever fails under rival corrections, the order has one chain, and retri
     retries = submit_together(credit_notes) + submit_together(replacements)
     for pair in retries.chunks(2) { expect pair.map(retry => retry.exit_code) is [0, 1] | [1, 0] }
     for at, result in results {
-      if result.exit_code == 0 { expect result == printed(1) and retries[at] == printed(1) }
+      if result.exit_code == 0 { expect result.stdout == "1\n" and retries[at] == printed(1) }
     }
 
     expect count_issued() == 3 and history().stdout.count("standing") == 1
