@@ -1,9 +1,10 @@
-// Generated histories of drafts and of damage done by hand, over three series. After each step, the
-// program has to agree with a plain model that's written from SPEC.md and NOTES.md.
+// Generated histories of drafts, corrections and damage done by hand, over three series. After each
+// step, the program has to agree with a plain model that's written from SPEC.md and NOTES.md.
 import file_details
 import server/scenarios { CommandResult, power_loss }
 import ./office {
-  audit, by_hand, draft, failed, names_in, postdated, printed, set_clock, submit, with_books,
+  audit, by_hand, draft, failed, names_in, postdated, with_fields, printed, set_clock, submit,
+  with_books,
 }
 
 with scenarios
@@ -19,7 +20,18 @@ type Day = Int where 28 <= it <= 31
 type Today = Int where 21 <= it <= 24
 type Reference = Int where 1 <= it <= 12
 
-data Bill { series: Series, day: Day, order: Reference, is_corrected: Bool = false }
+data Bill {
+  series: Series,
+  day: Day,
+  order: Reference,
+  is_corrected: Bool = false,
+  fix: Fix? = none,
+}
+
+// What a credit note or a replacement does to the invoice that it names.
+data Fix { cancels: Bool, invoice: Text }
+
+type Position = Int where 0 <= it <= 4
 
 type Damage =
   | remove       // the invoice, and not its copy
@@ -31,7 +43,9 @@ type Damage =
 
 // `back` counts back from the latest, and wraps around.
 type Step =
-  | submit(Bill)
+  | submit(Series, Day, Reference, is_corrected: Bool)
+  | go_on(Series, Day, back: u8)  // the correction that an earlier draft's order has room for
+  | fix_any(Series, Day, cancels: Bool, named: (Series, Position), is_own_order: Bool)
   | resubmit(back: u8)
   | correct(back: u8)  // an earlier draft, with another amount
   | damage(Damage, Series, back: u8)
@@ -54,8 +68,12 @@ data Model {
 fn Bill.date(self) -> Text { "2027-01-{@day}" }
 
 fn Bill.text(self) -> Text {
-  draft("PO-{@order}", @date(), @series.folder, cents: if @is_corrected { 999 } else { 100 })
+  text = draft("PO-{@order}", @date(), @series.folder, cents: if @is_corrected { 999 } else { 100 })
+  fix = @fix else return text
+  with_fields(text, "\"{if fix.cancels { "cancels" } else { "replaces" }}\":\"{fix.invoice}\"")
 }
+
+fn Bill.is_credit_note(self) -> Bool { @fix?.cancels is some(true) }
 
 fn Bill.corrected(self) -> Bill { Bill { ..self, is_corrected: not @is_corrected } }
 
@@ -71,8 +89,108 @@ fn spare_path(series: Series, at: Int) -> Text {
   "{folder}/{name}"
 }
 
+data Issued { path: Text, bill: Bill, slot: Slot }
+
+fn Model.documents(self, order: Reference) -> List<Issued> {
+  var found = List<Issued>()
+  for series in Series.all {
+    for at, slot in @slots[Int(series)] {
+      if slot.bill() is some(bill) and bill.order == order {
+        found.push(Issued { path: path(series, at), bill, slot })
+      }
+    }
+  }
+
+  found
+}
+
+// With no fix, it finds the order's first invoice.
+fn Model.find(self, order: Reference, fix: Fix?) -> Issued? {
+  @documents(order).first_where(issued => issued.bill.fix == fix)
+}
+
+// What a document that follows this one has to say.
+fn Issued.next_fix(self) -> Fix {
+  if @bill.fix is some(fix) and fix.cancels { return Fix { ..fix, cancels: false } }
+  Fix { cancels: true, invoice: @path }
+}
+
+fn Model.chain(self, order: Reference) -> List<Issued> {
+  var chain = List<Issued>(), fix: Fix? = none
+  while @find(order, fix) is some(issued) {
+    fix = issued.next_fix()
+    chain.push(issued)
+  }
+
+  chain
+}
+
+fn Issued.damage(self) -> Text? {
+  if @slot.file is none { return "{@path} is missing" }
+  if @slot.file == @bill { none } else { "{@path} has been altered since it was issued" }
+}
+
+fn refused(reason: Str) -> CommandResult { failed(1, "refused: {reason}") }
+
 fn conflict(bill: Bill, with_path: Str) -> CommandResult {
-  failed(1, "refused: order PO-{bill.order} is already {with_path}, with different contents")
+  fix = bill.fix
+    else return refused("order PO-{bill.order} is already {with_path}, with different contents")
+  noun = if fix.cancels { "credit note" } else { "replacement" }
+  refused("{fix.invoice} already has a different {noun}, {with_path}")
+}
+
+fn Model.object_to(self, bill: Bill, fix: Fix) -> CommandResult? {
+  named = @documents(bill.order).first_where(issued => issued.path == fix.invoice) else {
+    for series in Series.all {
+      for at, slot in @slots[Int(series)] {
+        if path(series, at) != fix.invoice { continue }
+        if slot.bill() is none {
+          return failed(4, "{fix.invoice} is missing; audit the folder")
+        }
+
+        return refused("{fix.invoice} belongs to another order, and not to PO-{bill.order}")
+      }
+    }
+
+    return refused("{fix.invoice} was never issued")
+  }
+
+  if named.bill.is_credit_note() {
+    return refused("{named.path} is a credit note, and not an invoice")
+  }
+
+  followed = @documents(bill.order).first_where(issued => issued.next_fix() == fix)
+    else return refused("{named.path} isn't cancelled, so it can't be replaced")
+  if bill.day < followed.bill.day {
+    date = followed.bill.date()
+    return refused(
+      "{followed.path} is dated {date}, so what follows it can't be dated before, on {bill.date()}"
+    )
+  }
+
+  failed(4, "{try followed.damage()}; audit the folder")
+}
+
+fn Model.history(self, order: Reference) -> CommandResult {
+  chain = @chain(order)
+  var result = CommandResult { exit_code: if chain.is_empty() { 1 } else { 0 } }
+  for at, issued in chain {
+    state = if at % 2 == 1 {
+      "credit note"
+    } else if at + 1 < chain.size {
+      "cancelled"
+    } else {
+      "standing"
+    }
+
+    result.stdout.add("{issued.path} {issued.bill.date()} {state}\n")
+    if issued.damage() is some(damage) {
+      result.stderr.add("invoices: {damage}\n")
+      result.exit_code = 4
+    }
+  }
+
+  result
 }
 
 fn Model.submit(edit self, bill: Bill) -> CommandResult {
@@ -82,8 +200,7 @@ fn Model.submit(edit self, bill: Bill) -> CommandResult {
     return failed(4, "{path(bill.series, at)} is missing; audit the folder")
   }
 
-  if slots.find_where(slot => slot.bill()?.order == bill.order) is some(at) {
-    if slots[at].bill() != bill { return conflict(bill, path(bill.series, at)) }
+  if slots.find_where(slot => slot.bill() == bill) is some(at) {
     @register_all(bill.series)
     if slots[at].file == bill { return printed(at + 1) }
     return failed(
@@ -92,8 +209,16 @@ fn Model.submit(edit self, bill: Bill) -> CommandResult {
     )
   }
 
-  is_new = @slots.all(others => others.all(slot => slot.bill()?.order != bill.order))
-  if is_new and bill.day > @today + 7 { return postdated(bill.date(), "2027-01-{@today + 7}") }
+  rival = @find(bill.order, bill.fix)
+  if rival is some(issued)
+      and (issued.bill.series == bill.series
+        or (bill.fix is none and slots.any(slot => slot.bill()?.order == bill.order))) {
+    return conflict(bill, issued.path)
+  }
+
+  if rival is none and bill.day > @today + 7 {
+    return postdated(bill.date(), "2027-01-{@today + 7}")
+  }
 
   if slots.filter_map(slot => slot.bill()).max_by(earlier => earlier.day) is some(latest)
       and bill.day < latest.day {
@@ -101,11 +226,13 @@ fn Model.submit(edit self, bill: Bill) -> CommandResult {
     return failed(1, "refused: {reason}")
   }
 
-  for series in Series.all {
-    if @slots[Int(series)].find_where(slot => slot.bill()?.order == bill.order) is some(at) {
-      return conflict(bill, path(series, at))
-    }
+  if bill.fix is some(fix)
+      and (rival is none or bill.day <= @today + 7)
+      and @object_to(bill, fix) is some(objection) {
+    return objection
   }
+
+  if rival is some(issued) { return conflict(bill, issued.path) }
 
   @slots[Int(bill.series)].push(Slot { file: bill, spare: none })
   @register_all(bill.series)
@@ -154,6 +281,22 @@ fn Model.audit(self) -> CommandResult {
 
   if problems == 0 { return CommandResult { stdout: "{report}no problems\n" } }
   CommandResult { exit_code: 4, stdout: "{report}{problems.with_noun("problem", "problems")}\n" }
+}
+
+// Whether a corrected order would lose both links to a document. The model has no rules for a
+// broken chain, so corrections.tests and audits.tests try those.
+fn Model.would_break_a_chain(self, damage: Damage, series: Series, at: Int) -> Bool {
+  slots = @slots[Int(series)]
+  hit = if damage is :remove_series | :remove_register { slots[..] } else { slots[at..at + 1] }
+  hit.any(slot => {
+    bill = slot.bill() else return false
+    @documents(bill.order).size > 1 and match damage {
+      :remove | :remove_series => slot.spare is none
+      :remove_copy | :remove_register => slot.file is none
+      :remove_both => true
+      :replace => false
+    }
+  })
 }
 
 // Does the same to the folder and to the model.
@@ -210,18 +353,38 @@ fn Model.put_back(edit self, series: Series) {
   }
 }
 
-fn Model.expect_same_answer(edit self, bill: Bill) { expect submit(bill.text()) == @submit(bill) }
+fn Model.expect_same_answer(edit self, bill: Bill) {
+  expect submit(bill.text()) == @submit(bill)
+  expect office.history("PO-{bill.order}") == @history(bill.order)
+}
 
 fn Model.earlier_draft(self, back: u8) -> Bill { @sent[@sent.size - 1 - back % @sent.size] }
 
 fn Model.take_step(edit self, step: Step) {
   match step {
-    :submit(bill) => @expect_same_answer(bill)
+    :submit(series, day, order, is_corrected) =>
+      @expect_same_answer(Bill { series, day, order, is_corrected })
+    :go_on(series, day, back) => {
+      order = @earlier_draft(back).order
+      @expect_same_answer(Bill { series, day, order, fix: @chain(order).last()?.next_fix() })
+    }
+    :fix_any(series, day, cancels, (named, at), is_own_order) => {
+      own = @slots[Int(named)].get(at)?.bill()?.order
+      order: Reference = if is_own_order and own is some(reference) { reference } else { 12 }
+      @expect_same_answer(Bill {
+        series,
+        day,
+        order,
+        fix: Fix { cancels, invoice: path(named, at) },
+      })
+    }
     :resubmit(back) => @expect_same_answer(@earlier_draft(back))
     :correct(back) => @expect_same_answer(@earlier_draft(back).corrected())
     :damage(damage, series, back) => {
       count = @slots[Int(series)].size
-      if count > 0 { @damage(damage, series, count - 1 - back % count) }
+      if count == 0 { return }
+      at = count - 1 - back % count
+      if not @would_break_a_chain(damage, series, at) { @damage(damage, series, at) }
     }
     :put_back(series) => @put_back(series)
     :cut_power => power_loss()
@@ -246,13 +409,21 @@ fn Model.expect_same_folder(self) {
   }
 }
 
-test "any history of drafts, refusals and removals agrees with a plain model" (history: History) {
+test "any history of drafts, refusals and removals agrees with a plain model" (
+  history: History,
+  corrections: Position,
+) {
   set_time_limit(120s)
   with_books(() => {
     // Even a short history then has something to repeat, to backdate and to remove.
     var model = Model {}
     for at, series in [Series.invoices, :credits, :invoices, :invoices, :credits] {
       model.expect_same_answer(Bill { series, day: 28 + at / 2, order: 12 - at })
+    }
+
+    // And most have an order that's been corrected already.
+    for at in 0..corrections {
+      model.take_step(:go_on(if at % 2 == 0 { :credits } else { :invoices }, 30, 0))
     }
 
     for step in history {
