@@ -10,9 +10,9 @@ exit_codes = []  # of the writers that were sent a kill
 job_numbers = itertools.count()
 
 
-def draft(order, series, cents=100, date="2025-01-31"):
+def draft(order, series, cents=100, date="2025-01-31", **correction):
     fields = {"series": series, "date": date, "order": f"PO-{order}", "cents": cents}
-    return json.dumps(fields | {"padding": "x" * 20_000})
+    return json.dumps(fields | correction | {"padding": "x" * 20_000})
 
 
 def submit(index, text, refusal):
@@ -107,5 +107,33 @@ assert refused and max(refused) < dates[-1], "a draft was refused, though none i
 assert numbers == [invoices.get(text) for text in texts], "a writer was told something untrue"
 
 submit(next(job_numbers), texts[-4], b"the latest date in FR")
+assert os.listdir("books/.pending") == []
+
+# Some orders are cancelled, billed again and cancelled again, each time by rivals in three series.
+standing = {}
+for series in ["FT", "NC"]:
+    for text, number in issued(series).items():
+        standing[int(json.loads(text)["order"][3:])] = f"{series}/{number:06}.json"
+
+chains = {order: [standing[order]] for order in range(ORDERS // 5)}
+for field, back in [("cancels", -1), ("replaces", -2), ("cancels", -1)]:
+    texts = [
+        draft(order, series, **{field: chain[back]})
+        for order, chain in chains.items()
+        for series in random.Random(order).sample(["AB", "AB", "FT", "NC"], 4)
+    ]
+    numbers = race(texts, b"already has a different")
+    invoices = issued("AB") | issued("FT") | issued("NC")
+    assert numbers == [invoices.get(text) for text in texts], "a writer was told something untrue"
+    for order, chain in chains.items():
+        [winner] = {text for text in texts[4 * order : 4 * order + 4] if text in invoices}
+        chain.append(f"{json.loads(winner)['series']}/{invoices[winner]:06}.json")
+
+for order, chain in chains.items():
+    lines = subprocess.check_output([PROGRAM, "history", "books", f"PO-{order}"], text=True)
+    states = ["cancelled", "credit note"] * 2
+    assert lines.splitlines() == [f"{path} 2025-01-31 {state}" for path, state in zip(chain, states)]
+
+submit(next(job_numbers), winner, b"")
 assert os.listdir("books/.pending") == []
 audit()

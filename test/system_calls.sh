@@ -37,6 +37,13 @@ sync register
 print
 END
 
+# A credit note's invoice is on the disk before its link.
+echo '{"series":"NC","date":"2025-01-31","order":"b","cancels":"FT/000002.json"}' > refund.json
+strace -y -o calls -e trace=fsync,fdatasync,linkat "$PROGRAM" issue books refund.json > number
+sed -n -e 's|^f.*sync(.*/books/FT>.*|sync invoice|p' \
+  -e 's|^linkat(.*/\.pending>.*/NC>, "000001.json".*|link credit note|p' calls > steps
+printf 'sync invoice\nlink credit note\n' | diff - steps
+
 # However the folder is named, it's the one that really holds it that's synced.
 mkdir -p years/2027/below
 ln -s years/2027 current
