@@ -36,6 +36,7 @@ pub fn load(books: io.Folder, series: Series) -> Ledger {
 
   var registered = Map<Number, Entry>()
   records = register.list(books, series)
+  registered.reserve(records.size)
   for done, record in records {
     invariant every number, entry in registered { was_listed(series, number, entry) }
     invariant every earlier in records[..done] { registered.has(earlier.number) }

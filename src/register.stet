@@ -30,17 +30,12 @@ fn Record.file_name(self) -> Text {
 }
 
 fn record_in(name: Str) -> Record? {
-  parts = name.split('_').list()
-  [number, date, order, contents, ..] = parts else return none
-  tie: Tie? = match parts[4..] {
-    [] => none
-    [action, invoice] => Tie {
-      action: try Action.from_name(action),
-      invoice: try Fingerprint.of(invoice),
-    }
-    else => return none
-  }
-
+  // Every writer reads every name, so this makes no list of the parts.
+  (number, some(after_number)) = name.cut('_') else return none
+  (date, some(after_date)) = after_number.cut('_') else return none
+  (order, some(after_order)) = after_date.cut('_') else return none
+  (contents, rest) = after_order.cut('_')
+  tie: Tie? = if rest is some(text) { try tie_in(text) } else { none }
   Record {
     number: try Number.of(try number.parse_digits(10)),
     entry: Entry {
@@ -50,6 +45,12 @@ fn record_in(name: Str) -> Record? {
       tie,
     },
   }
+}
+
+fn tie_in(text: Str) -> Tie? {
+  (action, some(invoice)) = text.cut('_') else return none
+  if invoice.has('_') { return none }
+  Tie { action: try Action.from_name(action), invoice: try Fingerprint.of(invoice) }
 }
 
 pub fn create(books: io.Folder) { books.make_folders(top) }
@@ -81,6 +82,7 @@ pub fn list(books: io.Folder, series: Series) -> List<Record> {
   }
 
   var records = List<Record>()
+  records.reserve(names.size)
   for name in names {
     record = record_in(name) else continue
 
