@@ -24,14 +24,16 @@ pub fn audit(books: io.Folder) -> Audit {
   // It only finds no problems if each listed series has no hole, and has every invoice that's in
   // its register, unaltered.
   claim if succeeds and result.problems == 0 {
-    last register.list_series returned all_series
-      and every series in all_series { was_whole(series) }
+    any register.list_series(_) returned all_series {
+      every series in all_series { was_whole(series) }
+    }
   }
 
   // Each that has invoices has a register too, or nothing could show that its latest was removed.
   claim if succeeds and result.problems == 0 {
-    last register.list_series returned all_series
-      and every series in all_series { was_empty_or_had_register(series) }
+    any register.list_series(_) returned all_series {
+      every series in all_series { was_empty_or_had_register(series) }
+    }
   }
 
   var findings = Audit {}

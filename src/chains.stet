@@ -1,7 +1,7 @@
 // An order's documents form a chain: its first invoice, the credit note that cancels that, the
 // replacement that bills it again, and so on. Nothing here touches a file.
 import time { Date }
-import ./drafts { Series }
+import ./drafts { Action, Series }
 import ./invoices
 import ./numbering { Entry, Fingerprint, Number, Tie }
 
@@ -32,6 +32,35 @@ fn Document.identity(self) -> (Series, Number, Fingerprint) { (@series, @number,
 // Finds what a new correction would follow, among its order's documents. That it's the only one of
 // its kind is for `Entry.rules_out` to say, since that can change until the moment of its link.
 pub fn judge(documents: [Document], tie: Tie, date: Date) -> Ruling {
+  // A credit note follows the invoice that it names, and a replacement that invoice's credit note.
+  claim if result is :follows(followed) {
+    documents.has(followed)
+      and followed.entry.date <= date
+      and is_followed_by(followed, tie)
+      and any named in documents { is_named(named, tie) and is_invoice(named) }
+  }
+
+  // Each refusal is true of the document that it names.
+  claim (result is :no_such_invoice) == every document in documents { not is_named(document, tie) }
+  claim if result is :refused(reason, document) {
+    documents.has(document) and match reason {
+      :is_credit_note => is_named(document, tie) and not is_invoice(document)
+      :not_cancelled => tie.action is :replaces
+        and is_named(document, tie)
+        and not was_made(documents, :cancels, tie.invoice)
+      :has_replaced_it => tie.action is :cancels
+        and is_tied(document, :replaces, tie.invoice)
+        and not was_made(documents, :cancels, tie.invoice)
+      :still_stands => tie.action is :replaces and stands(documents, document)
+      :is_dated_later => is_followed_by(document, tie) and date < document.entry.date
+    }
+  }
+
+  claim if result is :follows(_) and tie.action is :replaces {
+    was_made(documents, :replaces, tie.invoice)
+      or every document in documents { not stands(documents, document) }
+  }
+
   invoice = documents.first_where(document => document.fingerprint() == tie.invoice)
     else return :no_such_invoice
   if invoice.is_credit_note() { return :refused(:is_credit_note, invoice) }
@@ -68,9 +97,67 @@ fn find_tied(documents: [Document], tie: Tie) -> Document? {
   documents.first_where(document => document.entry.tie == tie)
 }
 
+spec fn is_named(document: Document, tie: Tie) -> Bool {
+  numbering.fingerprint_path(document.series, document.number) == tie.invoice
+}
+
+spec fn is_invoice(document: Document) -> Bool {
+  not (document.entry.tie is some(tie) and tie.action is :cancels)
+}
+
+spec fn is_tied(document: Document, action: Action, invoice: Fingerprint) -> Bool {
+  document.entry.tie is some(tie) and tie.action == action and tie.invoice == invoice
+}
+
+spec fn was_made(documents: [Document], action: Action, invoice: Fingerprint) -> Bool {
+  any document in documents { is_tied(document, action, invoice) }
+}
+
+spec fn is_followed_by(document: Document, tie: Tie) -> Bool {
+  match tie.action {
+    :cancels => is_named(document, tie) and is_invoice(document)
+    :replaces => is_tied(document, :cancels, tie.invoice)
+  }
+}
+
+spec fn stands(documents: [Document], document: Document) -> Bool {
+  is_invoice(document)
+    and not was_made(
+      documents,
+      :cancels,
+      numbering.fingerprint_path(document.series, document.number),
+    )
+}
+
+// What a customer would ask of an order: I never owe it twice, and I'm never refunded twice.
+spec fn is_fair(documents: [Document]) -> Bool {
+  every later in 0..documents.size {
+    every earlier in 0..later {
+      not (stands(documents, documents[earlier]) and stands(documents, documents[later]))
+        and (is_invoice(documents[later])
+          or documents[later].entry.tie != documents[earlier].entry.tie)
+    }
+  }
+}
+
+pub proof fn issuing_keeps_an_order_fair(documents: [Document], new: Document) {
+  require is_fair(documents)
+  require every document in documents {
+    document.entry.order == new.entry.order and not document.entry.rules_out(new.entry)
+  }
+
+  claim if new.entry.tie is some(tie) {
+    if judge(documents, tie, new.entry.date) is :follows(_) { is_fair(documents + [new]) }
+  } else {
+    is_fair(documents + [new])
+  }
+}
+
 // Returns each document that was seen, after the one that it follows. It takes from `others` only
 // those that one of these follows, directly or not.
 pub fn arrange(seen: [Document], others: [Document] = []) -> List<Step> {
+  claim every step in result { seen.has(step.document) or others.has(step.document) }
+
   identities = Set.of(seen.map(document => document.identity()))
   documents = seen + others.filter(document => not identities.has(document.identity()))
 

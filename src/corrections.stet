@@ -15,6 +15,28 @@ pub type Objection =
 
 // Returns once the document that the draft follows is known to be intact, and on the disk.
 pub fn check(books: io.Folder, draft: Draft, correction: Correction) {
+  // The rules are asked about this draft, and see only its own order's documents.
+  claim before chains.judge(known, tie, date) {
+    tie == Tie.of(correction)
+      and date == draft.date
+      and every document in known { document.entry.order == numbering.fingerprint(draft.order) }
+  }
+
+  claim if succeeds {
+    last chains.judge returned :follows(followed)
+      and documents.was_intact(followed)
+      and after chains.judge returned _ { io.Folder.sync(path: followed.series) returned _ }
+  }
+
+  claim if fails Objection.in_the_way(reason, document) {
+    last chains.judge returned :refused(reason, document)
+      and (document.trace is not :unregistered or io.Folder.sync(path: document.series) returned _)
+  }
+
+  claim if fails Objection.never_issued(_) or fails Objection.another_order(_) {
+    last chains.judge returned :no_such_invoice
+  }
+
   order = numbering.fingerprint(draft.order)
   history = documents.history(books, order)
   if history.unreadable.first() is some(file) { fail file.cause }

@@ -14,6 +14,10 @@ data Search { found: List<Document> = [], unreadable: List<Unreadable> = [] }
 
 // Returns the order as it stood at some moment during the call.
 pub fn history(books: io.Folder, order: Fingerprint) -> History {
+  claim if succeeds {
+    every step in result.steps { step.document.entry.order == order }
+  }
+
   Search { found, unreadable } = search(books, Set.of([order]))
   steps = chains.arrange(found)
   if not unreadable.is_empty() or steps.all(step => step.fault is none) {
@@ -26,11 +30,21 @@ pub fn history(books: io.Folder, order: Fingerprint) -> History {
 // A search goes through one series after another, so beside writers it can see a document and miss
 // the one that it follows. But that one was issued first, so any later search finds it.
 pub fn trace_back(books: io.Folder, seen: [Document]) -> History {
+  claim if succeeds {
+    every step in result.steps {
+      any document in seen { document.entry.order == step.document.entry.order }
+    }
+  }
+
   Search { found, unreadable } = search(books, Set.of(seen.map(document => document.entry.order)))
   History { steps: chains.arrange(seen, found), unreadable }
 }
 
 fn search(books: io.Folder, orders: Set<Fingerprint>) -> Search {
+  claim if succeeds {
+    every document in result.found { orders.has(document.entry.order) }
+  }
+
   var so_far = Search {}
   for series in register.list_series(books) { so_far.add_series(books, series, orders) }
   so_far
@@ -62,6 +76,8 @@ fn Search.add_series(edit self, books: io.Folder, series: Series, orders: Set<Fi
 
 // Fails with Damaged unless the document's file is there, as it was issued.
 pub fn check_intact(books: io.Folder, document: Document) {
+  claim if succeeds { was_intact(document) }
+
   Document { series, number, entry, trace } = document
   if trace is :reused { fail Damaged { series, number, problem: :reused } }
   invoice = invoices.read(books, series, number)
@@ -69,10 +85,25 @@ pub fn check_intact(books: io.Folder, document: Document) {
   if not entry.describes(invoice) { fail Damaged { series, number, problem: :altered } }
 }
 
+pub spec fn was_intact(document: Document) -> Bool {
+  any invoices.read(_, series, number) returned some(file) {
+    series == document.series
+      and number == document.number
+      and numbering.fingerprint(file.contents) == document.entry.contents
+  }
+}
+
 // Reads each document, and returns a line for each thing that's wrong.
 pub fn History.find_problems(self, books: io.Folder) -> List<Text> {
+  claim if result.is_empty() {
+    every step in @steps { was_intact(step.document) }
+  }
+
   var problems = @unreadable.map(file => file.message())
-  for step in @steps {
+  for done, step in @steps {
+    invariant not problems.is_empty()
+      or every earlier in @steps[..done] { was_intact(earlier.document) }
+
     if step.problem() is some(line) { problems.push(line) }
     Document { series, number, .. } = step.document
     check_intact(books, step.document) catch e {

@@ -54,6 +54,22 @@ pub fn issue(books: io.Folder, draft: Draft) -> Number {
     draft.kind is :correction(_) or slips.is_plain(draft.order)
   }
 
+  // A correction has passed its own checks, so the document that it follows is on the disk.
+  claim before invoices.add(_, _, _, _) {
+    match draft.kind {
+      :plain => true
+      :correction(named) => corrections.check(draft: draft, correction: named) returned _
+      :malformed => false
+    }
+  }
+
+  // A draft that the rules have found is never turned away for its fields, or for what it follows.
+  claim if fails Malformed(_) {
+    draft.kind is :malformed and last numbering.judge returned verdict and verdict is not :repeat(_)
+  }
+
+  claim before corrections.check(_, _, _) { last numbering.judge returned :next(_) }
+
   // By then the series' folder is on the disk, and so are all the invoices before that number.
   claim before invoices.add(_, series, number, _) {
     io.Folder.make_folders(path: series, durable: true) returned _

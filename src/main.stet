@@ -169,6 +169,12 @@ fn audit(books_path: Path) -> u8 {
 }
 
 fn history(books_path: Path, order: Str) -> u8 {
+  claim if result == 0 {
+    last documents.history returned listed
+      and not listed.steps.is_empty()
+      and every step in listed.steps { documents.was_intact(step.document) }
+  }
+
   claim before documents.history(folder, _) { has_register(folder) }
   claim never uses files except [files.read]
 

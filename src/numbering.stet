@@ -146,3 +146,10 @@ pub proof fn a_retry_gets_its_number_back(issued: [Entry], at: Size) {
     judge(issued, issued[at]) == :repeat(number)
   }
 }
+
+// So does an invoice from before there were corrections, which has no tie, however it's read now.
+pub proof fn an_old_invoice_gets_its_number_back(issued: [Entry], at: Size, draft: Entry) {
+  require at < issued.size and issued[at] == draft.untied()
+  require every earlier in issued[..at] { earlier.order != draft.order }
+  claim judge(issued, draft) == :repeat(at + 1)
+}
