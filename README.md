@@ -25,8 +25,8 @@ that has none. Books that have theirs need no `init`, and repeating it is harmle
 folder that directly holds a file named like an invoice, since that's a series.
 
 A draft is a JSON object with a `series` (ASCII letters, digits, `-`, `_` and `.`), a `date` and an
-`order` reference, and whatever else you like. It becomes the invoice byte for byte, and its number
-is in the file's name. **A retry has to send the same bytes.**
+`order` reference, and whatever else you like, apart from `cancels` and `replaces`. It becomes the
+invoice byte for byte, and its number is in the file's name. **A retry has to send the same bytes.**
 
 A new order is turned away, and uses no number, if:
 - it's dated more than seven days after today, by the machine's clock in UTC (exit 1).
@@ -34,20 +34,60 @@ A new order is turned away, and uses no number, if:
   U+FFFD or half a surrogate pair, or isn't in the composed form, NFC (exit 2). `Enc/São João-7` is
   fine.
 
-Neither rule applies to an order that's already invoiced, or to the audit. References are compared
-exactly, so **other look-alikes count as different orders,** such as `PO-1` with a Cyrillic O, a zero
-or an en dash.
+Neither rule applies to a retry or to the audit, and only the first to a credit note or a replacement.
+References are compared exactly, so **other look-alikes count as different orders,** such as `PO-1`
+with a Cyrillic O, a zero or an en dash.
 
 | Exit code | Meaning |
 |-|-|
-| 0 | The number was printed, or the audit found no problems |
-| 1 | Refused: the reference has other contents, or the date is before the series' latest or too far in the future |
+| 0 | The number or the history was printed, or the audit found no problems |
+| 1 | Refused: the reference has other contents, the date is before the series' latest or too far in the future, or a correction isn't allowed. For `history`, the order was never billed |
 | 2 | The command line, the draft or the folder's name is wrong, or the folder has no register |
 | 3 | A file operation failed. As after a kill, the draft may have been issued, so submit it again |
-| 4 | An invoice was removed or changed, or the audit can't read one, or a file or link is in a folder's place |
+| 4 | An invoice was removed or changed, or the audit or `history` can't read one or finds it out of place, or a file or link is in a folder's place |
 
 The folder needs a local disk with hard links. For several users to share it, make it group-writable
 and setgid, but not sticky, and use umask 002.
+
+## Correcting an invoice
+A credit note cancels a whole invoice, whose file and number stay. A replacement then bills the order
+again, and may be cancelled and replaced in its turn. Both name the invoice, have its `order`, and
+take the next number in any series. Amounts aren't checked.
+
+    $ cat wrong.json refund.json right.json
+    {"series":"FT","date":"2025-01-30","order":"PO-1","total":"1230.00"}
+    {"series":"NC","date":"2025-01-31","order":"PO-1","cancels":"FT/000001.json","total":"-1230.00"}
+    {"series":"FT","date":"2025-01-31","order":"PO-1","replaces":"FT/000001.json","total":"123.00"}
+    $ invoices issue books wrong.json
+    1
+    $ invoices issue books right.json
+    invoices: refused: FT/000001.json isn't cancelled, so it can't be replaced
+    $ invoices issue books refund.json
+    1
+    $ invoices issue books right.json
+    2
+    $ invoices history books PO-1
+    FT/000001.json 2025-01-30 cancelled
+    NC/000001.json 2025-01-31 credit note
+    FT/000002.json 2025-01-31 standing
+
+Resubmitting any of the three still gives its own number. A credit note follows its invoice, and a
+replacement follows the credit note. A new one is turned away, and uses no number, if:
+- the named file was never issued, is a credit note, or is another order's (exit 1).
+- that invoice already has a different credit note or replacement, even a removed one (exit 1).
+- it replaces an invoice that isn't cancelled, or is dated before what it follows (exit 1).
+- the document that it follows was removed or altered (exit 4).
+- it has both fields, or a value that isn't spelled like `FT/000001.json` (exit 2). `null` is absent.
+
+`history` changes nothing. It lists a removed or altered document too, and then names it on standard
+error and exits with 4. Put `--` before a reference that begins with a dash.
+
+**Invoices from before there were corrections** keep their orders and their retries, whatever fields
+they have, and the register knows them for ordinary invoices. But **a file that isn't in the register
+counts as a correction if it has one well-formed `cancels` or `replaces`,** and a rebuilt register
+records it as one. If it's really an old invoice, the audit and `history` then name it as out of
+place, and one with `cancels` can't be cancelled. To mend that, stop the writers, resubmit it so that
+it's registered, and rename its link in `.register/` to drop the ending `_cancels_…` or `_replaces_…`.
 
 ## How it works
 1. A writer saves a read-only copy of its draft in `.pending/`, and syncs it.
@@ -58,7 +98,8 @@ and setgid, but not sticky, and use umask 002.
 No writer waits for another, even one that's suspended. Each that prints a number finishes the syncs
 and the second links of any that died before it in that series. A copy is locked while its writer
 lives, and every `issue` removes the unlocked ones. An `issue` lists the whole register, which took
-0.2 s at 100,000 invoices and 4 s at a million.
+0.2 s at 100,000 invoices and 4 s at a million. A correction lists it once more, to find the document
+that it follows, and syncs that one's folder before its own link.
 
 ## When someone removes an invoice
 The register shows that it was issued, even if it was the latest, and still has its bytes. Its
@@ -72,10 +113,14 @@ series issues nothing until it's put back.
     1 problem
     $ ln books/.register/FT2027/000002_* books/FT2027/000002.json
 
-The audit also reports invoices that were altered, are out of date order, or repeat an order.
+The audit also reports invoices that were altered, are out of date order, or repeat an order. It names
+a credit note or a replacement that repeats another, is dated before what it follows, or follows
+nothing that was issued.
+
 Removing the latest invoices leaves no trace if their links in the register are gone too, or were
 never made. Unless the register was lost, the second is only so of a number that hasn't been printed.
-A removal in the middle of a race is detected, and not prevented.
+A removal in the middle of a race is detected, and not prevented. A document that has lost both links
+is in no history, and if it's a credit note that nothing followed, its invoice can be credited again.
 
 If a series' folder is a symbolic link and it has no register, the audit only mentions the link, and
 counts no problem. The invoices behind it aren't checked, and their orders can be billed again in
@@ -103,43 +148,56 @@ next new order or retry rebuilds its register from whatever invoices are there. 
 
 ## What's proved and what's tested
 **Proved**
-- Given a series' invoices, the numbering rules give a new order the next number, and a resubmitted
-  draft its original one, however many have followed. They refuse just a reference with other
-  contents, or a date before the latest. So no order repeats in that series, and no date goes
-  backward. References and contents are compared by 128 bits of their SHA-256.
+- Given a series' documents, the numbering rules give a new draft the next number, and a resubmitted
+  one its original number, however many have followed. That goes for an old invoice that now reads as
+  a correction, too. They refuse just a date before the latest, or a draft whose place another has:
+  any document of its order, or for a correction, the same correction of the same invoice. So an
+  order only repeats in that series in a new correction, and no date goes backward. References,
+  contents and the names of invoices are compared by 128 bits of their SHA-256.
+- Given an order's documents, a credit note is only allowed after the invoice that it names, and a
+  replacement after that invoice's credit note, and neither with an earlier date. Each refusal is true
+  of the document that it names. Adding a document that's allowed, and whose place no other has, never
+  gives the order a second standing invoice, or an invoice a second credit note. That the search finds
+  all of an order's documents is only tested.
 - A writer asks those rules about its own draft and its own series. They see every invoice up to the
   highest number that the folder or the register listed, each as it was found under its number.
 - It only issues a copy that it has filled with the draft's bytes and synced, and only under the
   number that the rules have just given. Before that link:
   - the series' folder has been synced since every earlier invoice was found.
   - the series has a folder in the register, which is on the disk.
-  - the draft's date is at most seven days after the clock's, and its reference meets the Unicode
-    rules above.
+  - the draft's date is at most seven days after the clock's, and it wasn't read as malformed.
+  - if it's a correction, the rules for those have allowed it, seeing only its own order's documents.
+    The one that it follows has been read with its issued contents, and its folder synced. If it
+    isn't, its reference meets the Unicode rules above.
   - with its copy in place, it has removed the listed copies of that order for other series, and has
-    then searched each other series for the order, and not found it.
+    then searched each other series for a document in the draft's place, and found none.
 - The only other link that the program makes is in the register. It's to an invoice whose folder has
   been synced, or to a copy of one, under the name that belongs to what was found at that number.
 - Before a number is printed, the series' folder has been synced, that invoice and all before it
   have been linked into the register or found there, and then the register has been synced.
 - Once a draft has been read, it's only turned away for a future date or for its reference if it
-  breaks that rule, and its order was found in no series. By then nothing has been linked, and no
-  folder made.
-- Otherwise it's only refused if the numbering rules refuse it, or its order was found in another
-  series. The invoice behind that refusal is in the register, or its folder has been synced since it
-  was found.
+  breaks that rule, and no document was found in its place. By then nothing has been linked, and no
+  folder made. One that the numbering rules find to be a retry is never called malformed, or put to
+  the rules for corrections.
+- Otherwise it's only refused if the numbering rules or those for corrections refuse it, or a document
+  in its place was found in another series. The document behind that refusal is in the register, or
+  its folder has been synced. Where the named file isn't among the order's documents, that sync and
+  the reason that's given are only tested.
 - The audit only exits with 0 if, in each series, it has read an invoice for every number up to the
   highest that was listed, and each that's in the register is as it was registered. Each series
   with invoices was also found to have a folder in the register.
-- Nothing is issued, changed or audited in a folder until `.register` has been found there as a
+- `history` only exits with 0 if it found a document, and has read each that it found with its
+  issued contents.
+- Nothing is issued, changed, listed or audited in a folder until `.register` has been found there as a
   folder, except by `init`. That makes nothing else, and only exits with 0 once it's synced.
 - The program never renames a file, and writes only while it makes a copy. Outside `.pending/` it
-  removes nothing, and adds only folders and hard links. The audit only reads.
+  removes nothing, and adds only folders and hard links. The audit and `history` only read.
 
 **Checked on every call,** with a proof that no number is printed otherwise: the invoice under that
 number has been read back with exactly the draft's bytes, and the register shows no other invoice
 than the rules saw under that number or an earlier one.
 
-**Where the proofs stop.** Apart from the first, they're about the steps that one run takes, and
+**Where the proofs stop.** Apart from the first two, they're about the steps that one run takes, and
 their order. They don't model the disk or the other writers, so they trust the kernel to give a name
 to one link only, and to keep what was synced. And a writer or an audit that always failed would
 satisfy them.
@@ -150,13 +208,16 @@ satisfy them.
   out of a second series. The tests simulate those faults under up to three writers, whose drafts
   share or differ in order, contents, date and series. The scripts in test/ race and kill real
   processes, and check the order of the syncs and links.
+- That rival corrections in different series end with one credit note or replacement, that no power
+  cut leaves one without what it follows, and that the audit and `history` are right beside writers.
+- What `history` prints, and which corrections the audit names.
 - That a valid draft is issued, that a sound folder passes the audit, and what the audit's report
-  says. Generated histories of drafts, refusals, removals, repairs and changes of the clock over
+  says. Generated histories of drafts, corrections, refusals, removals, repairs and changes of the clock over
   three series are compared with a plain model after every step.
 - That no kill, power cut or running writer makes a register look lost, and that a lost one is rebuilt.
 - Which folders `init` refuses, and that it's harmless beside writers.
 - That half a surrogate pair is rejected, and that an invoice with a flawed reference can still be read.
-- Reading and hashing a draft, listing the series and their files, and how those files are named.
+- Reading and hashing a draft, telling whether it's a correction, listing the series and their files, and how those files are named.
 - Clearing leftover copies, syncing the folder's own name, and which exit code a failure gets.
 
 Of sharing a folder between users, only registering another user's invoice is tested: in a
