@@ -212,12 +212,13 @@ satisfy them.
   cut leaves one without what it follows, and that the audit and `history` are right beside writers.
 - What `history` prints, and which corrections the audit names.
 - That a valid draft is issued, that a sound folder passes the audit, and what the audit's report
-  says. Generated histories of drafts, corrections, refusals, removals, repairs and changes of the clock over
-  three series are compared with a plain model after every step.
+  says. Generated histories of drafts, corrections, refusals, removals, repairs and changes of the
+  clock over three series are compared with a plain model after every step.
 - That no kill, power cut or running writer makes a register look lost, and that a lost one is rebuilt.
 - Which folders `init` refuses, and that it's harmless beside writers.
 - That half a surrogate pair is rejected, and that an invoice with a flawed reference can still be read.
-- Reading and hashing a draft, telling whether it's a correction, listing the series and their files, and how those files are named.
+- Reading and hashing a draft, telling whether it's a correction, listing the series and their files,
+  and how those files are named.
 - Clearing leftover copies, syncing the folder's own name, and which exit code a failure gets.
 
 Of sharing a folder between users, only registering another user's invoice is tested: in a

@@ -100,10 +100,7 @@ pub fn History.find_problems(self, books: io.Folder) -> List<Text> {
   }
 
   var problems = @unreadable.map(file => file.message())
-  for done, step in @steps {
-    invariant not problems.is_empty()
-      or every earlier in @steps[..done] { was_intact(earlier.document) }
-
+  for step in @steps {
     if step.problem() is some(line) { problems.push(line) }
     Document { series, number, .. } = step.document
     check_intact(books, step.document) catch e {

@@ -55,6 +55,13 @@ pub fn Entry.untied(self) -> Entry { Entry { ..self, tie: none } }
 
 // An invoice from before there were corrections was registered with no tie, whatever its fields.
 pub fn Entry.describes(self, invoice: Draft) -> Bool {
+  // The audit's claims rest on this, so a slip here would change them too.
+  claim result
+    == (@date == invoice.date
+      and @order == fingerprint(invoice.order)
+      and @contents == fingerprint(invoice.contents)
+      and (@tie is none or @tie == Entry.of(invoice).tie))
+
   entry = Entry.of(invoice)
   self == entry or self == entry.untied()
 }
