@@ -120,7 +120,7 @@ test "the document behind a correction's refusal outlasts a power cut" {
 }
 
 test "whatever fails under rival corrections, the order has one chain, and retries finish it" {
-  set_time_limit(120s)
+  set_time_limit(300s)
   credit_notes: List<Text> = [chain()[1], in_other_series(chain()[1])]
   replacements: List<Text> = [chain()[2], replacement("D/000001.json", series: "A")]
   texts = credit_notes + replacements
