@@ -1,14 +1,11 @@
 # Notes
 
 ## Open questions about the spec
-- **Is a file that isn't in the register an old invoice or a correction?** The books can't tell, so
-  it's a correction if it has one well-formed `cancels` or `replaces`. An old invoice that's taken
-  for one keeps its order and its retry, but the audit names it. README.md says how to mend that.
-- **May an invoice be credited if it has a replacement, but its credit note has left no trace?** No,
-  that's refused with 1, since the replacement shows that it was credited once. That takes a removal
-  by hand of both of the credit note's links, or a replacement that was added by hand.
-- **May a cancelled invoice be replaced while its order has another that stands?** No, that's refused
-  with 1, to keep rule 3. It too only arises in books that were changed by hand.
+- **Does a retry get its number back in a closed series?** Yes. The ticket says that `issue` refuses
+  drafts for one, but rule 3 outranks that: a script that never saw its number has to learn that its
+  invoice was issued. So only a draft that the series doesn't already have is refused.
+- **Is a series still closed once its register is lost?** No, since that's where the mark is kept.
+  The audit reports the loss, and README.md says to close the series again after rebuilding it.
 
 ## Rules that must always hold
 1. The numbers in a series run 1, 2, 3 with no holes, and each has one complete invoice, whenever a
@@ -17,7 +14,7 @@
    removes it, and nobody else gets that number.
 3. An order never has two standing invoices, and no invoice is credited twice, even when writers race
    in different series. If I resubmit any document, I get its original number back, even when two
-   retries race, and whatever has followed it.
+   retries race, whatever has followed it, and after its series is closed.
 4. The same reference with different contents is refused, and uses up no number. The only exceptions
    are one credit note for each of the order's invoices, and one replacement for each that's cancelled.
 5. Dates never go backward in a series. A draft that's dated before the latest invoice is refused,
@@ -40,6 +37,11 @@
     altered document too, and tells me which.
 15. The audit names each document that repeats a credit note or a replacement, is dated before the
     one that it follows, or follows nothing that was issued. No running writer causes that.
+16. Once `close` has printed a number, that's the series' last for good, even if writers were running
+    or the power then fails. Closing it again prints the same number.
+17. A closed series refuses every new document, and that uses up no number. If I'm told that it's
+    closed, it stays closed, and no writer that was already running adds to it afterward.
+18. Closing one series holds up no other. Its invoices can still be cancelled and replaced there.
 
 ## Other rules
 - A folder counts as books if it has a folder named `.register`, whoever made that, even a mistaken
@@ -54,7 +56,7 @@
 - References that differ only in half a surrogate pair are the same, since each half reads as U+FFFD.
 - A series has at most 255 characters and doesn't begin with a dot, since it names a folder.
 - A draft may have the same date as the latest invoice. A resubmission is never refused for its date.
-- A series that already has an invoice far in the future stays closed until a week before that date.
+- A series that already has an invoice far in the future takes no other until a week before then.
 - An order is new if no series has it. Its reference is checked first, then whether its date is in
   the future, and then whether it's before the latest.
 - A refused draft doesn't reserve its reference, so it can be corrected and submitted again.
@@ -88,3 +90,15 @@
   later number, or if it's no longer an invoice. If it's gone and was the latest, it was never issued (1).
 - `history` also exits with 4 for a document that the audit would name for its place in the order,
   and for any file that it can't read and that may be the order's.
+- A file that isn't in the register is a correction if it has one well-formed `cancels` or `replaces`.
+  An old invoice that's taken for one keeps its order and its retry, but the audit names it.
+- An invoice that has a replacement can't be credited (1), even if its credit note has left no trace.
+- A cancelled invoice can't be replaced while its order has another that stands (1).
+- `close` waits for no writer. A running one either has its invoice counted, or is refused.
+- A `close` that's interrupted, or that meets a removal while it runs, may leave the series closed.
+  The audit only calls it closed once no running writer can add to it.
+- `close` looks for missing invoices as a writer does, by their names. An altered one doesn't stop it.
+- A closed series' last invoice counts as missing even if both of its links are gone, for `close`,
+  the audit and drafts for that series.
+- A file that's put into a closed series after its last number doesn't change that number. The audit
+  names it as a problem.
