@@ -5,7 +5,7 @@
 import codec
 import file_details
 import io
-import ./drafts { Draft }
+import ./drafts { Draft, Series }
 import ./numbering { fingerprint }
 
 const folder = ".pending"
@@ -109,6 +109,17 @@ spec fn is_harmless(name: Str, draft: Draft) -> Bool {
   not name.starts_with(order_prefix(draft))
     or name.starts_with(series_prefix(draft))
     or io.Folder.remove(path: path(name)) returned _
+}
+
+// Returns the names of the copies that are bound for a series, whatever their orders.
+pub fn list_for(books: io.Folder, series: Series) -> List<Text> {
+  infix = "_{fingerprint(series)}_"
+  list(books).filter(name => name.contains(infix))
+}
+
+// From then on, each of their writers either has its invoice already, or has to start again.
+pub fn remove_all_for(books: io.Folder, series: Series) {
+  for name in list_for(books, series) { books.remove(path(name), durable: false) }
 }
 
 // A copy's name is ORDER_SERIES_RANDOM.

@@ -3,6 +3,7 @@
 import io
 import tasks
 import time { Date }
+import ./closing
 import ./copies { PrivateCopy }
 import ./corrections
 import ./drafts { Draft, Series }
@@ -14,7 +15,7 @@ import ./slips { Slip }
 
 const pause_limit_ms = 60_000
 
-pub type Refusal = conflict(series: Series, Record) | backdated(latest: Date)
+pub type Refusal = conflict(series: Series, Record) | backdated(latest: Date) | closed
 
 // The draft isn't a retry, and its `cancels` or `replaces` can't be understood.
 pub data Malformed {}
@@ -25,7 +26,7 @@ pub fn issue(books: io.Folder, draft: Draft) -> Number {
   claim before numbering.judge(issued, judged) {
     judged == Entry.of(draft)
       and ledgers.were_found(draft.series, issued)
-      and last ledgers.load(_, draft.series) returned loaded
+      and last ledgers.load(_, draft.series, _) returned loaded
       and issued.starts_with(loaded.entries)
   }
 
@@ -44,7 +45,7 @@ pub fn issue(books: io.Folder, draft: Draft) -> Number {
       and copies.is_copy_of(draft, copies.path(private_copy.name))
   }
 
-  // No invoice is dated more than a week ahead, so none can close its series for longer.
+  // No invoice is dated more than a week ahead, so none can hold up its series for longer.
   claim before invoices.add(_, _, _, _) {
     last Clock.now returned now and time.days_between(time.date(now), draft.date) <= 7
   }
@@ -139,10 +140,12 @@ pub fn issue(books: io.Folder, draft: Draft) -> Number {
   loop {
     invariant found_slip is none or has_added_nothing()
 
-    var ledger = ledgers.load(books, draft.series)
+    mark = closing.make_final(books, draft.series)
+    var ledger = ledgers.load(books, draft.series, mark)
 
     // Asking first means that a retry or a refusal writes no copy, and works on a full disk.
     first_verdict = numbering.judge(ledger.entries, entry)
+    if mark is not :open and first_verdict is not :repeat(_) { fail Refusal.closed }
     if draft.kind is :malformed and first_verdict is not :repeat(_) { fail Malformed {} }
     if first_verdict is :next(_) | :backdated(_) and found_slip is some(slip) {
       // An order that another series has isn't new, so it's refused as if it had no slip.
@@ -171,7 +174,7 @@ pub fn issue(books: io.Folder, draft: Draft) -> Number {
       :conflict(number) =>
         fail Refusal.conflict(draft.series, Record { number, entry: ledger.entries[number - 1] })
       :backdated(latest) => fail Refusal.backdated(latest)
-      :next(_) => {}  // Another writer removed our copy.
+      :next(_) => {}  // Someone removed our copy, or has begun to close the series.
     }
 
     // Two rivals could remove each other's copies forever, so each waits a random, growing time.
@@ -188,7 +191,8 @@ spec fn was_synced_since_judged(series: Series) -> Bool {
   after numbering.judge returned _ { io.Folder.sync(path: series) returned _ }
 }
 
-// Goes on until the ledger has the draft or rules it out, or else until the copy is removed.
+// Goes on until the ledger has the draft or rules it out, or else until the copy is removed. It
+// doesn't start if the series is being closed.
 fn contend(books: io.Folder, edit ledger: Ledger, draft: Draft, private_copy: PrivateCopy) {
   claim if succeeds { ledger.follows(old ledger) }
 
@@ -198,6 +202,10 @@ fn contend(books: io.Folder, edit ledger: Ledger, draft: Draft, private_copy: Pr
   }
 
   claim before register.list_series(_) { copies.remove_rivals(draft: draft) returned _ }
+
+  // Our copy exists, so a `close` that hasn't made its mark by now will find the copy and remove
+  // it.
+  if register.read_mark(books, draft.series) is not :open { return }
 
   // Links in different series can't collide, so they don't keep one order out of two series. These
   // two steps do, since our own copy exists. Of two rivals, whichever made its copy second finds

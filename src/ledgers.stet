@@ -4,7 +4,7 @@ import io
 import ./drafts { Draft, Series }
 import ./invoices { Damaged }
 import ./numbering { Entry, Number, is_in_the_way }
-import ./register { Record }
+import ./register { Mark, Record }
 
 pub type Ledger {
   pub readonly series: Series,
@@ -14,7 +14,7 @@ pub type Ledger {
   claim every record in @unregistered { @entries.get(record.number - 1) == record.entry }
 
 // Fails with Damaged unless the series runs from 1 to the highest number that it has ever had.
-pub fn load(books: io.Folder, series: Series) -> Ledger {
+pub fn load(books: io.Folder, series: Series, mark: Mark) -> Ledger {
   claim if succeeds {
     result.series == series and were_found(series, result.entries)
   }
@@ -49,7 +49,8 @@ pub fn load(books: io.Folder, series: Series) -> Ledger {
   }
 
   listed = Set.of(invoices.list(books, series))
-  last = max(registered.keys().max() else 0, listed.keys().max() else 0)
+  highest = max(registered.keys().max() else 0, listed.keys().max() else 0)
+  last = max(highest, mark.last() else 0)
   var ledger = Ledger { series }
   for number in 1..=last {
     invariant ledger.series == series and ledger.entries.size == number - 1

@@ -5,10 +5,11 @@ import io
 import system
 import ./auditing
 import ./chains
+import ./closing { Obstacle }
 import ./copies
 import ./corrections { Objection }
 import ./documents
-import ./drafts { Draft }
+import ./drafts { Draft, Series }
 import ./invoices { Damaged }
 import ./issuing { Malformed, Refusal }
 import ./ledgers
@@ -20,6 +21,7 @@ import ./slips { Slip }
 type Command =
   | init(books: cli.File)                          // set up an existing folder as books
   | issue(books: cli.File, draft: cli.FileOrDash)  // issue a draft, and print its number
+  | close(books: cli.File, series: Text)           // close a series, and print its last number
   | audit(books: cli.File)                         // report invoices that were removed or changed
   | history(books: cli.File, order: Text)          // list an order's invoices and credit notes
 
@@ -44,7 +46,7 @@ claim never uses invoices.add except [issuing.contend]
 claim never uses issuing.contend except [issuing.issue]
 claim never uses issuing.issue except [issue]
 claim never uses register.add except [ledgers.Ledger.settle]
-claim never uses ledgers.Ledger.settle except [issuing.issue]
+claim never uses ledgers.Ledger.settle except [issuing.issue, closing.close]
 
 claim never uses files except [
   files.read,
@@ -66,6 +68,7 @@ fn main() -> u8 {
   match command {
     :init(books) => init(books.path())
     :issue(books, draft) => issue(books.path(), draft.path())
+    :close(books, series) => close(books.path(), series)
     :audit(books) => audit(books.path())
     :history(books, order) => history(books.path(), order)
   }
@@ -142,6 +145,28 @@ fn issue(books_path: Path, draft_path: Path?) -> u8 {
     return report(:interrupted, "{e}; submit the same draft again")
   }
 
+  0
+}
+
+fn close(books_path: Path, name: Str) -> u8 {
+  series = Series.of(name) else return report(:bad_input, "\"{name}\" can't be a series' name")
+  books = io.Folder.open_to_edit(books_path) catch e { return report(failure_to_open(e), "{e}") }
+  last = {
+    register.check_exists(books)
+    sync_name(books_path)
+    closing.close(books, series)
+  } catch e {
+    return match e {
+      NoRegister(_) => report_no_register(books)
+      Obstacle(:never_used) => report(:refused, "refused: {series} has never had a document")
+      Obstacle(:lost_register) =>
+        report(:damaged, "{series} has lost its register; audit the folder")
+      Damaged(damage) => report(:damaged, "{damage.message()}; audit the folder")
+      io.Error(cause) => report_failed_change(cause, "run close again")
+    }
+  }
+
+  io.write_stdout("{last}\n") catch e { return report(:interrupted, "{e}; run close again") }
   0
 }
 
@@ -240,6 +265,7 @@ fn explain(books: io.Folder, refusal: Refusal, draft: Draft) -> Text {
       "order {draft.order} is already {first}, with different contents"
     }
     :backdated(latest) => "{draft.date} is before {latest}, the latest date in {draft.series}"
+    :closed => "{draft.series} is closed"
   }
 }
 

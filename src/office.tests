@@ -44,6 +44,8 @@ pub fn init() -> CommandResult { run_command("init books") }
 
 pub fn submit(text: Str) -> CommandResult { run_command("issue books -", input: text) }
 
+pub fn close(series: Str = "FT") -> CommandResult { run_command("close books {series}") }
+
 pub fn audit() -> CommandResult { run_command("audit books") }
 
 pub fn history(order: Str = "a") -> CommandResult { run_command("history books {order}") }
@@ -57,6 +59,8 @@ pub fn failed(exit_code: Int, message: Str) -> CommandResult {
 pub fn postdated(date: Str, last_allowed: Str) -> CommandResult {
   failed(1, "refused: {date} is too far in the future; the last date allowed is {last_allowed}")
 }
+
+pub fn closed(series: Str = "FT") -> CommandResult { failed(1, "refused: {series} is closed") }
 
 // Works in the folder as a person would. The scene's own `read_file` and `remove_file` won't do,
 // since they know a hard-linked file by only one of its names.
