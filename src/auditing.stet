@@ -3,6 +3,7 @@
 import io
 import time { Date }
 import ./chains { Document }
+import ./closing
 import ./documents
 import ./drafts { Draft, Order, Series }
 import ./invoices { Damaged, Unreadable }
@@ -66,6 +67,10 @@ fn Audit.check_series(edit self, books: io.Folder, series: Series) {
   claim if succeeds and @problems == old @problems { was_whole(series) }
   claim if succeeds and @problems == old @problems { was_empty_or_had_register(series) }
 
+  // This comes first, so that the listings of a closed series have all that it will ever have.
+  mark = register.read_mark(books, series)
+  is_closed = closing.is_final(books, series, mark)
+
   var registered = Map<Number, List<Record>>()
   records = register.list(books, series)
   for done, record in records {
@@ -84,7 +89,9 @@ fn Audit.check_series(edit self, books: io.Folder, series: Series) {
     }
   }
 
-  last = (registered.keys() + invoices.list(books, series)).max() else {
+  var numbers = registered.keys() + invoices.list(books, series)
+  if mark is :closed(final) { numbers.push(final) }
+  last = numbers.max() else {
     // It may be an innocent shortcut, so it doesn't count as a problem.
     if books.stat(series)?.kind is some(:link) {
       @lines.push("{series} is a symbolic link, so any invoices behind it weren't checked")
@@ -94,7 +101,8 @@ fn Audit.check_series(edit self, books: io.Folder, series: Series) {
   }
 
   prove every record in records { record.number <= last }
-  @lines.push("{series}: the last number is {last}")
+  state = if is_closed { "closed, and " } else { "" }
+  @lines.push("{series}: {state}the last number is {mark.last() else last}")
 
   // A writer makes this folder before its link, so look only now that an invoice has been seen.
   if not register.has_series(books, series) { @add_problem("{series} has lost its register") }
@@ -116,6 +124,10 @@ fn Audit.check_series(edit self, books: io.Folder, series: Series) {
 
     invoice = @read_intact(books, series, number, registered.get(number) else []) else continue
     path = invoices.path(series, number)
+    if mark is :closed(final) and number > final {
+      @add_problem("{path} was added after {series} was closed")
+    }
+
     if previous_date is some(date) and invoice.date < date {
       @add_problem("{path} is dated {invoice.date}, after an invoice of {date}")
     }

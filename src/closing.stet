@@ -36,6 +36,15 @@ pub fn close(books: io.Folder, series: Series) -> Number {
   last
 }
 
+// Whether no writer can add to the series any more. Unlike `make_final`, it only reads.
+pub fn is_final(books: io.Folder, series: Series, mark: Mark) -> Bool {
+  match mark {
+    :open => false
+    :closing => copies.list_for(books, series).is_empty()
+    :closed(_) => true
+  }
+}
+
 // Returns the series' mark. Unless that's `open`, it's on the disk, and no writer can add to the
 // series any more. Whoever made it may have been killed before seeing to either.
 pub fn make_final(books: io.Folder, series: Series) -> Mark {

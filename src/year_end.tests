@@ -4,8 +4,8 @@ import server/scenarios {
   CommandResult, main_host, power_loss, run_command, set_disk_fault, write_file,
 }
 import ./office {
-  all_paths, by_hand, close, closed, credit_note, draft, failed, history, issued, names_in, printed,
-  replacement, submit, with_bare_folder, with_books,
+  all_paths, audit, by_hand, close, closed, credit_note, draft, failed, history, issued, names_in,
+  printed, replacement, submit, with_bare_folder, with_books,
 }
 
 with scenarios
@@ -20,6 +20,13 @@ fn with_two_invoices(scene: fn()) {
 fn remove_record(number: Int) {
   name = names_in(".register/FT")[number - 1]
   by_hand(books => books.remove(".register/FT/{name}"))
+}
+
+fn one_problem(line: Str) -> CommandResult {
+  CommandResult {
+    exit_code: 4,
+    stdout: "FT: closed, and the last number is 2\n{line}\n1 problem\n",
+  }
 }
 
 test "the ticket's year ends, and its invoice is cancelled in the next" {
@@ -37,6 +44,9 @@ test "the ticket's year ends, and its invoice is cancelled in the next" {
     expect close("NC2026") == failed(1, "refused: NC2026 has never had a document")
     expect submit(`{"series":"NC2026","date":"2026-01-06",` + refund) == printed(1)
     expect close("FT2025") == printed(1)
+    others = "FT2026: the last number is 1\nNC2026: the last number is 1\n"
+    expect audit()
+      == CommandResult { stdout: "FT2025: closed, and the last number is 1\n{others}no problems\n" }
   })
 }
 
@@ -139,7 +149,7 @@ test "close counts and registers an invoice whose writer didn't" {
     remove_record(2)
     expect close() == printed(2)
     by_hand(books => books.remove("FT/000002.json"))
-    expect office.audit().stdout.contains("FT/000002.json is missing\n  order b of 2027-01-31 ")
+    expect audit().stdout.contains("FT/000002.json is missing\n  order b of 2027-01-31 ")
   })
 }
 
@@ -150,6 +160,7 @@ test "the last number doesn't go down when both links of its invoice are removed
     remove_record(2)
     by_hand(books => books.remove("FT/000002.json"))
     expect close() == missing and submit(draft("b")) == missing
+    expect audit() == one_problem("FT/000002.json is missing")
   })
 }
 
@@ -158,6 +169,7 @@ test "nor does it go up when a file is put after it" {
     expect close() == printed(2)
     write_file("books/FT/000003.json", draft("c"))
     expect close() == printed(2) and submit(draft("d")) == closed()
+    expect audit() == one_problem("FT/000003.json was added after FT was closed")
   })
 }
 
