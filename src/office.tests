@@ -2,6 +2,7 @@
 import codec
 import io
 import sha256
+import sim
 import time
 import server/scenarios { CommandResult, main_host, read_file, run_command, write_file }
 import ./main
@@ -61,6 +62,20 @@ pub fn postdated(date: Str, last_allowed: Str) -> CommandResult {
 }
 
 pub fn closed(series: Str = "FT") -> CommandResult { failed(1, "refused: {series} is closed") }
+
+// This is more file operations than one command makes here.
+pub const operations = 250
+
+// Runs `others` while `first` is paused at that file operation, or after it if it makes fewer.
+pub fn interleave<R: Owned>(
+  operation: Int,
+  first: fn() -> CommandResult,
+  others: fn() -> R,
+) -> (CommandResult, R) {
+  (result, meanwhile) = sim.pause_at_file_operation(operation, 1m, () => first(), _ => others())
+  if operation == operations { expect meanwhile is none }
+  (result, meanwhile else others())
+}
 
 // Works in the folder as a person would. The scene's own `read_file` and `remove_file` won't do,
 // since they know a hard-linked file by only one of its names.

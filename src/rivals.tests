@@ -3,13 +3,11 @@ import sim
 import tasks
 import server/scenarios { CommandResult, power_loss }
 import ./office {
-  audit, credit_note, draft, history, issued, printed, replacement, submit, with_books,
+  audit, credit_note, draft, history, interleave, issued, operations, printed, replacement, submit,
+  with_books,
 }
 
 with scenarios
-
-// This is more file operations than one command makes here.
-const operations = 250
 
 // Each goes to a series of its own, whose name sorts before that of the one that it follows.
 fn chain() -> List<Text> {
@@ -44,17 +42,6 @@ fn submit_together(texts: [Text]) -> List<CommandResult> {
 }
 
 fn count_issued() -> Int { ["A", "B", "C", "D", "X"].sum(series => issued(series).size) }
-
-// Runs `others` while `first` is paused at that file operation, or after it if it makes fewer.
-fn interleave<R: Owned>(
-  operation: Int,
-  first: fn() -> CommandResult,
-  others: fn() -> R,
-) -> (CommandResult, R) {
-  (result, meanwhile) = sim.pause_at_file_operation(operation, 1m, () => first(), _ => others())
-  if operation == operations { expect meanwhile is none }
-  (result, meanwhile else others())
-}
 
 fn kill_at(operation: Int, text: Str) {
   (_, kill) =
