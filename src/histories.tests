@@ -1,10 +1,11 @@
-// Generated histories of drafts, corrections and damage done by hand, over three series. After each
-// step, the program has to agree with a plain model that's written from SPEC.md and NOTES.md.
+// Generated histories of drafts, corrections, closings and damage done by hand, over three series.
+// After each step, the program has to agree with a plain model that's written from SPEC.md and
+// NOTES.md.
 import file_details
 import server/scenarios { CommandResult, power_loss }
 import ./office {
-  audit, by_hand, draft, failed, names_in, postdated, with_fields, printed, set_clock, submit,
-  with_books,
+  audit, by_hand, close, draft, failed, names_in, postdated, with_fields, printed, set_clock,
+  submit, with_books,
 }
 
 with scenarios
@@ -50,6 +51,7 @@ type Step =
   | correct(back: u8)  // an earlier draft, with another amount
   | damage(Damage, Series, back: u8)
   | put_back(Series)  // every invoice that has a copy, as README.md says to
+  | close(Series)
   | cut_power
   | change_day(Today)
 
@@ -61,6 +63,7 @@ data Slot { file: Bill?, spare: Bill? }
 data Model {
   slots: [List<Slot>; 3] = [[], [], []],
   has_register: [Bool; 3] = [false; 3],
+  is_closed: [Bool; 3] = [false; 3],
   sent: List<Bill> = [],
   today: Int = 31,
 }
@@ -144,6 +147,7 @@ fn Model.object_to(self, bill: Bill, fix: Fix) -> CommandResult? {
     for series in Series.all {
       for at, slot in @slots[Int(series)] {
         if path(series, at) != fix.invoice { continue }
+        if @slots[Int(series)][at..].all(later => later.bill() is none) { continue }
         if slot.bill() is none {
           return failed(4, "{fix.invoice} is missing; audit the folder")
         }
@@ -209,6 +213,8 @@ fn Model.submit(edit self, bill: Bill) -> CommandResult {
     )
   }
 
+  if @is_closed[Int(bill.series)] { return refused("{bill.series.folder} is closed") }
+
   rival = @find(bill.order, bill.fix)
   if rival is some(issued)
       and (issued.bill.series == bill.series
@@ -239,6 +245,22 @@ fn Model.submit(edit self, bill: Bill) -> CommandResult {
   printed(slots.size + 1)
 }
 
+fn Model.close(edit self, series: Series) -> CommandResult {
+  slots = copy @slots[Int(series)]
+  if slots.is_empty() { return refused("{series.folder} has never had a document") }
+  if slots.find_where(slot => slot.file is none) is some(at) {
+    return failed(4, "{path(series, at)} is missing; audit the folder")
+  }
+
+  if not @has_register[Int(series)] {
+    return failed(4, "{series.folder} has lost its register; audit the folder")
+  }
+
+  @register_all(series)
+  @is_closed[Int(series)] = true
+  printed(slots.size)
+}
+
 fn Model.register_all(edit self, series: Series) {
   @has_register[Int(series)] = true
   for edit slot in @slots[Int(series)] { slot.spare = slot.bill() }
@@ -249,16 +271,19 @@ fn Model.audit(self) -> CommandResult {
   for series in Series.all {
     slots = @slots[Int(series)]
     if not slots.is_empty() {
-      report.add("{series.folder}: the last number is {slots.size}\n")
+      state = if @is_closed[Int(series)] { "closed, and " } else { "" }
+      report.add("{series.folder}: {state}the last number is {slots.size}\n")
       if not @has_register[Int(series)] {
         report.add("{series.folder} has lost its register\n")
         problems += 1
       }
     }
 
-    for at, slot in slots {
+    // A closed series' last invoice may have left no trace, and then has a line of its own.
+    for at, slot in slots.first_items(max(slots.size - 1, 0)) {
       if slot.bill() is not none or (at > 0 and slots[at - 1].bill() is none) { continue }
-      more = slots[at + 1..].find_where(later => later.bill() is not none) else panic("no end")
+      more =
+        slots[at + 1..].find_where(later => later.bill() is not none) else (slots.size - at - 2)
       which = if more == 0 { "is" } else { "to {path(series, at + more)} are" }
       report.add("{path(series, at)} {which} missing, with no copy in the register\n")
       problems += 1
@@ -275,6 +300,11 @@ fn Model.audit(self) -> CommandResult {
 
       report.add("{path(series, at)} {problem}\n")
       report.add("  order PO-{spare.order} of {spare.date()} is kept as {spare_path(series, at)}\n")
+      problems += 1
+    }
+
+    if slots.last() is some(Slot { file: none, spare: none }) {
+      report.add("{path(series, slots.size - 1)} is missing\n")
       problems += 1
     }
   }
@@ -331,9 +361,11 @@ fn Model.damage(edit self, damage: Damage, series: Series, at: Int) {
     by_hand(books => books.remove_tree(".register/{series.folder}"))
     for edit slot in slots { slot.spare = none }
     @has_register[Int(series)] = false
+    @is_closed[Int(series)] = false
   }
 
-  // The latest invoices leave no trace once both of their links are gone.
+  // The latest invoices leave no trace once both of their links are gone, unless they were counted.
+  if @is_closed[Int(series)] { return }
   while slots.last() is some(Slot { file: none, spare: none }) { _ = slots.pop() }
 }
 
@@ -387,6 +419,7 @@ fn Model.take_step(edit self, step: Step) {
       if not @would_break_a_chain(damage, series, at) { @damage(damage, series, at) }
     }
     :put_back(series) => @put_back(series)
+    :close(series) => expect close(series.folder) == @close(series)
     :cut_power => power_loss()
     :change_day(today) => {
       set_clock("2027-01-{today}T12:00:00Z")
@@ -396,8 +429,10 @@ fn Model.take_step(edit self, step: Step) {
 }
 
 // Returns the contents of each file in a folder, in the order of their names.
-fn contents_of(folder: Str) -> List<Text> {
-  names_in(folder).map(name => by_hand(books => books.read_text("{folder}/{name}")))
+fn contents_of(folder: Str, ignored: [Text] = []) -> List<Text> {
+  names_in(folder)
+    .filter(name => not ignored.has(name))
+    .map(name => by_hand(books => books.read_text("{folder}/{name}")))
 }
 
 fn Model.expect_same_folder(self) {
@@ -405,13 +440,16 @@ fn Model.expect_same_folder(self) {
   for series in Series.all {
     slots = @slots[Int(series)]
     expect contents_of(series.folder) == slots.filter_map(slot => slot.file?.text())
-    expect contents_of(".register/{series.folder}") == slots.filter_map(slot => slot.spare?.text())
+    marks: List<Text> = if @is_closed[Int(series)] { ["closed"] } else { [] }
+    expect contents_of(".register/{series.folder}", marks)
+      == slots.filter_map(slot => slot.spare?.text())
   }
 }
 
 test "any history of drafts, refusals and removals agrees with a plain model" (
   history: History,
   corrections: Position,
+  has_closings: Bool,
 ) {
   set_time_limit(120s)
   with_books(() => {
@@ -427,6 +465,8 @@ test "any history of drafts, refusals and removals agrees with a plain model" (
     }
 
     for step in history {
+      // Otherwise most long histories would soon have no series left to issue in.
+      if step is :close(_) and not has_closings { continue }
       model.take_step(step)
       model.expect_same_folder()
     }
