@@ -38,6 +38,12 @@ check("the audit", "audit books", "", 0, report)
 check("a credit note", issue, draft(7, "NC", cancels="FT/000007.json"), 0, "2\n")
 check("a replacement", issue, draft(7, replaces="FT/000007.json"), 0, f"{COUNT + 3}\n")
 
+check("closing the series", "close books FT", "", 0, f"{COUNT + 3}\n")
+check("a new order in it", issue, draft("d"), 1, "")
+check("a retry in it", issue, draft(7), 0, "7\n")
+report = f"FT: closed, and the last number is {COUNT + 3}\nNC: the last number is 2\nno problems\n"
+check("the audit of it", "audit books", "", 0, report)
+
 os.makedirs("chain/FT")
 os.makedirs("chain/NC")
 lines = []

@@ -137,3 +137,27 @@ for order, chain in chains.items():
 submit(next(job_numbers), winner, b"")
 assert os.listdir("books/.pending") == []
 audit()
+
+
+# Each year is closed twice at once, in the middle of its writers. Another series goes on beside it.
+def close(series, has_begun):
+    has_begun.result()
+    return int(subprocess.check_output([PROGRAM, "close", "books", series], timeout=120))
+
+
+for year in range(2015, 2025):
+    series = f"FT{year}"
+    texts = [draft(f"{year}-{order}", series if order % 4 else "GO") for order in range(60)]
+    with ThreadPoolExecutor(12) as writers, ThreadPoolExecutor(2) as closers:
+        futures = [writers.submit(submit, next(job_numbers), text, b"is closed") for text in texts]
+        closes = [closers.submit(close, series, futures[1]) for _ in range(2)]
+
+    invoices = issued(series)
+    assert [future.result() for future in closes] == [len(invoices)] * 2, "an invoice came later"
+    print(f"{series} was closed at {len(invoices)} of 45")
+    invoices |= issued("GO")
+    numbers = [future.result() for future in futures]
+    assert numbers == [invoices.get(text) for text in texts], "a writer was told something untrue"
+    assert None not in numbers[::4], "another series was held up"
+
+audit()

@@ -44,6 +44,34 @@ sed -n -e 's|^f.*sync(.*/books/FT>.*|sync invoice|p' \
   -e 's|^linkat(.*/\.pending>.*/NC>, "000001.json".*|link credit note|p' calls > steps
 printf 'sync invoice\nlink credit note\n' | diff - steps
 
+# A series is marked before its copies are removed, and its number is on the disk when it's printed.
+touch "books/.pending/order_$(printf FT | sha256sum | cut -c -32)_straggler"
+strace -y -o calls -e trace=fsync,fdatasync,mkdirat,unlinkat,write "$PROGRAM" close books FT > number
+sed -n -e 's|^mkdirat(.*"closed".*= 0$|mark|p' \
+  -e 's|^unlinkat(.*_straggler".*= 0$|remove copy|p' \
+  -e 's|^f.*sync(.*/books/FT>.*|sync series|p' \
+  -e 's|^mkdirat(.*/closed>, "2".*|record number|p' \
+  -e 's|^f.*sync(.*/closed>.*|sync number|p' \
+  -e 's|^write(1<.*|print|p' calls | uniq > steps
+diff - steps <<END
+sync series
+mark
+remove copy
+sync series
+record number
+sync number
+print
+END
+
+# Copies of the whole folder keep it closed.
+cp -a books archived
+cp -r books copied
+mkdir unpacked
+tar -cf - -C books . | tar -xf - -C unpacked
+for copy in archived copied unpacked; do
+  "$PROGRAM" audit $copy | grep -x "FT: closed, and the last number is 2"
+done
+
 # However the folder is named, it's the one that really holds it that's synced.
 mkdir -p years/2027/below
 ln -s years/2027 current
