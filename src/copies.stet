@@ -111,20 +111,36 @@ spec fn is_harmless(name: Str, draft: Draft) -> Bool {
     or io.Folder.remove(path: path(name)) returned _
 }
 
-// Returns the names of the copies that are bound for a series, whatever their orders.
-pub fn list_for(books: io.Folder, series: Series) -> List<Text> {
-  infix = "_{fingerprint(series)}_"
-  list(books).filter(name => name.contains(infix))
+// Whether any copy is bound for this series, whatever its order.
+pub fn has_any_for(books: io.Folder, series: Series) -> Bool {
+  list(books).any(name => name.contains(series_infix(series)))
 }
 
-// From then on, each of their writers either has its invoice already, or has to start again.
+// Removes the copies that are bound for this series. From then on, each of their writers either has
+// its invoice already, or has to start again.
 pub fn remove_all_for(books: io.Folder, series: Series) {
-  for name in list_for(books, series) { books.remove(path(name), durable: false) }
+  claim if succeeds {
+    last list returned names and every name in names {
+      not is_bound_for(name, series) or io.Folder.remove(path: path(name)) returned _
+    }
+  }
+
+  claim before io.Folder.remove(_, removed, _) {
+    last list returned names
+      and any name in names { removed == path(name) and is_bound_for(name, series) }
+  }
+
+  for name in list(books) {
+    if name.contains(series_infix(series)) { books.remove(path(name), durable: false) }
+  }
 }
+
+spec fn is_bound_for(name: Str, series: Series) -> Bool { name.contains("_{fingerprint(series)}_") }
 
 // A copy's name is ORDER_SERIES_RANDOM.
 fn order_prefix(draft: Draft) -> Text { "{fingerprint(draft.order)}_" }
 fn series_prefix(draft: Draft) -> Text { "{order_prefix(draft)}{fingerprint(draft.series)}_" }
+fn series_infix(series: Series) -> Text { "_{fingerprint(series)}_" }
 
 // Removes the copies whose writers have died.
 pub fn clear_leftovers(books: io.Folder) {

@@ -119,6 +119,16 @@ pub fn issue(books: io.Folder, draft: Draft) -> Number {
         and was_synced_since_judged(series))
   }
 
+  // A series is only called closed if nothing can be added to it, and if it then didn't have the
+  // draft.
+  claim if fails Refusal.closed {
+    last closing.make_final(_, draft.series) returned mark
+      and mark is not :open
+      and (after closing.make_final returned _ { ledgers.load(series: draft.series) returned _ })
+      and last numbering.judge returned verdict
+      and verdict is not :repeat(_)
+  }
+
   // Only a draft that no series has is turned away for a slip, so no invoice loses its retry.
   claim if fails Slip(_) {
     last numbering.judge(issued, _) returned _
@@ -200,6 +210,9 @@ fn contend(books: io.Folder, edit ledger: Ledger, draft: Draft, private_copy: Pr
   claim before invoices.add(_, _, _, linked) {
     linked.name == private_copy.name and find_in_another_series(draft: draft) returned none
   }
+
+  // It also existed before the series was found to be open.
+  claim before invoices.add(_, series, _, _) { last register.read_mark(_, series) returned :open }
 
   claim before register.list_series(_) { copies.remove_rivals(draft: draft) returned _ }
 

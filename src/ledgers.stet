@@ -34,6 +34,8 @@ pub fn load(books: io.Folder, series: Series, mark: Mark) -> Ledger {
     }
   }
 
+  claim if succeeds and mark is :closed(last) { last <= result.entries.size }
+
   var registered = Map<Number, Entry>()
   records = register.list(books, series)
   registered.reserve(records.size)

@@ -48,6 +48,11 @@ claim never uses issuing.issue except [issue]
 claim never uses register.add except [ledgers.Ledger.settle]
 claim never uses ledgers.Ledger.settle except [issuing.issue, closing.close]
 
+// Nothing else closes a series, and the claims on `closing.close` say when it does.
+claim never uses register.mark_closing except [closing.close]
+claim never uses register.mark_closed except [closing.close]
+claim never uses closing.close except [close]
+
 claim never uses files except [
   files.read,
   io.Folder.open_to_edit,
@@ -149,6 +154,14 @@ fn issue(books_path: Path, draft_path: Path?) -> u8 {
 }
 
 fn close(books_path: Path, name: Str) -> u8 {
+  claim before io.write_stdout(output) {
+    last closing.close returned number and output == "{number}\n".bytes
+  }
+
+  claim never uses Stdout except [io.write_stdout]
+  claim before closing.close(folder, series) { has_register(folder) and series == name }
+  claim never uses files except [files.read, io.Folder.open_to_edit, io.sync_parent, closing.close]
+
   series = Series.of(name) else return report(:bad_input, "\"{name}\" can't be a series' name")
   books = io.Folder.open_to_edit(books_path) catch e { return report(failure_to_open(e), "{e}") }
   last = {

@@ -130,12 +130,22 @@ pub fn read_mark(books: io.Folder, series: Series) -> Mark {
 }
 
 pub fn mark_closing(books: io.Folder, series: Series) {
+  claim if succeeds {
+    io.Folder.make_folders(path: ".register/{series}/closed", durable: true) returned _
+  }
+
   make_room(books, series)
   books.make_folders(mark_path(series))
 }
 
+pub fn sync_mark(books: io.Folder, series: Series) { books.sync(folder(series)) }
+
 // The invoices have to be on the disk already, or a power cut could make one look removed.
 pub fn mark_closed(books: io.Folder, series: Series, last: Number) {
+  claim if succeeds {
+    io.Folder.make_folders(path: ".register/{series}/closed/{last}", durable: true) returned _
+  }
+
   books.make_folders("{mark_path(series)}/{last}")
 }
 
