@@ -39,8 +39,8 @@
     one that it follows, or follows nothing that was issued. No running writer causes that.
 16. Once `close` has printed a number, that's the series' last for good, even if writers were running
     or the power then fails. Closing it again prints the same number.
-17. A closed series refuses every new document, and that uses up no number. If I'm told that it's
-    closed, it stays closed, and no writer that was already running adds to it afterward.
+17. A closed series refuses every new document, and that uses up no number. Once it has refused
+    one, it stays closed, and no writer that was already running adds to it.
 18. Closing one series holds up no other. Its invoices can still be cancelled and replaced there.
 
 ## Other rules

@@ -20,7 +20,7 @@ Build it with `stet build`, and put tmp/main on your PATH as `invoices`.
     FT2027: the last number is 2
     no problems
 
-`init` gives an existing folder its register, `.register/`, and `issue` and `audit` refuse a folder
+`init` gives an existing folder its register, `.register/`, and the other commands refuse a folder
 that has none. Books that have theirs need no `init`, and repeating it is harmless. It refuses a
 folder that directly holds a file named like an invoice, since that's a series.
 
@@ -41,10 +41,10 @@ with a Cyrillic O, a zero or an en dash.
 | Exit code | Meaning |
 |-|-|
 | 0 | The number or the history was printed, or the audit found no problems |
-| 1 | Refused: the reference has other contents, the date is before the series' latest or too far in the future, or a correction isn't allowed. For `history`, the order was never billed |
-| 2 | The command line, the draft or the folder's name is wrong, or the folder has no register |
-| 3 | A file operation failed. As after a kill, the draft may have been issued, so submit it again |
-| 4 | An invoice was removed or changed, or the audit or `history` can't read one or finds it out of place, or a file or link is in a folder's place |
+| 1 | Refused: the reference has other contents, the date is before the series' latest or too far in the future, the series is closed, or a correction isn't allowed. For `history`, the order was never billed. For `close`, the series has never had a document |
+| 2 | The command line, the draft, or the folder's or series' name is wrong, or the folder has no register |
+| 3 | A file operation failed. As after a kill, the draft may have been issued, so submit it again, or the series closed, so close it again |
+| 4 | An invoice was removed or changed, or the audit or `history` can't read one or finds it out of place, or a file or link is in a folder's place. For the audit and `close`, also a lost register |
 
 The folder needs a local disk with hard links. For several users to share it, make it group-writable
 and setgid, but not sticky, and use umask 002.
@@ -89,6 +89,32 @@ records it as one. If it's really an old invoice, the audit and `history` then n
 place, and one with `cancels` can't be cancelled. To mend that, stop the writers, resubmit it so that
 it's registered, and rename its link in `.register/` to drop the ending `_cancels_…` or `_replaces_…`.
 
+## Closing a series
+When its year is over, close the series. That prints its last number, and **there's no reopening.**
+
+    $ invoices close books FT2026
+    412
+    $ invoices issue books late.json
+    invoices: refused: FT2026 is closed
+    $ sed s/FT2026/FT2027/ late.json | invoices issue books -
+    1
+    $ invoices audit books
+    FT2026: closed, and the last number is 412
+    FT2027: the last number is 1
+    no problems
+
+A closed series refuses every new draft, whatever its date, credit notes and replacements too, and
+that uses no number. **Resubmitting a document that it already has still gives that one's number.**
+Its invoices can be cancelled and replaced by documents in an open series.
+
+There's no need to stop the writers: one that's running either has its invoice counted or is refused.
+But a build from before `close` existed doesn't see that a series is closed, so replace those first.
+If `close` is interrupted, run it again, since the series may or may not be closed. Closing it again
+prints the same number. `close` prints no number, and closes nothing, if:
+- the series has never had a document (exit 1).
+- the name can't be a series', or the folder has no register (exit 2).
+- the series has a missing invoice, or has lost its register (exit 4).
+
 ## How it works
 1. A writer saves a read-only copy of its draft in `.pending/`, and syncs it.
 2. It hard links the copy as `FT2027/000003.json`. That's the moment of issue. If the name is taken,
@@ -100,6 +126,11 @@ and the second links of any that died before it in that series. A copy is locked
 lives, and every `issue` removes the unlocked ones. An `issue` lists the whole register, which took
 0.2 s at 100,000 invoices and 4 s at a million. A correction lists it once more, to find the document
 that it follows, and syncs that one's folder before its own link.
+
+`close` makes the folder `.register/FT2026/closed/`, which a writer looks for once it has its copy, and
+then removes that series' copies. So each writer sees the mark, or has made its link, or has nothing
+left to link. `close` then syncs and registers the invoices, and records their count as the empty
+folder `closed/412/`. If it's killed halfway, the series' next writer removes the copies in its place.
 
 ## When someone removes an invoice
 The register shows that it was issued, even if it was the latest, and still has its bytes. Its
@@ -115,10 +146,11 @@ series issues nothing until it's put back.
 
 The audit also reports invoices that were altered, are out of date order, or repeat an order. It names
 a credit note or a replacement that repeats another, is dated before what it follows, or follows
-nothing that was issued.
+nothing that was issued, and an invoice that was added to a closed series.
 
-Removing the latest invoices leaves no trace if their links in the register are gone too, or were
-never made. Unless the register was lost, the second is only so of a number that hasn't been printed.
+In an open series, removing the latest invoices leaves no trace if their links in the register are gone
+too, or were never made. Unless the register was lost, the second is only so of a number that hasn't
+been printed.
 A removal in the middle of a race is detected, and not prevented. A document that has lost both links
 is in no history, and if it's a credit note that nothing followed, its invoice can be credited again.
 
@@ -128,8 +160,13 @@ another series.
 
 ## Copying books, and recovering a lost register
 Stop the writers, and copy the folder itself, with `cp -a books new` or `rsync -aH books/ new/`.
-**Don't use `cp -r books/* new`,** which leaves the hidden register behind. Such a copy needs `init`,
-and then fails the audit:
+**Those keep a closed series closed,** as do `cp -r books new` and `tar`, since they take along the
+hidden register and the empty folders in it. **A copy that drops empty folders reopens it,** and
+still passes the audit. Git, `rsync -m` and many cloud backups do that, so close the series again in
+such a copy before any writer runs.
+
+**Don't use `cp -r books/* new`,** which leaves the register behind, and so reopens every series too.
+Such a copy needs `init`, and then fails the audit:
 
     $ invoices init new
     $ invoices audit new
@@ -144,7 +181,8 @@ next new order or retry rebuilds its register from whatever invoices are there. 
    invoices were lost, and their numbers would be given out again. Put back any that are missing.
 2. Resubmit one of its invoices, as in `invoices issue new new/FT2027/000002.json`. If that's
    interrupted, repeat it until it prints the number, since the audit accepts a half-built register.
-3. Audit again.
+3. If it was closed, close it again, and check that it prints the same number as before.
+4. Audit again.
 
 ## What's proved and what's tested
 **Proved**
@@ -165,6 +203,7 @@ next new order or retry rebuilds its register from whatever invoices are there. 
   number that the rules have just given. Before that link:
   - the series' folder has been synced since every earlier invoice was found.
   - the series has a folder in the register, which is on the disk.
+  - with its copy in place, it has looked for the series' mark, and read it as open.
   - the draft's date is at most seven days after the clock's, and it wasn't read as malformed.
   - if it's a correction, the rules for those have allowed it, seeing only its own order's documents.
     The one that it follows has been read with its issued contents, and its folder synced. If it
@@ -179,17 +218,25 @@ next new order or retry rebuilds its register from whatever invoices are there. 
   breaks that rule, and no document was found in its place. By then nothing has been linked, and no
   folder made. One that the numbering rules find to be a retry is never called malformed, or put to
   the rules for corrections.
+- It's only refused as closed if the series' mark was read, and the series, as it was listed after
+  that, doesn't have the draft. If the mark had no number yet, the writer has first synced it and
+  removed the series' listed copies.
 - Otherwise it's only refused if the numbering rules or those for corrections refuse it, or a document
   in its place was found in another series. The document behind that refusal is in the register, or
   its folder has been synced. Where the named file isn't among the order's documents, that sync and
   the reason that's given are only tested.
+- `close` only marks a series that it has found to have a folder in the register, and invoices up to
+  the highest number listed. It prints the number that's recorded in the mark. If there's none yet, it
+  first makes and syncs the mark, removes the listed copies that are named for that series and no
+  others, and only then counts the invoices. Either way, before it prints, it has synced the series'
+  folder, registered each invoice, synced the register, and recorded and synced the number.
 - The audit only exits with 0 if, in each series, it has read an invoice for every number up to the
   highest that was listed, and each that's in the register is as it was registered. Each series
   with invoices was also found to have a folder in the register.
 - `history` only exits with 0 if it found a document, and has read each that it found with its
   issued contents.
-- Nothing is issued, changed, listed or audited in a folder until `.register` has been found there as a
-  folder, except by `init`. That makes nothing else, and only exits with 0 once it's synced.
+- Nothing is issued, changed, listed, closed or audited in a folder until `.register` has been found
+  there as a folder, except by `init`. That makes nothing else, and only exits with 0 once it's synced.
 - The program never renames a file, and writes only while it makes a copy. Outside `.pending/` it
   removes nothing, and adds only folders and hard links. The audit and `history` only read.
 
@@ -199,8 +246,8 @@ than the rules saw under that number or an earlier one.
 
 **Where the proofs stop.** Apart from the first two, they're about the steps that one run takes, and
 their order. They don't model the disk or the other writers, so they trust the kernel to give a name
-to one link only, and to keep what was synced. And a writer or an audit that always failed would
-satisfy them.
+to one link only, and to keep what was synced. And a writer, a `close` or an audit that always
+failed would satisfy them.
 
 **Only tested**
 - That those steps add up to the promises: races, kills, power cuts and a failing disk leave no
@@ -210,10 +257,13 @@ satisfy them.
   processes, and check the order of the syncs and links.
 - That rival corrections in different series end with one credit note or replacement, that no power
   cut leaves one without what it follows, and that the audit and `history` are right beside writers.
+- That the number which `close` prints stays the last under races, kills, power cuts and a failing
+  disk, and that other series go on. Also reading the mark, that a copy's name shows its series, and
+  what the audit says of a closed series.
 - What `history` prints, and which corrections the audit names.
 - That a valid draft is issued, that a sound folder passes the audit, and what the audit's report
-  says. Generated histories of drafts, corrections, refusals, removals, repairs and changes of the
-  clock over three series are compared with a plain model after every step.
+  says. Generated histories of drafts, corrections, closings, refusals, removals, repairs and changes of
+  the clock over three series are compared with a plain model after every step.
 - That no kill, power cut or running writer makes a register look lost, and that a lost one is rebuilt.
 - Which folders `init` refuses, and that it's harmless beside writers.
 - That half a surrogate pair is rejected, and that an invoice with a flawed reference can still be read.
