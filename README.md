@@ -185,72 +185,83 @@ next new order or retry rebuilds its register from whatever invoices are there. 
 4. Audit again.
 
 ## What's proved and what's tested
-**Proved**
-- Given a series' documents, the numbering rules give a new draft the next number, and a resubmitted
-  one its original number, however many have followed. That goes for an old invoice that now reads as
-  a correction, too. They refuse just a date before the latest, or a draft whose place another has:
-  any document of its order, or for a correction, the same correction of the same invoice. So an
-  order only repeats in that series in a new correction, and no date goes backward. References,
-  contents and the names of invoices are compared by 128 bits of their SHA-256.
-- Given an order's documents, a credit note is only allowed after the invoice that it names, and a
-  replacement after that invoice's credit note, and neither with an earlier date. Each refusal is true
-  of the document that it names. Adding a document that's allowed, and whose place no other has, never
-  gives the order a second standing invoice, or an invoice a second credit note. That the search finds
-  all of an order's documents is only tested.
-- A writer asks those rules about its own draft and its own series. They see every invoice up to the
-  highest number that the folder or the register listed, each as it was found under its number.
-- It only issues a copy that it has filled with the draft's bytes and synced, and only under the
-  number that the rules have just given. Before that link:
-  - the series' folder has been synced since every earlier invoice was found.
-  - the series has a folder in the register, which is on the disk.
-  - with its copy in place, it has looked for the series' mark, and read it as open.
-  - the draft's date is at most seven days after the clock's, and it wasn't read as malformed.
-  - if it's a correction, the rules for those have allowed it, seeing only its own order's documents.
-    The one that it follows has been read with its issued contents, and its folder synced. If it
-    isn't, its reference meets the Unicode rules above.
-  - with its copy in place, it has removed the listed copies of that order for other series, and has
-    then searched each other series for a document in the draft's place, and found none.
-- The only other link that the program makes is in the register. It's to an invoice whose folder has
-  been synced, or to a copy of one, under the name that belongs to what was found at that number.
-- Before a number is printed, the series' folder has been synced, that invoice and all before it
-  have been linked into the register or found there, and then the register has been synced.
-- Once a draft has been read, it's only turned away for a future date or for its reference if it
-  breaks that rule, and no document was found in its place. By then nothing has been linked, and no
-  folder made. One that the numbering rules find to be a retry is never called malformed, or put to
-  the rules for corrections.
-- It's only refused as closed if the series' mark was read, and the series, as it was listed after
-  that, doesn't have the draft. If the mark had no number yet, the writer has first synced it and
-  removed the series' listed copies.
-- Otherwise it's only refused if the numbering rules or those for corrections refuse it, or a document
-  in its place was found in another series. The document behind that refusal is in the register, or
-  its folder has been synced. Where the named file isn't among the order's documents, that sync and
-  the reason that's given are only tested.
-- `close` only marks a series that it has found to have a folder in the register, and invoices up to
-  the highest number listed. It prints the number that's recorded in the mark. If there's none yet, it
-  first makes and syncs the mark, removes the listed copies that are named for that series and no
-  others, and only then counts the invoices. Either way, before it prints, it has synced the series'
-  folder, registered each invoice, synced the register, and recorded and synced the number.
+**Proved of the rules,** given the documents that a writer has found
+- A new draft gets the next number. A resubmitted one gets its original number, however many have
+  followed, even if it's an old invoice that now reads as a correction.
+- The numbering rules refuse a draft for just two reasons: it's dated before the series' latest, or
+  it clashes with another document. An ordinary invoice clashes with any document of its order, and
+  a correction with the same kind of correction of the same invoice. So within a series no date goes
+  backward, and an order only comes again in a new correction.
+- A credit note is only allowed after the invoice that it names, and a replacement after that
+  invoice's credit note. Neither may be dated before what it follows. The reason for a refusal is
+  true of the document that it names.
+- A document that's allowed, and clashes with none, never gives an order a second standing invoice,
+  or an invoice a second credit note.
+
+References, contents and the names of invoices are compared by 128 bits of their SHA-256.
+
+**Proved of each run of `issue`**
+- It numbers the draft by those rules, against every invoice up to the highest number that the
+  series' folder or its register listed.
+- The invoice is a synced copy of the draft's exact bytes. It only gets its number if:
+  - the series' folder has been synced since the earlier invoices were found, and its folder in the
+    register is on the disk.
+  - the draft is dated at most seven days after the clock, and wasn't read as malformed.
+  - an ordinary invoice's reference meets the Unicode rules above.
+  - a correction has been allowed by the rules, and the document that it follows has been read
+    intact and its folder synced.
+  - since making its copy, the writer has read the series as open.
+  - since making its copy, it has also removed the copies that are named for this order in other
+    series, and has then searched those series and found no clash.
+- Before it prints the number, the series' folder has been synced, that invoice and all before it
+  are in the register, and the register has been synced.
+- A draft that it can read is only turned away for one of these reasons, apart from damage or a
+  failed file operation:
+  - It's too far in the future, or breaks the Unicode rules, and no document clashes with it. Then
+    nothing has been linked, and no folder made.
+  - Its `cancels` or `replaces` was read as malformed, and it isn't a retry.
+  - The series was read as closed, and after that didn't have the draft. If `close` hadn't finished,
+    the writer has first synced the mark and removed the copies that are named for that series.
+  - The rules above refuse it, or it clashes with a document in another series. The document behind
+    the refusal is in the register, or its folder has been synced. For a correction that names a file
+    outside its order, that sync and the reason given are only tested.
+- A retry is never put to the rules for corrections.
+
+**Checked on every call of `issue`,** with a proof that it prints no number otherwise: the invoice has
+been read back with exactly the draft's bytes, and the register shows no different invoice under that
+number or an earlier one.
+
+**Proved of each run of the other commands**
+- `close` only closes a series that has a folder in the register, and an invoice for every number up
+  to the highest listed. **It goes by the files' names, and doesn't read the registered invoices
+  back,** so run the audit first.
+- `close` prints the last number that's recorded in the mark. If there's none yet, it makes and syncs
+  the mark, removes the copies that are named for that series and no others, and only then counts the
+  invoices. Before it prints, the invoices, their links in the register and that number are synced.
 - The audit only exits with 0 if, in each series, it has read an invoice for every number up to the
-  highest that was listed, and each that's in the register is as it was registered. Each series
-  with invoices was also found to have a folder in the register.
-- `history` only exits with 0 if it found a document, and has read each that it found with its
-  issued contents.
-- Nothing is issued, changed, listed, closed or audited in a folder until `.register` has been found
-  there as a folder, except by `init`. That makes nothing else, and only exits with 0 once it's synced.
-- The program never renames a file, and writes only while it makes a copy. Outside `.pending/` it
+  highest listed, each registered one is unchanged, and a series with invoices has a folder in the
+  register.
+- `history` only exits with 0 if it found a document, and has read each that it found intact.
+- `init` makes nothing but `.register/`, and only exits with 0 once that's synced. No other command
+  works in a folder until it has found `.register/` there.
+
+**Proved of the whole program**
+- It never renames a file, and only writes to one while it makes a copy. Outside `.pending/` it
   removes nothing, and adds only folders and hard links. The audit and `history` only read.
+- Each link is either a new invoice, or the register's link to an invoice whose folder has been
+  synced, or to a copy of that invoice. The register's is named for what was found at that number.
 
-**Checked on every call,** with a proof that no number is printed otherwise: the invoice under that
-number has been read back with exactly the draft's bytes, and the register shows no other invoice
-than the rules saw under that number or an earlier one.
-
-**Where the proofs stop.** Apart from the first two, they're about the steps that one run takes, and
-their order. They don't model the disk or the other writers, so they trust the kernel to give a name
-to one link only, and to keep what was synced. And a writer, a `close` or an audit that always
-failed would satisfy them.
+**Where the proofs stop**
+- The proofs about a run cover its own steps and their order. They don't model the disk or the other
+  writers, so they trust the kernel to give a name to one link only, and to keep what was synced. A
+  command that always failed would satisfy them.
+- They take on trust what's read from the folder. So these are only tested: reading and hashing a
+  draft, telling whether it's a correction, listing the series and their files, finding all of an
+  order's documents, reading whether a series is closed, and how files are named. That includes that
+  a copy's name shows its order and its series, which is how rivals and `close` find it.
 
 **Only tested**
-- That those steps add up to the promises: races, kills, power cuts and a failing disk leave no
+- That the proved steps add up to the promises: races, kills, power cuts and a failing disk leave no
   hole, duplicate, partial invoice or backward date, a refusal uses no number, and an order stays
   out of a second series. The tests simulate those faults under up to three writers, whose drafts
   share or differ in order, contents, date and series. The scripts in test/ race and kill real
@@ -258,8 +269,7 @@ failed would satisfy them.
 - That rival corrections in different series end with one credit note or replacement, that no power
   cut leaves one without what it follows, and that the audit and `history` are right beside writers.
 - That the number which `close` prints stays the last under races, kills, power cuts and a failing
-  disk, and that other series go on. Also reading the mark, that a copy's name shows its series, and
-  what the audit says of a closed series.
+  disk, that other series go on, and what the audit says of a closed series.
 - What `history` prints, and which corrections the audit names.
 - That a valid draft is issued, that a sound folder passes the audit, and what the audit's report
   says. Generated histories of drafts, corrections, closings, refusals, removals, repairs and changes of
@@ -267,8 +277,6 @@ failed would satisfy them.
 - That no kill, power cut or running writer makes a register look lost, and that a lost one is rebuilt.
 - Which folders `init` refuses, and that it's harmless beside writers.
 - That half a surrogate pair is rejected, and that an invoice with a flawed reference can still be read.
-- Reading and hashing a draft, telling whether it's a correction, listing the series and their files,
-  and how those files are named.
 - Clearing leftover copies, syncing the folder's own name, and which exit code a failure gets.
 
 Of sharing a folder between users, only registering another user's invoice is tested: in a
