@@ -60,3 +60,54 @@ README.md or NOTES.md names each of these gaps. All were seen, and could hurt. T
 8. **Look-alike references are billed twice,** as with `PO-1` and a Cyrillic O, an en dash, or a
    blank Braille cell (U+2800) at its end.
 9. **An old credit note under a made-up reference doesn't stop a real one** for the same invoice.
+
+## 2027-01-06, second review, at 562473a
+One bug, in a race that needs nothing done by hand. The code is as it was at the review above.
+
+**Tried,** on the built program:
+- `issue`, `close`, `history` and `audit`, each paused before every open, listing, link and removal in
+  turn while up to five commands ran, in 83,000 runs. Then 24,000 random runs with two paused at
+  once, some with a kill. Answers and files were compared with running the commands one at a time,
+  and an audit had to pass. Only the bug below differed.
+- 36,000 removals in the middle of a race. No number was printed for two drafts, and the audit named
+  each lost invoice whose number had been printed. Both of NOTES.md's mends for such races worked.
+- Latin-1 names, odd things in `.pending/`, closed or full standard output, SIGTERM, SIGINT and
+  SIGHUP, references and series named like flags, a 1 GB draft, deep JSON, and 1,500 series.
+
+Real power cuts, `rsync` and a second user still weren't tried.
+
+### Bug: a racing retry is refused for "different contents" once its invoice has been cancelled
+`strace` only stands in for a slow disk here, by holding one sync for two seconds.
+
+    d() { echo "{\"series\":\"$1\",\"date\":\"2026-12-30\",\"order\":\"PO-1\"$2}"; }
+    mkdir books; invoices init books
+    d FT > a.json
+    strace -o /dev/null -e inject=fsync:delay_enter=2s:when=3 invoices issue books a.json &
+    sleep 1
+    invoices issue books a.json                                    # 1
+    d NC ',"cancels":"FT/000001.json"' | invoices issue books -    # 1
+    wait $!
+
+**The right answer:** the slow writer prints 1 and exits with 0, since its draft is FT/000001.json
+byte for byte. SPEC.md says that a resubmitted order gets its original number back "even when two
+retries race", and rule 3 of NOTES.md adds "whatever has followed it".
+
+**What it did:** it exited with 1, and said "refused: order PO-1 is already FT/000001.json, with
+different contents". That's false, and exit 1 tells a script that its draft wasn't issued and that
+retrying is no use. The books stay sound, and submitting it once more does print 1.
+
+It also happens if the credit note is in FT and the replacement is in another series, and if FT is
+closed meanwhile. It needs no `strace`: with 24 scripts at once, half of them under `nice`, each
+sending the same invoice and then its credit note, 67 of 600 orders met it. With 8 scripts and no
+`nice`, none did.
+
+### For the owner to decide
+Both were seen, and README.md names or implies each. They add to the nine above.
+
+10. **An invoice can be credited and still be unguarded.** Its writer was killed between its two
+    links. `history` then listed it, and a credit note in another series cancelled it, but neither
+    registered it. After one `rm`, PO-2 got its number, so the credit note names another order's
+    invoice, and PO-1's retry is refused. The audit names the credit note, and not the lost invoice.
+11. **Overwriting an invoice in place destroys the register's copy too,** since they're one file.
+    Root can do that with `>`, despite the read-only mode. The audit reports it, but the bytes are
+    gone, and the invoice can't be retried or cancelled until they're found elsewhere.
