@@ -91,6 +91,19 @@ pub fn all_paths() -> List<Text> {
   by_hand(books => books.walk("", _ => true).map(entry => entry.name))
 }
 
+// Leaves the books as a git clone has them: every file, with no empty folder and no hard link.
+pub fn keep_only_files() {
+  by_hand(books => {
+    entries = books.walk("", _ => true).filter(entry => entry.stat.kind is :file)
+    files = entries.map(entry => (entry.name, books.read(entry.name)))
+    for name in books.list_names() { books.remove_tree(name) }
+    for (path, contents) in files {
+      books.make_folders(path.cut_last('/').0)
+      books.save(path, contents)
+    }
+  })
+}
+
 // Returns the contents of invoice 1, 2 and so on. It fails the test if the series has a hole, or
 // any other file.
 pub fn issued(series: Str = "FT") -> List<Text> {
