@@ -4,8 +4,8 @@
 import file_details
 import server/scenarios { CommandResult, power_loss }
 import ./office {
-  audit, by_hand, close, draft, failed, names_in, postdated, with_fields, printed, set_clock,
-  submit, with_books,
+  audit, by_hand, close, draft, failed, keep_only_files, names_in, postdated, with_fields, printed,
+  set_clock, submit, with_books,
 }
 
 with scenarios
@@ -52,6 +52,7 @@ type Step =
   | damage(Damage, Series, back: u8)
   | put_back(Series)  // every invoice that has a copy, as README.md says to
   | close(Series)
+  | back_up  // and go on in a copy that has only the files
   | cut_power
   | change_day(Today)
 
@@ -60,10 +61,13 @@ type History = List<Step> where it.size <= 30
 // What's left under one number: the invoice, and its copy in the register.
 data Slot { file: Bill?, spare: Bill? }
 
+// Whether a series' own folder says that it's closed, and whether its register does.
+data Marks { own: Bool = false, spare: Bool = false }
+
 data Model {
   slots: [List<Slot>; 3] = [[], [], []],
   has_register: [Bool; 3] = [false; 3],
-  is_closed: [Bool; 3] = [false; 3],
+  marks: [Marks; 3] = [Marks {}; 3],
   sent: List<Bill> = [],
   today: Int = 31,
 }
@@ -82,6 +86,8 @@ fn Bill.corrected(self) -> Bill { Bill { ..self, is_corrected: not @is_corrected
 
 // An invoice counts as it was registered, whatever has become of it since.
 fn Slot.bill(self) -> Bill? { @spare else @file }
+
+fn Model.is_closed(self, series: Series) -> Bool { @marks[Int(series)] != Marks {} }
 
 fn path(series: Series, at: Int) -> Text { "{series.folder}/{(at + 1).zero_pad(6)}.json" }
 
@@ -206,14 +212,18 @@ fn Model.submit(edit self, bill: Bill) -> CommandResult {
 
   if slots.find_where(slot => slot.bill() == bill) is some(at) {
     @register_all(bill.series)
-    if slots[at].file == bill { return printed(at + 1) }
+    if slots[at].file == bill {
+      @marks[Int(bill.series)].spare = @is_closed(bill.series)
+      return printed(at + 1)
+    }
+
     return failed(
       4,
       "{path(bill.series, at)} has been altered since it was issued; audit the folder",
     )
   }
 
-  if @is_closed[Int(bill.series)] { return refused("{bill.series.folder} is closed") }
+  if @is_closed(bill.series) { return refused("{bill.series.folder} is closed") }
 
   rival = @find(bill.order, bill.fix)
   if rival is some(issued)
@@ -257,7 +267,7 @@ fn Model.close(edit self, series: Series) -> CommandResult {
   }
 
   @register_all(series)
-  @is_closed[Int(series)] = true
+  @marks[Int(series)] = Marks { own: true, spare: true }
   printed(slots.size)
 }
 
@@ -271,7 +281,7 @@ fn Model.audit(self) -> CommandResult {
   for series in Series.all {
     slots = @slots[Int(series)]
     if not slots.is_empty() {
-      state = if @is_closed[Int(series)] { "closed, and " } else { "" }
+      state = if @is_closed(series) { "closed, and " } else { "" }
       report.add("{series.folder}: {state}the last number is {slots.size}\n")
       if not @has_register[Int(series)] {
         report.add("{series.folder} has lost its register\n")
@@ -355,17 +365,18 @@ fn Model.damage(edit self, damage: Damage, series: Series, at: Int) {
   if damage is :remove_series {
     by_hand(books => books.remove_tree(series.folder))
     for edit slot in slots { slot.file = none }
+    @marks[Int(series)].own = false
   }
 
   if damage is :remove_register {
     by_hand(books => books.remove_tree(".register/{series.folder}"))
     for edit slot in slots { slot.spare = none }
     @has_register[Int(series)] = false
-    @is_closed[Int(series)] = false
+    @marks[Int(series)].spare = false
   }
 
   // The latest invoices leave no trace once both of their links are gone, unless they were counted.
-  if @is_closed[Int(series)] { return }
+  if @marks[Int(series)] != Marks {} { return }
   while slots.last() is some(Slot { file: none, spare: none }) { _ = slots.pop() }
 }
 
@@ -382,6 +393,14 @@ fn Model.put_back(edit self, series: Series) {
     })
 
     slot.file = slot.spare
+  }
+}
+
+// An open series' folder in the register is lost if it's empty.
+fn Model.back_up(edit self) {
+  keep_only_files()
+  for at, slots in @slots {
+    @has_register[at] = @marks[at].spare or slots.any(slot => slot.spare is not none)
   }
 }
 
@@ -420,6 +439,7 @@ fn Model.take_step(edit self, step: Step) {
     }
     :put_back(series) => @put_back(series)
     :close(series) => expect close(series.folder) == @close(series)
+    :back_up => @back_up()
     :cut_power => power_loss()
     :change_day(today) => {
       set_clock("2027-01-{today}T12:00:00Z")
@@ -428,10 +448,10 @@ fn Model.take_step(edit self, step: Step) {
   }
 }
 
-// Returns the contents of each file in a folder, in the order of their names.
-fn contents_of(folder: Str, ignored: [Text] = []) -> List<Text> {
+// Returns the contents of each file in a folder but its mark, in the order of their names.
+fn contents_of(folder: Str, mark: Str?) -> List<Text> {
   names_in(folder)
-    .filter(name => not ignored.has(name))
+    .filter(name => name != mark)
     .map(name => by_hand(books => books.read_text("{folder}/{name}")))
 }
 
@@ -439,9 +459,10 @@ fn Model.expect_same_folder(self) {
   expect audit() == @audit()
   for series in Series.all {
     slots = @slots[Int(series)]
-    expect contents_of(series.folder) == slots.filter_map(slot => slot.file?.text())
-    marks: List<Text> = if @is_closed[Int(series)] { ["closed"] } else { [] }
-    expect contents_of(".register/{series.folder}", marks)
+    marks = @marks[Int(series)]
+    expect contents_of(series.folder, if marks.own { ".closed" } else { none })
+      == slots.filter_map(slot => slot.file?.text())
+    expect contents_of(".register/{series.folder}", if marks.spare { "closed" } else { none })
       == slots.filter_map(slot => slot.spare?.text())
   }
 }

@@ -3,8 +3,8 @@ import sim
 import tasks
 import server/scenarios { CommandResult, check_all_or_nothing, power_loss }
 import ./office {
-  audit, by_hand, close, closed, credit_note, draft, interleave, issued, names_in, operations,
-  printed, submit, with_books,
+  audit, by_hand, close, closed, credit_note, draft, interleave, issued, keep_only_files, names_in,
+  operations, printed, submit, with_books,
 }
 
 with scenarios
@@ -157,6 +157,25 @@ test "a killed close never leaves a series closed without its only invoice" {
     by_hand(books => books.sync(".register/FT"))
     power_loss()
     expect submit(draft("a")) == printed(1) and close() == printed(1)
+  })
+}
+
+test "wherever close is killed, a series that has been called closed stays so in any copy" {
+  set_time_limit(120s)
+  (is_copied, lost) = each((true, "nothing"), (false, ".register/FT"), (true, ".register/FT"))
+  with_one_invoice(() => {
+    kill_at(each(1..=operations), () => close())
+    if audit() != closed_report(1) {
+      expect submit(draft("b")) == printed(2)
+      return
+    }
+
+    expect submit(draft("b")) == closed()
+    power_loss()
+    by_hand(books => books.remove_tree(lost))
+    if is_copied { keep_only_files() }
+    expect submit(draft("b")) == closed() and submit(draft("a")) == printed(1)
+    expect_closed_for_good(1)
   })
 }
 
