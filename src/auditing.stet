@@ -7,6 +7,7 @@ import ./closing
 import ./documents
 import ./drafts { Draft, Order, Series }
 import ./invoices { Damaged, Unreadable }
+import ./marks
 import ./numbering { Entry, Number }
 import ./register { Record }
 
@@ -68,7 +69,7 @@ fn Audit.check_series(edit self, books: io.Folder, series: Series) {
   claim if succeeds and @problems == old @problems { was_empty_or_had_register(series) }
 
   // This comes first, so that the listings of a closed series have all that it will ever have.
-  mark = register.read_mark(books, series)
+  mark = marks.read_mark(books, series)
   is_closed = closing.is_final(books, series, mark)
 
   var registered = Map<Number, List<Record>>()

@@ -7,15 +7,16 @@ import io
 import ./copies
 import ./drafts { Series }
 import ./ledgers
+import ./marks { Mark }
 import ./numbering { Number }
-import ./register { Mark }
+import ./register
 
 pub type Obstacle = never_used | lost_register
 
 // Returns the series' last number, once nothing can change it.
 pub fn close(books: io.Folder, series: Series) -> Number {
   // It only marks a series in which it has found invoices, with none missing, and a register.
-  claim before register.mark_closing(_, marked) {
+  claim before marks.mark_closing(_, marked) {
     marked == series
       and last ledgers.load(_, series, _) returned checked
       and not checked.entries.is_empty()
@@ -35,10 +36,10 @@ pub fn close(books: io.Folder, series: Series) -> Number {
 
   // It counts the invoices after it has made the mark and stopped the writers, and not before.
   claim before make_final(_, stopped) {
-    stopped == series and register.mark_closing(series: series) returned _
+    stopped == series and marks.mark_closing(series: series) returned _
   }
 
-  claim before register.mark_closed(_, marked, number) {
+  claim before marks.mark_closed(_, marked, number) {
     marked == series
       and last make_final returned final
       and final is not :open
@@ -49,19 +50,17 @@ pub fn close(books: io.Folder, series: Series) -> Number {
   }
 
   // By then each of them is on the disk, and so is its link in the register.
-  claim before register.mark_closed(_, _, _) {
+  claim before marks.mark_closed(_, _, _) {
     last ledgers.load returned counted
       and (every at, entry in counted.entries { ledgers.was_registered(series, at + 1, entry) })
       and (after ledgers.load returned _ { io.Folder.sync(path: series) returned _ })
       and after ledgers.Ledger.settle returned _ { register.sync(series: series) returned _ }
   }
 
-  claim if succeeds {
-    register.mark_closed(series: series, last: result) returned _
-  }
+  claim if succeeds { marks.mark_closed(series: series, last: result) returned _ }
 
   // There's no reopening, so the series is checked before it's marked.
-  var ledger = ledgers.load(books, series, register.read_mark(books, series))
+  var ledger = ledgers.load(books, series, marks.read_mark(books, series))
   if ledger.entries.is_empty() { fail Obstacle.never_used }
 
   // A writer makes this folder before its link, so look only now that an invoice has been seen.
@@ -69,7 +68,7 @@ pub fn close(books: io.Folder, series: Series) -> Number {
 
   // Otherwise a power cut could keep the mark, and take away the series' only invoice.
   books.sync(series)
-  register.mark_closing(books, series)
+  marks.mark_closing(books, series)
 
   // Writers may have added to the series since, and been killed before syncing or registering.
   mark = make_final(books, series)
@@ -79,7 +78,7 @@ pub fn close(books: io.Folder, series: Series) -> Number {
   register.sync(books, series)
 
   last = mark.last() else Number.of(ledger.entries.size) else fail Obstacle.never_used
-  register.mark_closed(books, series, last)
+  marks.mark_closed(books, series, last)
   last
 }
 
@@ -95,9 +94,9 @@ pub fn is_final(books: io.Folder, series: Series, mark: Mark) -> Bool {
 // Returns the series' mark. Unless that's `open`, it's on the disk, and no writer can add to the
 // series any more. Whoever made it may have been killed before seeing to either.
 pub fn make_final(books: io.Folder, series: Series) -> Mark {
-  claim if succeeds { last register.read_mark(_, series) returned result }
+  claim if succeeds { last marks.read_mark(_, series) returned result }
   claim if succeeds and result is :closing {
-    after register.read_mark returned _ {
+    after marks.read_mark returned _ {
       io.Folder.sync(path: ".register/{series}") returned _
         and copies.remove_all_for(series: series) returned _
     }
@@ -105,12 +104,12 @@ pub fn make_final(books: io.Folder, series: Series) -> Mark {
 
   // It only disturbs writers that would be refused, and none of another series.
   claim before copies.remove_all_for(_, swept) {
-    swept == series and last register.read_mark(_, series) returned :closing
+    swept == series and last marks.read_mark(_, series) returned :closing
   }
 
-  mark = register.read_mark(books, series)
+  mark = marks.read_mark(books, series)
   if mark is :closing {
-    register.sync_mark(books, series)
+    marks.sync_mark(books, series)
     copies.remove_all_for(books, series)
   }
 

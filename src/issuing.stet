@@ -10,6 +10,7 @@ import ./drafts { Draft, Series }
 import ./invoices
 import ./ledgers { Ledger }
 import ./register { Record }
+import ./marks
 import ./numbering { Entry, Number, Verdict }
 import ./slips { Slip }
 
@@ -212,13 +213,13 @@ fn contend(books: io.Folder, edit ledger: Ledger, draft: Draft, private_copy: Pr
   }
 
   // It also existed before the series was found to be open.
-  claim before invoices.add(_, series, _, _) { last register.read_mark(_, series) returned :open }
+  claim before invoices.add(_, series, _, _) { last marks.read_mark(_, series) returned :open }
 
   claim before register.list_series(_) { copies.remove_rivals(draft: draft) returned _ }
 
   // Our copy exists, so a `close` that hasn't made its mark by now will find the copy and remove
   // it.
-  if register.read_mark(books, draft.series) is not :open { return }
+  if marks.read_mark(books, draft.series) is not :open { return }
 
   // Links in different series can't collide, so they don't keep one order out of two series. These
   // two steps do, since our own copy exists. Of two rivals, whichever made its copy second finds

@@ -3,8 +3,9 @@
 import io
 import ./drafts { Draft, Series }
 import ./invoices { Damaged }
+import ./marks { Mark }
 import ./numbering { Entry, Number, is_in_the_way }
-import ./register { Mark, Record }
+import ./register { Record }
 
 pub type Ledger {
   pub readonly series: Series,

@@ -13,6 +13,7 @@ import ./drafts { Draft, Series }
 import ./invoices { Damaged }
 import ./issuing { Malformed, Refusal }
 import ./ledgers
+import ./marks
 import ./numbering
 import ./register { NoRegister }
 import ./slips { Slip }
@@ -49,8 +50,8 @@ claim never uses register.add except [ledgers.Ledger.settle]
 claim never uses ledgers.Ledger.settle except [issuing.issue, closing.close]
 
 // Nothing else closes a series, and the claims on `closing.close` say when it does.
-claim never uses register.mark_closing except [closing.close]
-claim never uses register.mark_closed except [closing.close]
+claim never uses marks.mark_closing except [closing.close]
+claim never uses marks.mark_closed except [closing.close]
 claim never uses closing.close except [close]
 
 claim never uses files except [

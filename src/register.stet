@@ -5,9 +5,6 @@
 // _cancels_INVOICE or _replaces_INVOICE.
 //
 // It may lag behind a series, since a writer can die between its two links, but it's never ahead.
-//
-// A closed series has a folder there too, .register/SERIES/closed. Once its last number is certain,
-// that holds an empty folder with the number as its name.
 import file_details
 import io
 import time { Date }
@@ -23,18 +20,7 @@ pub data Record { number: Number, entry: Entry }
 // The folder was never set up as books, or is a copy that left the register behind.
 pub data NoRegister {}
 
-// How far closing a series has come. It never goes back.
-pub type Mark =
-  | open
-  | closing  // No writer can start, but one that was already running may still make its link.
-  | closed(last: Number)
-
-pub fn Mark.last(self) -> Number? {
-  if self is :closed(last) { last } else { none }
-}
-
-fn folder(series: Series) -> Text { "{top}/{series}" }
-fn mark_path(series: Series) -> Text { "{folder(series)}/closed" }
+pub fn folder(series: Series) -> Text { "{top}/{series}" }
 
 pub fn path(series: Series, record: Record) -> Text { "{folder(series)}/{record.file_name()}" }
 
@@ -115,38 +101,6 @@ pub fn list(books: io.Folder, series: Series) -> List<Record> {
 
 pub fn has_series(books: io.Folder, series: Series) -> Bool {
   books.stat(folder(series))?.kind is some(:folder)
-}
-
-pub fn read_mark(books: io.Folder, series: Series) -> Mark {
-  names = books.list_names(mark_path(series)) catch io.Error {
-    reason: :missing | :not_folder,
-    ..,
-  } {
-    return :open
-  }
-
-  last = names.filter_map(name => Number.of(try name.parse_digits(10))).max() else return :closing
-  :closed(last)
-}
-
-pub fn mark_closing(books: io.Folder, series: Series) {
-  claim if succeeds {
-    io.Folder.make_folders(path: ".register/{series}/closed", durable: true) returned _
-  }
-
-  make_room(books, series)
-  books.make_folders(mark_path(series))
-}
-
-pub fn sync_mark(books: io.Folder, series: Series) { books.sync(folder(series)) }
-
-// The invoices have to be on the disk already, or a power cut could make one look removed.
-pub fn mark_closed(books: io.Folder, series: Series, last: Number) {
-  claim if succeeds {
-    io.Folder.make_folders(path: ".register/{series}/closed/{last}", durable: true) returned _
-  }
-
-  books.make_folders("{mark_path(series)}/{last}")
 }
 
 // Puts the series' folder in the register on the disk, or fails if something is in its way.
