@@ -1,11 +1,7 @@
 # Notes
 
 ## Open questions about the spec
-- **Does a retry get its number back in a closed series?** Yes. The ticket says that `issue` refuses
-  drafts for one, but rule 3 outranks that: a script that never saw its number has to learn that its
-  invoice was issued. So only a draft that the series doesn't already have is refused.
-- **Is a series still closed once its register is lost?** No, since that's where the mark is kept.
-  The audit reports the loss, and README.md says to close the series again after rebuilding it.
+None.
 
 ## Rules that must always hold
 1. The numbers in a series run 1, 2, 3 with no holes, and each has one complete invoice, whenever a
@@ -38,7 +34,8 @@
 15. The audit names each document that repeats a credit note or a replacement, is dated before the
     one that it follows, or follows nothing that was issued. No running writer causes that.
 16. Once `close` has printed a number, that's the series' last for good, even if writers were running
-    or the power then fails. Closing it again prints the same number.
+    or the power then fails. Closing it again prints the same number. That holds in any copy that
+    has all of the books' files, and after the series' register is lost.
 17. A closed series refuses every new document, and that uses up no number. Once it has refused
     one, it stays closed, and no writer that was already running adds to it.
 18. Closing one series holds up no other. Its invoices can still be cancelled and replaced there.
@@ -97,6 +94,8 @@
 - `close` waits for no writer. A running one either has its invoice counted, or is refused.
 - A `close` that's interrupted, or that meets a removal while it runs, may leave the series closed.
   The audit only calls it closed once no running writer can add to it.
+- A retry that rebuilds a closed series' register puts the mark back there too. Only `close` puts
+  one back in the series' own folder.
 - `close` looks for missing invoices as a writer does, by their names. An altered one doesn't stop it.
 - A closed series' last invoice counts as missing even if both of its links are gone, for `close`,
   the audit and drafts for that series.

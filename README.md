@@ -115,6 +115,20 @@ prints the same number. `close` prints no number, and closes nothing, if:
 - the name can't be a series', or the folder has no register (exit 2).
 - the series has a missing invoice, or has lost its register (exit 4).
 
+A series stays closed, at the same number, in any copy that has all of the books' files, and if it
+loses its register. Its mark is kept twice, as files in `FT2026/.closed/` and in
+`.register/FT2026/closed/`, and either is enough.
+
+**If an earlier build closed a series, close it again.** It's still closed, but only by empty folders
+in the register, and it's safe in such copies once `close` has printed its number again.
+
+These can still reopen a series, and the audit won't say that it was ever closed:
+- Losing both marks, by hand or in a copy that leaves out hidden files at every level. After an
+  interrupted `close`, there may be only the one in the series' folder.
+- Going back to a copy that was made before it was closed.
+- Losing empty folders or the register, if only an earlier build has closed it.
+- Running an earlier build on books that have lost its register, since that only reads the mark there.
+
 ## How it works
 1. A writer saves a read-only copy of its draft in `.pending/`, and syncs it.
 2. It hard links the copy as `FT2027/000003.json`. That's the moment of issue. If the name is taken,
@@ -127,10 +141,10 @@ lives, and every `issue` removes the unlocked ones. An `issue` lists the whole r
 0.2 s at 100,000 invoices and 4 s at a million. A correction lists it once more, to find the document
 that it follows, and syncs that one's folder before its own link.
 
-`close` makes the folder `.register/FT2026/closed/`, which a writer looks for once it has its copy, and
-then removes that series' copies. So each writer sees the mark, or has made its link, or has nothing
-left to link. `close` then syncs and registers the invoices, and records their count as the empty
-folder `closed/412/`. If it's killed halfway, the series' next writer removes the copies in its place.
+`close` makes the mark, an empty file named `closing`, which a writer looks for once it has its copy,
+and then removes that series' copies. So each writer sees the mark, or has made its link, or has nothing
+left to link. `close` then syncs and registers the invoices, and records their count as another empty
+file, `0412`. If it's killed halfway, the series' next writer removes the copies in its place.
 
 ## When someone removes an invoice
 The register shows that it was issued, even if it was the latest, and still has its bytes. Its
@@ -160,13 +174,11 @@ another series.
 
 ## Copying books, and recovering a lost register
 Stop the writers, and copy the folder itself, with `cp -a books new` or `rsync -aH books/ new/`.
-**Those keep a closed series closed,** as do `cp -r books new` and `tar`, since they take along the
-hidden register and the empty folders in it. **A copy that drops empty folders reopens it,** and
-still passes the audit. Git, `rsync -m` and many cloud backups do that, so close the series again in
-such a copy before any writer runs.
+Any other copy that has all of the files will do, such as a git clone, since nothing depends on
+empty folders or hard links.
 
-**Don't use `cp -r books/* new`,** which leaves the register behind, and so reopens every series too.
-Such a copy needs `init`, and then fails the audit:
+**Don't use `cp -r books/* new`,** which leaves the register behind. Closed series stay closed, but
+such a copy needs `init`, and then fails the audit:
 
     $ invoices init new
     $ invoices audit new
@@ -177,11 +189,11 @@ Such a copy needs `init`, and then fails the audit:
 If you still have the original, copy it again. Otherwise keep the writers stopped, since a series'
 next new order or retry rebuilds its register from whatever invoices are there. For each series:
 
-1. Check the last number against the office's own records. Nothing in the folder can show that later
-   invoices were lost, and their numbers would be given out again. Put back any that are missing.
+1. Check the last number against the office's own records. Unless it's closed, nothing can show that
+   later invoices were lost, and their numbers would be given out again. Put back any that are missing.
 2. Resubmit one of its invoices, as in `invoices issue new new/FT2027/000002.json`. If that's
    interrupted, repeat it until it prints the number, since the audit accepts a half-built register.
-3. If it was closed, close it again, and check that it prints the same number as before.
+3. If it was closed and the audit doesn't say so, close it again, and check the number.
 4. Audit again.
 
 ## What's proved and what's tested
@@ -237,7 +249,8 @@ number or an earlier one.
   back,** so run the audit first.
 - `close` prints the last number that's recorded in the mark. If there's none yet, it makes and syncs
   the mark, removes the copies that are named for that series and no others, and only then counts the
-  invoices. Before it prints, the invoices, their links in the register and that number are synced.
+  invoices. Before it prints, the invoices, their links in the register and that number are synced,
+  and the number is a file's name both in the series' folder and in the register.
 - The audit only exits with 0 if, in each series, it has read an invoice for every number up to the
   highest listed, each registered one is unchanged, and a series with invoices has a folder in the
   register.
@@ -247,7 +260,8 @@ number or an earlier one.
 
 **Proved of the whole program**
 - It never renames a file, and only writes to one while it makes a copy. Outside `.pending/` it
-  removes nothing, and adds only folders and hard links. The audit and `history` only read.
+  removes nothing, and adds only folders, hard links and closed series' marks.
+  The audit and `history` only read.
 - Each link is either a new invoice, or the register's link to an invoice whose folder has been
   synced, or to a copy of that invoice. The register's is named for what was found at that number.
 
@@ -269,7 +283,7 @@ number or an earlier one.
 - That rival corrections in different series end with one credit note or replacement, that no power
   cut leaves one without what it follows, and that the audit and `history` are right beside writers.
 - That the number which `close` prints stays the last under races, kills, power cuts and a failing
-  disk, that other series go on, and what the audit says of a closed series.
+  disk, in copies and without the register, that other series go on, and what the audit says of a closed series.
 - What `history` prints, and which corrections the audit names.
 - That a valid draft is issued, that a sound folder passes the audit, and what the audit's report
   says. Generated histories of drafts, corrections, closings, refusals, removals, repairs and changes of

@@ -74,3 +74,14 @@ test "a series that an earlier build closed stays closed, and is safe once it's 
     expect submit(draft("c")) == closed() and audit().stdout.starts_with(closed_at_two)
   })
 }
+
+test "a rebuilt register keeps the series closed, even if its own folder is lost next" {
+  with_two_invoices(() => {
+    expect close() == printed(2)
+    lose(".register/FT")
+    expect submit(draft("a")) == printed(1)
+    lose("FT")
+    keep_only_files()
+    expect audit().stdout.starts_with(closed_at_two)
+  })
+}

@@ -97,7 +97,8 @@ pub fn make_final(books: io.Folder, series: Series) -> Mark {
   claim if succeeds { last marks.read_mark(_, series) returned result }
   claim if succeeds and result is :closing {
     after marks.read_mark returned _ {
-      io.Folder.sync(path: ".register/{series}") returned _
+      io.Folder.sync(path: "{series}/.closed") returned _
+        and io.Folder.sync(path: ".register/{series}") returned _
         and copies.remove_all_for(series: series) returned _
     }
   }

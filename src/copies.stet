@@ -34,6 +34,8 @@ pub fn with_copy<R: Owned, E>(
 }
 
 fn write(books: io.Folder, draft: Draft) -> PrivateCopy? {
+  claim before io.Folder.create_new(_, created, _, _, _) { created.starts_with(".pending/") }
+
   // Its rivals in other series know it by its name.
   claim if succeeds and result is some(made) { made.name.starts_with(series_prefix(draft)) }
 

@@ -4,8 +4,8 @@
 import file_details
 import server/scenarios { CommandResult, power_loss }
 import ./office {
-  audit, by_hand, close, draft, failed, keep_only_files, names_in, postdated, with_fields, printed,
-  set_clock, submit, with_books,
+  audit, by_hand, close, draft, failed, init, keep_only_files, names_in, postdated, with_fields,
+  printed, set_clock, submit, with_books,
 }
 
 with scenarios
@@ -396,9 +396,10 @@ fn Model.put_back(edit self, series: Series) {
   }
 }
 
-// An open series' folder in the register is lost if it's empty.
+// The register is lost if it's empty, and so is a series' folder in it.
 fn Model.back_up(edit self) {
   keep_only_files()
+  expect init() == CommandResult {}
   for at, slots in @slots {
     @has_register[at] = @marks[at].spare or slots.any(slot => slot.spare is not none)
   }

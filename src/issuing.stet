@@ -130,6 +130,11 @@ pub fn issue(books: io.Folder, draft: Draft) -> Number {
       and verdict is not :repeat(_)
   }
 
+  // It only gives the register a mark that the series has already.
+  claim before marks.restore(_, series, number) {
+    series == draft.series and last closing.make_final(_, series) returned :closed(number)
+  }
+
   // Only a draft that no series has is turned away for a slip, so no invoice loses its retry.
   claim if fails Slip(_) {
     last numbering.judge(issued, _) returned _
@@ -180,6 +185,7 @@ pub fn issue(books: io.Folder, draft: Draft) -> Number {
     match verdict {
       :repeat(number) => {
         ledger.confirm(books, number, draft)
+        if mark is :closed(last) { marks.restore(books, draft.series, last) }
         return number
       }
       :conflict(number) =>

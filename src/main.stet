@@ -35,9 +35,10 @@ table Failure | code: u8 {
   damaged     | 4
 }
 
-// The program creates and removes files only among the private copies. Anywhere else, it can only
-// add a folder or a hard link, and neither replaces anything.
-claim before io.Folder.create_new(_, path, _, _, _) { path.starts_with(".pending/") }
+// The program writes and removes files only among the private copies. Anywhere else, it can only
+// add a folder, a hard link or a closed series' empty mark, and none of those replaces anything.
+claim never uses io.Folder.create_new except [copies.write, marks.put]
+
 claim before io.Folder.remove(_, path, _) { path.starts_with(".pending/") }
 claim never uses io.File.add except [copies.write]
 
@@ -52,6 +53,7 @@ claim never uses ledgers.Ledger.settle except [issuing.issue, closing.close]
 // Nothing else closes a series, and the claims on `closing.close` say when it does.
 claim never uses marks.mark_closing except [closing.close]
 claim never uses marks.mark_closed except [closing.close]
+claim never uses marks.restore except [issuing.issue]
 claim never uses closing.close except [close]
 
 claim never uses files except [

@@ -1,9 +1,14 @@
-// A closed series has a folder in the register, .register/SERIES/closed. Once its last number is
-// certain, that holds an empty folder with the number as its name.
+// What shows that a series is closed. It's kept in SERIES/.closed and in .register/SERIES/closed,
+// so that it outlasts the loss of either. Each holds the empty file `closing`, and once the last
+// number is certain, one that's named for that. They're files since backups drop empty folders.
+//
+// An earlier build made only the register's folder, with a folder for the number. Both still count.
 import io
 import ./drafts { Series }
 import ./numbering { Number }
 import ./register
+
+const read_only = 0o444
 
 // How far closing a series has come. It never goes back.
 pub type Mark =
@@ -15,36 +20,109 @@ pub fn Mark.last(self) -> Number? {
   if self is :closed(last) { last } else { none }
 }
 
-fn mark_path(series: Series) -> Text { "{register.folder(series)}/closed" }
+type Place = own | spare
+
+fn Place.folder(self, series: Series) -> Text {
+  match self {
+    :own => "{series}/.closed"
+    :spare => "{register.folder(series)}/closed"
+  }
+}
+
+// The zero keeps it apart from an earlier build's folder, and that build can still read it.
+fn name_for(last: Number) -> Text { "0{last}" }
+
+fn last_in(names: [Text]) -> Number? {
+  names.filter_map(name => Number.of(try name.parse_digits(10))).max()
+}
 
 pub fn read_mark(books: io.Folder, series: Series) -> Mark {
-  names = books.list_names(mark_path(series)) catch io.Error {
+  (own, spare) = (list_own(books, series), list_spare(books, series))
+  if last_in(own + (spare else [])) is some(last) { return :closed(last) }
+  if own.has("closing") or spare is not none { :closing } else { :open }
+}
+
+fn list_own(books: io.Folder, series: Series) -> List<Text> {
+  books.list_names(Place.own.folder(series)) catch io.Error {
+    reason: :missing | :not_folder | :link,
+    ..,
+  } {
+    []
+  }
+}
+
+fn list_spare(books: io.Folder, series: Series) -> List<Text>? {
+  books.list_names(Place.spare.folder(series)) catch io.Error {
     reason: :missing | :not_folder,
     ..,
   } {
-    return :open
+    return none
   }
-
-  last = names.filter_map(name => Number.of(try name.parse_digits(10))).max() else return :closing
-  :closed(last)
 }
 
 pub fn mark_closing(books: io.Folder, series: Series) {
-  claim if succeeds {
-    io.Folder.make_folders(path: ".register/{series}/closed", durable: true) returned _
+  claim if succeeds { was_put_twice(series, "closing") }
+
+  // The register's folder counts even while it's empty, so it mustn't be the only sign.
+  claim before put(_, _, place, _) { place is :own or was_put("{series}/.closed", "closing") }
+
+  // There's no reopening, so don't begin what a stray file would keep us from finishing.
+  spare = Place.spare.folder(series)
+  if books.stat(spare) is some(found) and found.kind is not :folder {
+    fail books.error(spare, :not_folder)
   }
 
+  put(books, series, :own, "closing")
   register.make_room(books, series)
-  books.make_folders(mark_path(series))
+  put(books, series, :spare, "closing")
 }
 
-pub fn sync_mark(books: io.Folder, series: Series) { books.sync(register.folder(series)) }
+// Syncing a folder that's missing does nothing.
+pub fn sync_mark(books: io.Folder, series: Series) {
+  books.sync(Place.own.folder(series))
+  books.sync(register.folder(series))
+}
 
 // The invoices have to be on the disk already, or a power cut could make one look removed.
 pub fn mark_closed(books: io.Folder, series: Series, last: Number) {
-  claim if succeeds {
-    io.Folder.make_folders(path: ".register/{series}/closed/{last}", durable: true) returned _
+  claim if succeeds { was_put_twice(series, "0{last}") }
+
+  put(books, series, :own, name_for(last))
+  put(books, series, :spare, name_for(last))
+}
+
+// Gives a register that has been rebuilt its mark back.
+pub fn restore(books: io.Folder, series: Series, last: Number) {
+  if last_in(list_spare(books, series) else []) is none {
+    put(books, series, :spare, name_for(last))
+  }
+}
+
+fn put(books: io.Folder, series: Series, place: Place, name: Str) {
+  claim if succeeds { was_put(place.folder(series), name) }
+  claim before io.Folder.create_new(_, path, _, _, _) {
+    path == "{series}/.closed/{name}" or path == ".register/{series}/closed/{name}"
   }
 
-  books.make_folders("{mark_path(series)}/{last}")
+  folder = place.folder(series)
+  books.make_folders(folder)
+  {
+    books.create_new("{folder}/{name}", none, mode: read_only).sync()
+  } catch io.Error { reason: :exists, .. } {}
+
+  books.sync(folder)
+}
+
+spec fn was_put_twice(series: Series, name: Str) -> Bool {
+  was_put("{series}/.closed", name) and was_put(".register/{series}/closed", name)
+}
+
+// We made the file, or found that another run had, and its folder has been synced.
+spec fn was_put(folder: Str, name: Str) -> Bool {
+  io.Folder.make_folders(path: folder, durable: true) returned _
+    and io.Folder.sync(path: folder) returned _
+    and (io.Folder.create_new(path: "{folder}/{name}") returned _
+      or any io.Folder.create_new(_, path, _, _, _) failed e {
+        path == "{folder}/{name}" and e.reason is :exists
+      })
 }

@@ -105,9 +105,9 @@ pub fn keep_only_files() {
 }
 
 // Returns the contents of invoice 1, 2 and so on. It fails the test if the series has a hole, or
-// any other file.
+// any other file but its mark.
 pub fn issued(series: Str = "FT") -> List<Text> {
-  names = names_in(series)
+  names = names_in(series).filter(name => name != ".closed")
   for at, name in names { expect name == "{(at + 1).zero_pad(6)}.json" }
   names.map(name => by_hand(books => books.read_text("{series}/{name}")))
 }

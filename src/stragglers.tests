@@ -3,8 +3,8 @@ import sim
 import tasks
 import server/scenarios { CommandResult, check_all_or_nothing, power_loss }
 import ./office {
-  audit, by_hand, close, closed, credit_note, draft, interleave, issued, keep_only_files, names_in,
-  operations, printed, submit, with_books,
+  audit, by_hand, close, closed, credit_note, draft, init, interleave, issued, keep_only_files,
+  names_in, operations, printed, submit, with_books,
 }
 
 with scenarios
@@ -174,6 +174,7 @@ test "wherever close is killed, a series that has been called closed stays so in
     power_loss()
     by_hand(books => books.remove_tree(lost))
     if is_copied { keep_only_files() }
+    expect init() == CommandResult {}  // An empty register isn't copied.
     expect submit(draft("b")) == closed() and submit(draft("a")) == printed(1)
     expect_closed_for_good(1)
   })

@@ -136,10 +136,11 @@ test "a series that has lost its register isn't closed, and the loss isn't hidde
 }
 
 test "a stray file in the mark's place closes nothing, and stops close" {
+  place = each(".register/FT/closed", "FT/.closed")
   with_two_invoices(() => {
-    write_file("books/.register/FT/closed", "a stray file")
+    write_file("books/{place}", "a stray file")
     result = close()
-    expect result.exit_code == 4 and result.stdout == "" and result.stderr.contains("FT/closed")
+    expect result.exit_code == 4 and result.stdout == "" and result.stderr.contains(place)
     expect submit(draft("c")) == printed(3)
   })
 }

@@ -64,7 +64,7 @@ def race(texts, refusal):
 def issued(series):
     """Returns the number of each invoice in the series, by its contents."""
     invoices = {}
-    for number, name in enumerate(sorted(os.listdir(f"books/{series}")), 1):
+    for number, name in enumerate(sorted(set(os.listdir(f"books/{series}")) - {".closed"}), 1):
         assert name == f"{number:06}.json", f"{series} has a hole before {name}"
         with open(f"books/{series}/{name}") as file:
             assert invoices.setdefault(file.read(), number) == number, f"{name} is a duplicate"

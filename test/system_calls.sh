@@ -46,30 +46,41 @@ printf 'sync invoice\nlink credit note\n' | diff - steps
 
 # A series is marked before its copies are removed, and its number is on the disk when it's printed.
 touch "books/.pending/order_$(printf FT | sha256sum | cut -c -32)_straggler"
-strace -y -o calls -e trace=fsync,fdatasync,mkdirat,unlinkat,write "$PROGRAM" close books FT > number
-sed -n -e 's|^mkdirat(.*"closed".*= 0$|mark|p' \
+strace -y -o calls -e trace=fsync,fdatasync,openat2,unlinkat,write "$PROGRAM" close books FT > number
+sed -n -e 's|^openat2(.*O_CREAT.*/books/\(.*closed/.*\)>$|make \1|p' \
   -e 's|^unlinkat(.*_straggler".*= 0$|remove copy|p' \
   -e 's|^f.*sync(.*/books/FT>.*|sync series|p' \
-  -e 's|^mkdirat(.*/closed>, "2".*|record number|p' \
-  -e 's|^f.*sync(.*/closed>.*|sync number|p' \
+  -e 's|^f.*sync(.*/books/\(.*closed\)>.*|sync \1|p' \
   -e 's|^write(1<.*|print|p' calls | uniq > steps
 diff - steps <<END
 sync series
-mark
+make FT/.closed/closing
+sync FT/.closed
+make .register/FT/closed/closing
+sync .register/FT/closed
+sync FT/.closed
 remove copy
 sync series
-record number
-sync number
+make FT/.closed/02
+sync FT/.closed
+make .register/FT/closed/02
+sync .register/FT/closed
 print
 END
 
-# Copies of the whole folder keep it closed.
+# Copies keep it closed, even without the empty folders or the register.
 cp -a books archived
 cp -r books copied
 mkdir unpacked
 tar -cf - -C books . | tar -xf - -C unpacked
-for copy in archived copied unpacked; do
+cp -r books pruned
+find pruned -type d -empty -delete
+mkdir visible
+cp -r books/* visible
+"$PROGRAM" init visible
+for copy in archived copied unpacked pruned visible; do
   "$PROGRAM" audit $copy | grep -x "FT: closed, and the last number is 2"
+  "$PROGRAM" issue $copy c.json 2>&1 | grep -x "invoices: refused: FT is closed"
 done
 
 # However the folder is named, it's the one that really holds it that's synced.
