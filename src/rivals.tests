@@ -75,6 +75,15 @@ test "a paused correction gets its twin's number, whatever has followed that mea
   })
 }
 
+test "a paused invoice gets its twin's number, though that's been cancelled in another series" {
+  set_time_limit(120s)
+  with_books(() => {
+    (result, _) =
+      interleave(each(1..=operations), () => submit(chain()[0]), () => issue_all(chain()[..2]))
+    expect result == printed(1) and count_issued() == 2
+  })
+}
+
 test "a correction outlasts a power cut with what it follows, even if that one's writer was killed" {
   set_time_limit(120s)
   at = each(0, 1)
