@@ -120,6 +120,15 @@ pub fn issue(books: io.Folder, draft: Draft) -> Number {
         and was_synced_since_judged(series))
   }
 
+  // What's in another series may follow this very draft, if the same bytes were issued meanwhile.
+  // So a refusal in its name waits until the rules have seen the rest of our own series.
+  claim if fails Refusal.conflict(series, _) and series != draft.series {
+    (after find_in_another_series returned _ { ledgers.Ledger.catch_up returned _ })
+      and last ledgers.Ledger.catch_up(ledger, _) returned _
+      and last numbering.judge(issued, _) returned :next(_)
+      and issued == ledger.entries
+  }
+
   // A series is only called closed if nothing can be added to it, and if it then didn't have the
   // draft.
   claim if fails Refusal.closed {
