@@ -237,7 +237,9 @@ References, contents and the names of invoices are compared by 128 bits of their
   - The rules above refuse it, or it clashes with a document in another series. The document behind
     the refusal is in the register, or its folder has been synced. For a correction that names a file
     outside its order, that sync and the reason given are only tested.
-- A retry is never put to the rules for corrections.
+- Before it's refused for a document in another series, it reads what its own has gained, and the
+  rules still find the draft new.
+- A retry that the rules have found is never put to the rules for corrections.
 
 **Checked on every call of `issue`,** with a proof that it prints no number otherwise: the invoice has
 been read back with exactly the draft's bytes, and the register shows no different invoice under that
@@ -280,6 +282,7 @@ number or an earlier one.
   out of a second series. The tests simulate those faults under up to three writers, whose drafts
   share or differ in order, contents, date and series. The scripts in test/ race and kill real
   processes, and check the order of the syncs and links.
+- That a writer that's held up gets the number that the same bytes got meanwhile, whatever follows.
 - That rival corrections in different series end with one credit note or replacement, that no power
   cut leaves one without what it follows, and that the audit and `history` are right beside writers.
 - That the number which `close` prints stays the last under races, kills, power cuts and a failing

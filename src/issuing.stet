@@ -172,21 +172,23 @@ pub fn issue(books: io.Folder, draft: Draft) -> Number {
     first_verdict = numbering.judge(ledger.entries, entry)
     if mark is not :open and first_verdict is not :repeat(_) { fail Refusal.closed }
     if draft.kind is :malformed and first_verdict is not :repeat(_) { fail Malformed {} }
+
+    var conflict_elsewhere: Refusal? = none
     if first_verdict is :next(_) | :backdated(_) and found_slip is some(slip) {
       // An order that another series has isn't new, so it's refused as if it had no slip.
-      conflict = find_in_another_series(books, draft, entry) else fail slip
-      if first_verdict is :next(_) { fail conflict }
-    }
-
-    if first_verdict is :next(_) {
+      conflict_elsewhere = find_in_another_series(books, draft, entry)
+      if conflict_elsewhere is none { fail slip }
+    } else if first_verdict is :next(_) {
       if draft.kind is :correction(correction) { corrections.check(books, draft, correction) }
-      _ = copies.with_copy(
+      conflict_elsewhere = copies.with_copy(
         books,
         draft,
         private_copy => contend(books, edit ledger, draft, private_copy),
-      )
+      ) else none
     }
 
+    // If that follows a twin of this draft, the twin was issued first, and so is there to be read.
+    if conflict_elsewhere is not none { ledger.catch_up(books) }
     verdict = numbering.judge(ledger.entries, entry)
 
     // A refusal rests on an invoice whose writer may have been killed before syncing it.
@@ -200,9 +202,10 @@ pub fn issue(books: io.Folder, draft: Draft) -> Number {
       :conflict(number) =>
         fail Refusal.conflict(draft.series, Record { number, entry: ledger.entries[number - 1] })
       :backdated(latest) => fail Refusal.backdated(latest)
-      :next(_) => {}  // Someone removed our copy, or has begun to close the series.
+      :next(_) => if conflict_elsewhere is some(conflict) { fail conflict }
     }
 
+    // Someone removed our copy, or has begun to close the series.
     // Two rivals could remove each other's copies forever, so each waits a random, growing time.
     _ = tasks.sleep(1ms * Random.below(longest_pause_ms))
     longest_pause_ms = min(2 * longest_pause_ms, pause_limit_ms)
@@ -218,9 +221,17 @@ spec fn was_synced_since_judged(series: Series) -> Bool {
 }
 
 // Goes on until the ledger has the draft or rules it out, or else until the copy is removed. It
-// doesn't start if the series is being closed.
-fn contend(books: io.Folder, edit ledger: Ledger, draft: Draft, private_copy: PrivateCopy) {
+// doesn't start if the series is being closed, or if another has a conflict, which it returns.
+fn contend(
+  books: io.Folder,
+  edit ledger: Ledger,
+  draft: Draft,
+  private_copy: PrivateCopy,
+) -> Refusal? {
   claim if succeeds { ledger.follows(old ledger) }
+  claim if succeeds and result is not none {
+    last find_in_another_series(_, draft, _) returned result
+  }
 
   // The copy that it links existed before the other series were searched.
   claim before invoices.add(_, _, _, linked) {
@@ -234,7 +245,7 @@ fn contend(books: io.Folder, edit ledger: Ledger, draft: Draft, private_copy: Pr
 
   // Our copy exists, so a `close` that hasn't made its mark by now will find the copy and remove
   // it.
-  if marks.read_mark(books, draft.series) is not :open { return }
+  if marks.read_mark(books, draft.series) is not :open { return none }
 
   // Links in different series can't collide, so they don't keep one order out of two series. These
   // two steps do, since our own copy exists. Of two rivals, whichever made its copy second finds
@@ -242,7 +253,7 @@ fn contend(books: io.Folder, edit ledger: Ledger, draft: Draft, private_copy: Pr
   // That goes for two credit notes or two replacements too, since they have the same order.
   copies.remove_rivals(books, draft)
   entry = Entry.of(draft)
-  if find_in_another_series(books, draft, entry) is some(conflict) { fail conflict }
+  if find_in_another_series(books, draft, entry) is some(conflict) { return conflict }
 
   books.make_folders(draft.series)
   register.make_room(books, draft.series)
@@ -253,9 +264,11 @@ fn contend(books: io.Folder, edit ledger: Ledger, draft: Draft, private_copy: Pr
     ledger.settle(books)
     match invoices.add(books, draft.series, number, private_copy) {
       :linked | :name_taken => ledger.catch_up(books)
-      :copy_removed => return
+      :copy_removed => break
     }
   }
+
+  none
 }
 
 fn find_in_another_series(books: io.Folder, draft: Draft, entry: Entry) -> Refusal? {
