@@ -1,8 +1,8 @@
 // Files that are put into a closed series after its last number.
 import server/scenarios { CommandResult, write_file }
 import ./office {
-  all_paths, audit, by_hand, close, closed, credit_note, draft, failed, history, names_in, printed,
-  replacement, submit, with_books,
+  all_paths, audit, by_hand, close, closed, credit_note, draft, failed, history, interleave,
+  names_in, operations, printed, replacement, submit, with_books,
 }
 
 with scenarios
@@ -54,5 +54,92 @@ test "a stray credit note allows no replacement" {
     write_file("books/FT/000003.json", credit_note("FR/000001.json", series: "FT"))
     expect submit(replacement("FR/000001.json", series: "FR"))
       == failed(1, "refused: {added("FT/000003.json")}")
+  })
+}
+
+type Contents = new_order | old_order | backdated | credit | rebill | rubbish | folder
+
+// The last of these stands for the highest number that there is.
+type Place = Int where 3 <= it <= 7
+
+type Strays = List<(Place, Contents)> where 1 <= it.size <= 4
+
+fn Contents.text(self) -> Text? {
+  match self {
+    :new_order => draft("e")
+    :old_order => draft("b", cents: 999)
+    :backdated => draft("f", "2027-01-01")
+    :credit => credit_note("FT/000001.json", series: "FT").replace(`"a"`, `"b"`)
+    :rebill => replacement("FT/000001.json").replace(`"a"`, `"b"`)
+    :rubbish | :folder => none
+  }
+}
+
+fn path(place: Place) -> Text {
+  "FT/{(if place == 7 { Int.max_value() } else { place }).zero_pad(6)}.json"
+}
+
+fn records() -> List<Text> { names_in(".register/FT").filter(name => name != "closed") }
+
+test "whatever is put past the last number, the series is as it was closed" (
+  drawn: Strays,
+  has_lost_register: Bool,
+) {
+  set_time_limit(120s)
+  strays = Map.of_pairs(drawn.sorted_by(stray => stray.0))
+  with_closed_series(() => {
+    (paths, registered) = (all_paths(), records())
+    if has_lost_register { by_hand(books => books.remove_tree(".register/FT")) }
+    for place, contents in strays {
+      by_hand(books => match contents {
+        :folder => books.make_folders(path(place))
+        else => books.save(path(place), contents.text() else "rubbish")
+      })
+    }
+
+    expect submit(draft("b")) == printed(1) and submit(draft("c")) == printed(2)
+    for _, contents in strays {
+      if contents.text() is some(text) { expect submit(text) == closed() }
+    }
+
+    for place in 3..=7 {
+      for order in ["a", "b", "e", "f"] {
+        result = submit(credit_note(path(place)).replace(`"a"`, "\"{order}\""))
+        expect result.exit_code == 1 and result.stderr.contains(path(place))
+      }
+    }
+
+    expect close() == printed(2) and records() == registered
+    lines = strays.keys().map(place => "{added(path(place))}\n").join("")
+    verdict = strays.size.with_noun("problem", "problems")
+    expect audit() == CommandResult { exit_code: 4, stdout: "{closed_at_two}{lines}{verdict}\n" }
+
+    for place, _ in strays { by_hand(books => books.remove(path(place))) }
+    expect all_paths().all(name => paths.has(name)) and audit().exit_code == 0
+  })
+}
+
+test "nor does a command that was held up take in a file that's put there once it's closed" {
+  set_time_limit(120s)
+  (command, stray) =
+    each(("retry", draft("a")), ("new", draft("z")), ("new", ""), ("close", draft("a")))
+  with_books(() => {
+    expect submit(draft("b")) == printed(1)
+    (result, last) = interleave(
+      each(1..=operations),
+      () => match command {
+        "retry" => submit(draft("b"))
+        "new" => submit(draft("a"))
+        else => close()
+      },
+      () => {
+        last = close().stdout.trim().to_int() else panic("it wasn't closed")
+        write_file("books/FT/00000{last + 1}.json", stray)
+        last
+      },
+    )
+
+    expect result == if command == "new" and last == 1 { closed() } else { printed(last) }
+    expect records().size == last and close() == printed(last)
   })
 }
