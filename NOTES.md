@@ -39,6 +39,9 @@ None.
 17. A closed series refuses every new document, and that uses up no number. Once it has refused
     one, it stays closed, and no writer that was already running adds to it.
 18. Closing one series holds up no other. Its invoices can still be cancelled and replaced there.
+19. A file past a closed series' last number that the register doesn't have, a stray, was never issued.
+    No command registers it, gives its number or issues a correction that follows it. It stops no retry
+    and no `close`, and once it's removed, all is as before it came.
 
 ## Other rules
 - A folder counts as books if it has a folder named `.register`, whoever made that, even a mistaken
@@ -99,5 +102,10 @@ None.
 - `close` looks for missing invoices as a writer does, by their names. An altered one doesn't stop it.
 - A closed series' last invoice counts as missing even if both of its links are gone, for `close`,
   the audit and drafts for that series.
-- A file that's put into a closed series after its last number doesn't change that number. The audit
-  names it as a problem.
+- Until an interrupted `close` is run again, the series may have no recorded last number, and then a
+  file that's put into it counts as an invoice.
+- The audit gives a stray one line, whatever it holds. It names a correction that follows one too.
+- A stray still counts in the states that `history` shows, and against its order's other corrections:
+  a stray credit note blocks a real one, and a stray invoice blocks a replacement, until it's removed.
+- Registered files past the last number only count for `issue` and `close` as far as they run on
+  from it with no gap in the register.

@@ -129,6 +129,21 @@ These can still reopen a series, and the audit won't say that it was ever closed
 - Losing empty folders or the register, if only an earlier build has closed it.
 - Running an earlier build on books that have lost its register, since that only reads the mark there.
 
+### A file that's put into a closed series
+A file past the last number was never issued, and no command registers it. `close` and the series'
+retries still print their numbers. Submitting it is refused as closed, and a correction that would
+follow it is refused in its name (exit 1). The audit names it as added. `history` lists it, but names
+it and exits with 4. It keeps its order out of other series until you remove it, and then all is as
+before it came.
+
+An earlier build may have registered such a file. Then it still counts as an invoice, and as missing
+if it's removed. To clear it, stop the writers, and remove its link in the register too:
+
+    $ rm -f books/FT2026/000413.json books/.register/FT2026/000413_*
+
+Only do that for numbers past the last that the audit gives. If a credit note was issued for the file,
+that stays and keeps the order from being billed, and the audit says that it follows nothing.
+
 ## How it works
 1. A writer saves a read-only copy of its draft in `.pending/`, and syncs it.
 2. It hard links the copy as `FT2027/000003.json`. That's the moment of issue. If the name is taken,
@@ -160,7 +175,7 @@ series issues nothing until it's put back.
 
 The audit also reports invoices that were altered, are out of date order, or repeat an order. It names
 a credit note or a replacement that repeats another, is dated before what it follows, or follows
-nothing that was issued, and an invoice that was added to a closed series.
+nothing that was issued, and a file that was added to a closed series.
 
 In an open series, removing the latest invoices leaves no trace if their links in the register are gone
 too, or were never made. Unless the register was lost, the second is only so of a number that hasn't
@@ -205,7 +220,8 @@ next new order or retry rebuilds its register from whatever invoices are there. 
   a correction with the same kind of correction of the same invoice. So within a series no date goes
   backward, and an order only comes again in a new correction.
 - A credit note is only allowed after the invoice that it names, and a replacement after that
-  invoice's credit note. Neither may be dated before what it follows. The reason for a refusal is
+  invoice's credit note. Neither may be dated before what it follows, or name or follow a file that
+  was found past a closed series' last number. The reason for a refusal is
   true of the document that it names.
 - A document that's allowed, and clashes with none, never gives an order a second standing invoice,
   or an invoice a second credit note.
@@ -214,7 +230,8 @@ References, contents and the names of invoices are compared by 128 bits of their
 
 **Proved of each run of `issue`**
 - It numbers the draft by those rules, against every invoice up to the highest number that the
-  series' folder or its register listed.
+  series' folder or its register listed. In a closed series it stops at the recorded last number, or
+  after those that the register already has, so it neither numbers nor registers a later file.
 - The invoice is a synced copy of the draft's exact bytes. It only gets its number if:
   - the series' folder has been synced since the earlier invoices were found, and its folder in the
     register is on the disk.
@@ -247,7 +264,8 @@ number or an earlier one.
 
 **Proved of each run of the other commands**
 - `close` only closes a series that has a folder in the register, and an invoice for every number up
-  to the highest listed. **It goes by the files' names, and doesn't read the registered invoices
+  to the highest listed, or to the last number if that's recorded. It registers no later file that
+  the register doesn't have. **It goes by the files' names, and doesn't read the registered invoices
   back,** so run the audit first.
 - `close` prints the last number that's recorded in the mark. If there's none yet, it makes and syncs
   the mark, removes the copies that are named for that series and no others, and only then counts the
@@ -273,7 +291,7 @@ number or an earlier one.
   command that always failed would satisfy them.
 - They take on trust what's read from the folder. So these are only tested: reading and hashing a
   draft, telling whether it's a correction, listing the series and their files, finding all of an
-  order's documents, reading whether a series is closed, and how files are named. That includes that
+  order's documents and telling which are past a last number, reading a series' mark, and how files are named. That includes that
   a copy's name shows its order and its series, which is how rivals and `close` find it.
 
 **Only tested**

@@ -111,8 +111,12 @@ fn Audit.check_series(edit self, books: io.Folder, series: Series) {
   // A listing can miss what's issued while it's made, but this second one has all up to `last`.
   listed = invoices.list(books, series).filter(number => number <= last)
   known = Set.of(registered.keys() + listed + [last]).keys().sorted()
-  for gap in gaps(known) { @add_problem(describe_gap(series, gap)) }
-  prove @problems > old @problems or every number in 1..=last { known.has(number) }
+  expected = known.filter(number => not mark.ends_before(number))
+  prove mark.ends_before(last) or expected.has(last)
+  for gap in gaps(expected) { @add_problem(describe_gap(series, gap)) }
+  prove @problems > old @problems
+    or mark.ends_before(last)
+    or every number in 1..=last { known.has(number) }
 
   var previous_date: Date? = none
   spec problems_before = @problems
@@ -120,15 +124,18 @@ fn Audit.check_series(edit self, books: io.Folder, series: Series) {
     invariant @problems >= problems_before
     invariant @problems > problems_before or every earlier in known[..done] {
       was_read(series, earlier)
+        and not mark.ends_before(earlier)
         and every record in records { record.number != earlier or was_intact(series, record) }
+    }
+
+    if mark.ends_before(number) and not registered.has(number) {
+      @add_problem(invoices.describe_stray(series, number))
+      continue
     }
 
     invoice = @read_intact(books, series, number, registered.get(number) else []) else continue
     path = invoices.path(series, number)
-    if mark is :closed(final) and number > final {
-      @add_problem("{path} was added after {series} was closed")
-    }
-
+    if mark.ends_before(number) { @add_problem(invoices.describe_stray(series, number)) }
     if previous_date is some(date) and invoice.date < date {
       @add_problem("{path} is dated {invoice.date}, after an invoice of {date}")
     }

@@ -5,11 +5,12 @@ import ./drafts { Action, Series }
 import ./invoices
 import ./numbering { Entry, Fingerprint, Number, Tie }
 
-// An invoice or a credit note that was issued, whatever has become of its file.
+// An invoice or a credit note that was issued, whatever has become of its file, or else a stray.
 pub data Document { series: Series, number: Number, entry: Entry, trace: Trace }
 
-// Whether the register has no link under the document's number, one, or several.
-pub type Trace = unregistered | registered | reused
+// Whether the register has no link under the document's number, one, or several. A stray has none,
+// and is past a closed series' last number, so it was never issued.
+pub type Trace = unregistered | registered | reused | stray
 
 pub data Step { document: Document, fault: Fault? }
 
@@ -19,7 +20,13 @@ pub type Fault = repeats(Document) | dated_before(Document) | follows_nothing
 pub type Ruling = follows(Document) | refused(Reason, Document) | no_such_invoice
 
 // Each is said of the document that's in the way.
-pub type Reason = is_credit_note | not_cancelled | has_replaced_it | still_stands | is_dated_later
+pub type Reason =
+  | is_stray
+  | is_credit_note
+  | not_cancelled
+  | has_replaced_it
+  | still_stands
+  | is_dated_later
 
 pub fn Document.path(self) -> Text { invoices.path(@series, @number) }
 
@@ -37,13 +44,18 @@ pub fn judge(documents: [Document], tie: Tie, date: Date) -> Ruling {
     documents.has(followed)
       and followed.entry.date <= date
       and is_followed_by(followed, tie)
-      and any named in documents { is_named(named, tie) and is_invoice(named) }
+      and followed.trace is not :stray
+      and any named in documents {
+        is_named(named, tie) and is_invoice(named) and named.trace is not :stray
+      }
   }
 
   // Each refusal is true of the document that it names.
   claim (result is :no_such_invoice) == every document in documents { not is_named(document, tie) }
   claim if result is :refused(reason, document) {
     documents.has(document) and match reason {
+      :is_stray =>
+        document.trace is :stray and (is_named(document, tie) or is_followed_by(document, tie))
       :is_credit_note => is_named(document, tie) and not is_invoice(document)
       :not_cancelled => tie.action is :replaces
         and is_named(document, tie)
@@ -63,6 +75,7 @@ pub fn judge(documents: [Document], tie: Tie, date: Date) -> Ruling {
 
   invoice = documents.first_where(document => document.fingerprint() == tie.invoice)
     else return :no_such_invoice
+  if invoice.trace is :stray { return :refused(:is_stray, invoice) }
   if invoice.is_credit_note() { return :refused(:is_credit_note, invoice) }
 
   credit_note = find_tied(documents, Tie { ..tie, action: :cancels })
@@ -72,6 +85,7 @@ pub fn judge(documents: [Document], tie: Tie, date: Date) -> Ruling {
     (:cancels, none, some(later)) => return :refused(:has_replaced_it, later)
     (:cancels, _, _) => invoice
     (:replaces, none, _) => return :refused(:not_cancelled, invoice)
+    (:replaces, some(note), _) if note.trace is :stray => return :refused(:is_stray, note)
     (:replaces, some(note), some(_)) => note
     (:replaces, some(note), none) => {
       // Only books that were changed by hand have one, and it mustn't get a second beside it.

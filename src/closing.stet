@@ -18,7 +18,7 @@ pub fn close(books: io.Folder, series: Series) -> Number {
   // It only marks a series in which it has found invoices, with none missing, and a register.
   claim before marks.mark_closing(_, marked) {
     marked == series
-      and last ledgers.load(_, series, _) returned checked
+      and last ledgers.load(_, series) returned checked
       and not checked.entries.is_empty()
       and register.has_series(series: series) returned true
       and after ledgers.load returned _ { io.Folder.sync(path: series) returned _ }
@@ -45,7 +45,7 @@ pub fn close(books: io.Folder, series: Series) -> Number {
       and final is not :open
       and after make_final returned _ { ledgers.load(series: series) returned _ }
       and last ledgers.load returned counted
-      and number == (final.last() else counted.entries.size)
+      and number == (counted.mark.last() else counted.entries.size)
       and number <= counted.entries.size
   }
 
@@ -60,7 +60,7 @@ pub fn close(books: io.Folder, series: Series) -> Number {
   claim if succeeds { marks.mark_closed(series: series, last: result) returned _ }
 
   // There's no reopening, so the series is checked before it's marked.
-  var ledger = ledgers.load(books, series, marks.read_mark(books, series))
+  var ledger = ledgers.load(books, series)
   if ledger.entries.is_empty() { fail Obstacle.never_used }
 
   // A writer makes this folder before its link, so look only now that an invoice has been seen.
@@ -73,11 +73,11 @@ pub fn close(books: io.Folder, series: Series) -> Number {
   // Writers may have added to the series since, and been killed before syncing or registering.
   mark = make_final(books, series)
   if mark is :open { fail Obstacle.lost_register }  // Someone has just removed the mark.
-  ledger = ledgers.load(books, series, mark)
+  ledger = ledgers.load(books, series)
+  last = ledger.mark.last() else Number.of(ledger.entries.size) else fail Obstacle.never_used
+
   ledger.settle(books)
   register.sync(books, series)
-
-  last = mark.last() else Number.of(ledger.entries.size) else fail Obstacle.never_used
   marks.mark_closed(books, series, last)
   last
 }

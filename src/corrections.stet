@@ -5,6 +5,7 @@ import ./chains { Document, Reason }
 import ./documents
 import ./drafts { Correction, Draft }
 import ./invoices { Damaged }
+import ./marks
 import ./numbering { Fingerprint, Tie }
 import ./register
 
@@ -30,7 +31,8 @@ pub fn check(books: io.Folder, draft: Draft, correction: Correction) {
 
   claim if fails Objection.in_the_way(reason, document) {
     last chains.judge returned :refused(reason, document)
-      and (document.trace is not :unregistered or io.Folder.sync(path: document.series) returned _)
+      and (document.trace is :registered | :reused
+        or io.Folder.sync(path: document.series) returned _)
   }
 
   claim if fails Objection.never_issued(_) or fails Objection.another_order(_) {
@@ -48,7 +50,7 @@ pub fn check(books: io.Folder, draft: Draft, correction: Correction) {
       books.sync(followed.series)
     }
     :refused(reason, document) => {
-      if document.trace is :unregistered { books.sync(document.series) }
+      if document.trace is :unregistered | :stray { books.sync(document.series) }
       fail Objection.in_the_way(reason, document)
     }
     :no_such_invoice => {
@@ -72,8 +74,10 @@ fn find_order(books: io.Folder, correction: Correction) -> Fingerprint? {
     return record.entry.order
   }
 
-  numbers = records.map(record => record.number) + invoices.list(books, series)
-  if numbers.all(listed => listed < number) { return none }
+  files = invoices.list(books, series)
+  mark = marks.read_mark(books, series)
+  numbers = records.map(record => record.number) + files.filter(file => not mark.ends_before(file))
+  if mark.ends_before(number) or numbers.all(listed => listed < number) { return none }
   invoice = invoices.read(books, series, number)
     else fail Damaged { series, number, problem: :missing }
   books.sync(series)
@@ -85,6 +89,7 @@ pub fn Objection.message(self, draft: Draft) -> Text {
     :never_issued(path) => "{path} was never issued"
     :another_order(path) => "{path} belongs to another order, and not to {draft.order}"
     :in_the_way(reason, document) => "{document.path()} " + match reason {
+      :is_stray => "was added after {document.series} was closed"
       :is_credit_note => "is a credit note, and not an invoice"
       :not_cancelled => "isn't cancelled, so it can't be replaced"
       :has_replaced_it => "has replaced that invoice, so it already had a credit note"

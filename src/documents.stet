@@ -4,13 +4,18 @@ import io
 import ./chains { Document, Step, Trace }
 import ./drafts { Series }
 import ./invoices { Damaged, Unreadable }
+import ./marks
 import ./numbering { Entry, Fingerprint, Number }
 import ./register
 
 // A file that's unreadable and isn't in the register may be any order's.
 pub data History { steps: List<Step>, unreadable: List<Unreadable> }
 
-data Search { found: List<Document> = [], unreadable: List<Unreadable> = [] }
+data Search {
+  found: List<Document> = [],
+  strays: List<Document> = [],
+  unreadable: List<Unreadable> = [],
+}
 
 // Returns the order as it stood at some moment during the call.
 pub fn history(books: io.Folder, order: Fingerprint) -> History {
@@ -18,13 +23,15 @@ pub fn history(books: io.Folder, order: Fingerprint) -> History {
     every step in result.steps { step.document.entry.order == order }
   }
 
-  Search { found, unreadable } = search(books, Set.of([order]))
-  steps = chains.arrange(found)
+  // The strays come last, so that none is taken for the original of a document that was issued.
+  Search { found, strays, unreadable } = search(books, Set.of([order]))
+  seen = found + strays
+  steps = chains.arrange(seen)
   if not unreadable.is_empty() or steps.all(step => step.fault is none) {
     return History { steps, unreadable }
   }
 
-  trace_back(books, found)
+  trace_back(books, seen)
 }
 
 // A search goes through one series after another, so beside writers it can see a document and miss
@@ -36,13 +43,14 @@ pub fn trace_back(books: io.Folder, seen: [Document]) -> History {
     }
   }
 
-  Search { found, unreadable } = search(books, Set.of(seen.map(document => document.entry.order)))
+  Search { found, unreadable, .. } =
+    search(books, Set.of(seen.map(document => document.entry.order)))
   History { steps: chains.arrange(seen, found), unreadable }
 }
 
 fn search(books: io.Folder, orders: Set<Fingerprint>) -> Search {
   claim if succeeds {
-    every document in result.found { orders.has(document.entry.order) }
+    every document in result.found + result.strays { orders.has(document.entry.order) }
   }
 
   var so_far = Search {}
@@ -61,7 +69,9 @@ fn Search.add_series(edit self, books: io.Folder, series: Series, orders: Set<Fi
     }
   }
 
-  for number in invoices.list(books, series) {
+  numbers = invoices.list(books, series)
+  mark = marks.read_mark(books, series)
+  for number in numbers {
     if links.has(number) { continue }
     invoice = invoices.read(books, series, number) catch e {
       if e is io.Error(cause) { @unreadable.push(Unreadable { series, number, cause }) }
@@ -69,7 +79,12 @@ fn Search.add_series(edit self, books: io.Folder, series: Series, orders: Set<Fi
     }
 
     if invoice is some(found) and orders.has(numbering.fingerprint(found.order)) {
-      @found.push(Document { series, number, entry: Entry.of(found), trace: :unregistered })
+      entry = Entry.of(found)
+      if mark.ends_before(number) {
+        @strays.push(Document { series, number, entry, trace: :stray })
+      } else {
+        @found.push(Document { series, number, entry, trace: :unregistered })
+      }
     }
   }
 }
@@ -96,13 +111,20 @@ pub spec fn was_intact(document: Document) -> Bool {
 // Reads each document, and returns a line for each thing that's wrong.
 pub fn History.find_problems(self, books: io.Folder) -> List<Text> {
   claim if result.is_empty() {
-    every step in @steps { was_intact(step.document) }
+    every step in @steps {
+      was_intact(step.document) and step.document.trace is not :stray
+    }
   }
 
   var problems = @unreadable.map(file => file.message())
   for step in @steps {
+    Document { series, number, trace, .. } = step.document
+    if trace is :stray {
+      problems.push(invoices.describe_stray(series, number))
+      continue
+    }
+
     if step.problem() is some(line) { problems.push(line) }
-    Document { series, number, .. } = step.document
     check_intact(books, step.document) catch e {
       problems.push(match e {
         Damaged(damage) => damage.message()

@@ -18,6 +18,10 @@ pub table Problem | words: Str {
 
 pub fn Damaged.message(self) -> Text { "{path(@series, @number)} {@problem.words}" }
 
+pub fn describe_stray(series: Series, number: Number) -> Text {
+  "{path(series, number)} was added after {series} was closed"
+}
+
 pub data Unreadable { series: Series, number: Number, cause: io.Error }
 
 pub fn Unreadable.message(self) -> Text {
@@ -64,6 +68,10 @@ pub fn list(books: io.Folder, series: Series) -> List<Number> {
 pub fn find_at_top(folder: io.Folder) -> Text? {
   entries = folder.list().filter(entry => entry.stat.kind is not :folder)
   entries.first_where(entry => number_in(entry.name) is not none)?.name
+}
+
+pub fn exists(books: io.Folder, series: Series, number: Number) -> Bool {
+  books.exists(path(series, number)) catch io.Error { reason: :link, .. } { false }
 }
 
 pub fn read(books: io.Folder, series: Series, number: Number) -> Draft? {

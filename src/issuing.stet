@@ -27,7 +27,7 @@ pub fn issue(books: io.Folder, draft: Draft) -> Number {
   claim before numbering.judge(issued, judged) {
     judged == Entry.of(draft)
       and ledgers.were_found(draft.series, issued)
-      and last ledgers.load(_, draft.series, _) returned loaded
+      and last ledgers.load(_, draft.series) returned loaded
       and issued.starts_with(loaded.entries)
   }
 
@@ -166,7 +166,7 @@ pub fn issue(books: io.Folder, draft: Draft) -> Number {
     invariant found_slip is none or has_added_nothing()
 
     mark = closing.make_final(books, draft.series)
-    var ledger = ledgers.load(books, draft.series, mark)
+    var ledger = ledgers.load(books, draft.series)
 
     // Asking first means that a retry or a refusal writes no copy, and works on a full disk.
     first_verdict = numbering.judge(ledger.entries, entry)
@@ -177,7 +177,10 @@ pub fn issue(books: io.Folder, draft: Draft) -> Number {
     if first_verdict is :next(_) | :backdated(_) and found_slip is some(slip) {
       // An order that another series has isn't new, so it's refused as if it had no slip.
       conflict_elsewhere = find_in_another_series(books, draft, entry)
-      if conflict_elsewhere is none { fail slip }
+      if conflict_elsewhere is none {
+        prove is_in_no_other_series(draft)
+        fail slip
+      }
     } else if first_verdict is :next(_) {
       if draft.kind is :correction(correction) { corrections.check(books, draft, correction) }
       conflict_elsewhere = copies.with_copy(
@@ -259,6 +262,9 @@ fn contend(
   register.make_room(books, draft.series)
   while numbering.judge(ledger.entries, entry) is :next(number) {
     invariant ledger.follows(old ledger)
+
+    // The ledger stops at a closed series' last number, so there may be a file that it never gains.
+    if marks.read_mark(books, draft.series) is not :open { break }
 
     // If the invoices before it weren't on the disk, a power cut could leave a hole behind ours.
     ledger.settle(books)

@@ -9,33 +9,46 @@ import ./register { Record }
 
 pub type Ledger {
   pub readonly series: Series,
+  pub readonly mark: Mark = :open,  // as it was when the ledger was loaded
   pub readonly entries: List<Entry> = [],
   unregistered: List<Record> = [],
 }
   claim every record in @unregistered { @entries.get(record.number - 1) == record.entry }
 
 // Fails with Damaged unless the series runs from 1 to the highest number that it has ever had.
-pub fn load(books: io.Folder, series: Series, mark: Mark) -> Ledger {
+pub fn load(books: io.Folder, series: Series) -> Ledger {
   claim if succeeds {
     result.series == series and were_found(series, result.entries)
   }
 
   claim if succeeds { result.follows(Ledger { series }) }
 
-  // It leaves out no number that the register or the series' folder has.
+  // It leaves out no number that the register or the series' folder has, up to a closed one's last.
   claim if succeeds {
     any register.list(_, listed) returned records {
-      listed == series and every record in records { record.number <= result.entries.size }
+      listed == series and every record in records { result.accounts_for(record.number) }
     }
   }
 
   claim if succeeds {
     any invoices.list(_, listed) returned numbers {
-      listed == series and every number in numbers { number <= result.entries.size }
+      listed == series and every number in numbers { result.accounts_for(number) }
     }
   }
 
-  claim if succeeds and mark is :closed(last) { last <= result.entries.size }
+  // It ends at that last number, unless the register already has more.
+  claim if succeeds and result.mark is :closed(last) {
+    last <= result.entries.size
+      and every number in last + 1..=result.entries.size { has_a_record(series, number) }
+  }
+
+  // The mark is read after the listing, so it rules out any file that came once the series was
+  // closed.
+  claim if succeeds {
+    last marks.read_mark(_, series) returned mark
+      and mark == result.mark
+      and after invoices.list returned _ { marks.read_mark returned _ }
+  }
 
   var registered = Map<Number, Entry>()
   records = register.list(books, series)
@@ -52,15 +65,20 @@ pub fn load(books: io.Folder, series: Series, mark: Mark) -> Ledger {
   }
 
   listed = Set.of(invoices.list(books, series))
+  mark = marks.read_mark(books, series)
   highest = max(registered.keys().max() else 0, listed.keys().max() else 0)
   last = max(highest, mark.last() else 0)
-  var ledger = Ledger { series }
+  var ledger = Ledger { series, mark }
   for number in 1..=last {
-    invariant ledger.series == series and ledger.entries.size == number - 1
+    invariant ledger.series == series and ledger.mark == mark and ledger.entries.size == number - 1
+    invariant every earlier in 1..number {
+      not mark.ends_before(earlier) or registered.has(earlier)
+    }
 
     // Each entry so far is from the register, or else was read and is due to be registered.
     invariant were_found(series, ledger.entries) and ledger.follows(Ledger { series })
 
+    if mark.ends_before(number) and not registered.has(number) { break }
     if listed.has(number) and registered.get(number) is some(entry) {
       ledger.entries.push(entry)
     } else if not ledger.read_next(books) {
@@ -69,6 +87,17 @@ pub fn load(books: io.Folder, series: Series, mark: Mark) -> Ledger {
   }
 
   ledger
+}
+
+spec fn Ledger.accounts_for(self, number: Int) -> Bool {
+  number <= @entries.size
+    or (@mark is :closed(last) and last < number and not has_a_record(@series, @entries.size + 1))
+}
+
+spec fn has_a_record(series: Series, number: Int) -> Bool {
+  any register.list(_, listed) returned records {
+    listed == series and any record in records { record.number == number }
+  }
 }
 
 // Looks for a document that rules out a draft, in a series that we won't add to. Damage there
@@ -136,8 +165,18 @@ spec fn is_harmless(series: Series, number: Number, draft: Entry) -> Bool {
 pub fn Ledger.catch_up(edit self, books: io.Folder) {
   claim @follows(old self)
   claim every at in (old @entries).size..@entries.size { was_read(@series, at + 1, @entries[at]) }
+  claim before invoices.read(_, series, number) {
+    last marks.read_mark(_, series) returned mark and not (mark is :closed(last) and last < number)
+  }
 
-  while @read_next(books) {}
+  while @has_next(books) and @read_next(books) {}
+}
+
+// The series may be closed at any moment, so its mark is only read once the file has been seen.
+fn Ledger.has_next(self, books: io.Folder) -> Bool {
+  number = @entries.size + 1
+  invoices.exists(books, @series, number)
+    and not marks.read_mark(books, @series).ends_before(number)
 }
 
 fn Ledger.read_next(edit self, books: io.Folder) -> Bool {

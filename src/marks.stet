@@ -20,6 +20,9 @@ pub fn Mark.last(self) -> Number? {
   if self is :closed(last) { last } else { none }
 }
 
+// A file under such a number was never issued.
+pub fn Mark.ends_before(self, number: Int) -> Bool { self is :closed(last) and last < number }
+
 type Place = own | spare
 
 fn Place.folder(self, series: Series) -> Text {

@@ -2,7 +2,7 @@
 import server/scenarios { CommandResult, write_file }
 import ./office {
   all_paths, audit, by_hand, close, closed, credit_note, draft, failed, history, interleave,
-  names_in, operations, printed, replacement, submit, with_books,
+  names_in, operations, printed, replacement, submit, with_books, write_old_invoice,
 }
 
 with scenarios
@@ -141,5 +141,45 @@ test "nor does a command that was held up take in a file that's put there once i
 
     expect result == if command == "new" and last == 1 { closed() } else { printed(last) }
     expect records().size == last and close() == printed(last)
+  })
+}
+
+test "a stray twin of a document isn't taken for the original, even if its series sorts first" {
+  with_closed_series(() => {
+    expect submit(draft("a", series: "GR")) == printed(1)
+    expect submit(credit_note("GR/000001.json")) == printed(1)
+    write_file("books/FT/000003.json", credit_note("GR/000001.json", series: "FT"))
+    expect submit(replacement("GR/000001.json", series: "GR")) == printed(2)
+    expect history().stderr == "invoices: {added("FT/000003.json")}\n"
+    expect audit().stdout.ends_with("\n1 problem\n")
+  })
+}
+
+test "a credit note that an earlier build accepted for a stray follows nothing, and leads nowhere" {
+  with_closed_series(() => {
+    write_file("books/FT/000003.json", draft("a"))
+    write_file("books/NC/000001.json", credit_note("FT/000003.json"))
+    expect submit(credit_note("FT/000003.json")) == printed(1)
+    expect audit().stdout.contains("NC/000001.json is a credit note that follows nothing")
+    expect submit(replacement("FT/000003.json", series: "FR"))
+      == failed(1, "refused: {added("FT/000003.json")}")
+  })
+}
+
+test "a file that an earlier build registered counts until its link is removed too" {
+  with_closed_series(() => {
+    spare = write_old_invoice("FT", "000003", draft("a"))
+    write_file("books/FT/000004.json", draft("e"))
+    expect submit(draft("a")) == printed(3) and submit(draft("e")) == closed()
+    expect close() == printed(2) and history().exit_code == 0
+    expect audit().stdout.contains(added("FT/000003.json"))
+
+    by_hand(books => for name in ["000003.json", "000004.json"] { books.remove("FT/{name}") })
+    expect close() == failed(4, "FT/000003.json is missing; audit the folder")
+    expect audit().stdout.contains("is kept as {spare}\n")
+
+    by_hand(books => books.remove(spare))
+    expect audit().exit_code == 0 and close() == printed(2)
+    expect submit(draft("a", series: "FR")) == printed(1)
   })
 }

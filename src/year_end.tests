@@ -175,11 +175,11 @@ test "nor does it go up when a file is put after it" {
 }
 
 test "a disk that fails stops close with 3, and it can be run again" {
-  call = each(0..150)
+  call = each(0..200)
   with_two_invoices(() => {
     main_host().edit_disk(disk => disk.failing_calls = [call])
     result = close()
-    if call == 149 { expect result == printed(2) }
+    if call == 199 { expect result == printed(2) }
     expect (result.exit_code, result.stdout) is (0, "2\n") | (3, "")
     main_host().edit_disk(disk => disk.failing_calls = [])
     expect close() == printed(2)
