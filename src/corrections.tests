@@ -250,3 +250,25 @@ test "a replacement that has left no trace isn't made again while a later one st
       == refused("FR/000001.json still stands for order a")
   })
 }
+
+test "an invoice whose writer didn't register it is guarded once it's cancelled" {
+  with_books(() => {
+    expect submit(draft("b")) == printed(1)
+    write_file("books/FT/000002.json", draft("a"))
+    expect submit(credit_note("FT/000002.json")) == printed(1)
+    by_hand(books => books.remove("FT/000002.json"))
+    expect audit().stdout.contains("FT/000002.json is missing\n  order a of ")
+    expect submit(draft("c")) == failed(4, "FT/000002.json is missing; audit the folder")
+  })
+}
+
+test "cancelling an invoice doesn't hide that its series has lost its register" {
+  with_books(() => {
+    expect submit(draft("b", series: "FR")) == printed(1)
+    write_file("books/FT/000001.json", draft("a"))
+    expect submit(credit_note("FT/000001.json")) == printed(1)
+    lines = "FT: the last number is 1\nFT has lost its register\nNC: the last number is 1\n"
+    expect audit()
+      == CommandResult { exit_code: 4, stdout: "FR: the last number is 1\n{lines}1 problem\n" }
+  })
+}
