@@ -7,7 +7,7 @@ import ./drafts { Correction, Draft }
 import ./invoices { Damaged }
 import ./marks
 import ./numbering { Fingerprint, Tie }
-import ./register
+import ./register { Record }
 
 pub type Objection =
   | never_issued(path: Text)
@@ -27,6 +27,13 @@ pub fn check(books: io.Folder, draft: Draft, correction: Correction) {
     last chains.judge returned :follows(followed)
       and documents.was_intact(followed)
       and after chains.judge returned _ { io.Folder.sync(path: followed.series) returned _ }
+  }
+
+  // It's as safe from a removal as a document whose number was printed, if its series has a
+  // register.
+  claim if succeeds {
+    last chains.judge returned :follows(followed)
+      and (register.has_series(series: followed.series) returned false or was_guarded(followed))
   }
 
   claim if fails Objection.in_the_way(reason, document) {
@@ -64,6 +71,15 @@ pub fn check(books: io.Folder, draft: Draft, correction: Correction) {
       fail Objection.never_issued(path)
     }
   }
+}
+
+spec fn was_guarded(document: Document) -> Bool {
+  record = Record { number: document.number, entry: document.entry }
+  (document.trace is :registered or any register.add(_, series, records) returned _ {
+    series == document.series and records.has(record)
+  })
+    and register.sync(series: document.series) returned _
+    and after register.add returned _ { register.sync(series: document.series) returned _ }
 }
 
 // Returns the order of the invoice that a correction names, or none if that was never issued.

@@ -242,10 +242,9 @@ fn Model.submit(edit self, bill: Bill) -> CommandResult {
     return failed(1, "refused: {reason}")
   }
 
-  if bill.fix is some(fix)
-      and (rival is none or bill.day <= @today + 7)
-      and @object_to(bill, fix) is some(objection) {
-    return objection
+  if bill.fix is some(fix) and (rival is none or bill.day <= @today + 7) {
+    if @object_to(bill, fix) is some(objection) { return objection }
+    @register_followed(bill.order, fix)
   }
 
   if rival is some(issued) { return conflict(bill, issued.path) }
@@ -274,6 +273,18 @@ fn Model.close(edit self, series: Series) -> CommandResult {
 fn Model.register_all(edit self, series: Series) {
   @has_register[Int(series)] = true
   for edit slot in @slots[Int(series)] { slot.spare = slot.bill() }
+}
+
+fn Model.register_followed(edit self, order: Reference, fix: Fix) {
+  for series in Series.all {
+    if not @has_register[Int(series)] { continue }
+    for at, edit slot in @slots[Int(series)] {
+      bill = slot.bill() else continue
+      if bill.order == order and Issued { path: path(series, at), bill, slot }.next_fix() == fix {
+        slot.spare = bill
+      }
+    }
+  }
 }
 
 fn Model.audit(self) -> CommandResult {

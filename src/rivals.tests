@@ -3,8 +3,8 @@ import sim
 import tasks
 import server/scenarios { CommandResult, power_loss }
 import ./office {
-  audit, credit_note, draft, history, interleave, issued, operations, printed, replacement, submit,
-  with_books,
+  audit, by_hand, credit_note, draft, failed, history, interleave, issued, operations, printed,
+  replacement, submit, with_books,
 }
 
 with scenarios
@@ -97,6 +97,22 @@ test "a correction outlasts a power cut with what it follows, even if that one's
   })
 }
 
+test "what a correction follows is missed if it's removed, wherever its own writer was killed" {
+  set_time_limit(120s)
+  (at, series) = each((0, "D"), (1, "C"), (2, "B"))
+  missing = "{series}/000001.json is missing"
+  with_books(() => {
+    issue_all(chain()[..at])
+    kill_at(each(1..=operations), chain()[at])
+    if count_issued() == at { return }
+    expect submit(chain()[at + 1]) == printed(1)
+    power_loss()
+    by_hand(books => books.remove("{series}/000001.json"))
+    expect audit().stdout.contains("{missing}\n  order a of ")
+    expect submit(draft("b", series: series)) == failed(4, "{missing}; audit the folder")
+  })
+}
+
 test "the document behind a correction's refusal outlasts a power cut" {
   set_time_limit(120s)
   (at, refused) = each(
@@ -152,7 +168,7 @@ test "a paused audit finds nothing wrong, and a paused history shows a moment th
   texts = chain().map(text => renamed(text, names))
   (before, is_audit) = (each(0, 1), each(false, true))
   with_books(() => {
-    office.by_hand(books => for name in names { books.make_folders(name) })
+    by_hand(books => for name in names { books.make_folders(name) })
     issue_all(texts[..before])
     (result, _) = interleave(
       each(1..=operations),
