@@ -27,7 +27,8 @@ None.
     never loses its retry to that rule, and can still be cancelled and replaced.
 12. No kill or power cut leaves a credit note without its invoice, or a replacement without its credit
     note. Neither is dated before the document that it follows, or is issued while that's removed
-    or altered.
+    or altered. By then that document is as safe from a removal as one whose number was printed,
+    unless its series has lost its register.
 13. An invoice from before there were credit notes keeps its order and its retry, whatever its fields.
 14. `history` changes nothing, and shows an order as it stood at some moment. It lists a removed or
     altered document too, and tells me which.
@@ -74,7 +75,8 @@ None.
   copy the audit calls altered, and submit the first draft again.
 - The audit passes a half-rebuilt register, in which the latest invoice is unguarded until the series'
   next new order or retry.
-- A refused draft doesn't rebuild a lost register. One with a plain file in its place counts as lost.
+- A refused draft doesn't rebuild a lost register, and nor does a correction in another series.
+  One with a plain file in its place counts as lost.
 - Files that aren't named like an invoice are ignored, by the audit too, and so are stray files in
   the register. But one that's in the place of a folder that a writer needs stops it with 4, before
   a number is used.

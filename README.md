@@ -154,7 +154,8 @@ No writer waits for another, even one that's suspended. Each that prints a numbe
 and the second links of any that died before it in that series. A copy is locked while its writer
 lives, and every `issue` removes the unlocked ones. An `issue` lists the whole register, which took
 0.2 s at 100,000 invoices and 4 s at a million. A correction lists it once more, to find the document
-that it follows, and syncs that one's folder before its own link.
+that it follows, and syncs and registers that one before its own link, unless its series has lost its
+register.
 
 `close` makes the mark, an empty file named `closing`, which a writer looks for once it has its copy,
 and then removes that series' copies. So each writer sees the mark, or has made its link, or has nothing
@@ -179,7 +180,7 @@ nothing that was issued, and a file that was added to a closed series.
 
 In an open series, removing the latest invoices leaves no trace if their links in the register are gone
 too, or were never made. Unless the register was lost, the second is only so of a number that hasn't
-been printed.
+been printed, and that no correction follows.
 A removal in the middle of a race is detected, and not prevented. A document that has lost both links
 is in no history, and if it's a credit note that nothing followed, its invoice can be credited again.
 
@@ -238,7 +239,8 @@ References, contents and the names of invoices are compared by 128 bits of their
   - the draft is dated at most seven days after the clock, and wasn't read as malformed.
   - an ordinary invoice's reference meets the Unicode rules above.
   - a correction has been allowed by the rules, and the document that it follows has been read
-    intact and its folder synced.
+    intact and its folder synced. If that series was found to have a register, the document is in
+    it, and it has been synced.
   - since making its copy, the writer has read the series as open.
   - since making its copy, it has also removed the copies that are named for this order in other
     series, and has then searched those series and found no clash.

@@ -14,7 +14,8 @@ pub type Objection =
   | another_order(path: Text)
   | in_the_way(Reason, Document)
 
-// Returns once the document that the draft follows is known to be intact, and on the disk.
+// Returns once the document that the draft follows is known to be intact, on the disk, and
+// in the register, unless its series has lost that.
 pub fn check(books: io.Folder, draft: Draft, correction: Correction) {
   // The rules are asked about this draft, and see only its own order's documents.
   claim before chains.judge(known, tie, date) {
@@ -36,6 +37,16 @@ pub fn check(books: io.Folder, draft: Draft, correction: Correction) {
       and (register.has_series(series: followed.series) returned false or was_guarded(followed))
   }
 
+  // It registers nothing else, and so no stray. Nor does it hide that a register was lost.
+  claim before register.add(_, series, records) {
+    last chains.judge returned :follows(followed)
+      and series == followed.series
+      and records == [Record { number: followed.number, entry: followed.entry }]
+      and documents.was_intact(followed)
+      and io.Folder.sync(path: series) returned _
+      and register.has_series(series: series) returned true
+  }
+
   claim if fails Objection.in_the_way(reason, document) {
     last chains.judge returned :refused(reason, document)
       and (document.trace is :registered | :reused
@@ -55,6 +66,7 @@ pub fn check(books: io.Folder, draft: Draft, correction: Correction) {
     :follows(followed) => {
       documents.check_intact(books, followed)
       books.sync(followed.series)
+      if register.has_series(books, followed.series) { guard(books, followed) }
     }
     :refused(reason, document) => {
       if document.trace is :unregistered | :stray { books.sync(document.series) }
@@ -71,6 +83,19 @@ pub fn check(books: io.Folder, draft: Draft, correction: Correction) {
       fail Objection.never_issued(path)
     }
   }
+}
+
+// Registers just this document, so that damage elsewhere in its series holds up no correction.
+fn guard(books: io.Folder, document: Document) {
+  Document { series, number, entry, trace } = document
+  if trace is not :registered {
+    register.add(books, series, [Record { number, entry }])
+
+    // Until now, it could have been removed and its number given to another order.
+    documents.check_intact(books, document)
+  }
+
+  register.sync(books, series)
 }
 
 spec fn was_guarded(document: Document) -> Bool {

@@ -272,3 +272,13 @@ test "cancelling an invoice doesn't hide that its series has lost its register" 
       == CommandResult { exit_code: 4, stdout: "FR: the last number is 1\n{lines}1 problem\n" }
   })
 }
+
+test "another invoice that's missing from its series doesn't hold up a credit note" {
+  with_books(() => {
+    expect submit(draft("b")) == printed(1)
+    write_file("books/FT/000002.json", draft("a"))
+    by_hand(books => books.remove("FT/000001.json"))
+    expect submit(credit_note("FT/000002.json")) == printed(1)
+    expect names_in(".register/FT").size == 2
+  })
+}

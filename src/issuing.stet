@@ -91,10 +91,12 @@ pub fn issue(books: io.Folder, draft: Draft) -> Number {
     last numbering.judge(issued, _) returned _ and ledger.entries == issued
   }
 
-  // When the register is synced, it has every invoice that the rules were last asked about.
+  // When the register is synced for a number, it has every invoice that the rules were last asked
+  // about. While the draft is still new, it's only synced for what a correction follows.
   claim before register.sync(_, series) {
-    last numbering.judge(issued, _) returned _
-      and every at, entry in issued { ledgers.was_registered(series, at + 1, entry) }
+    last numbering.judge(issued, _) returned verdict
+      and (verdict is :next(_)
+        or every at, entry in issued { ledgers.was_registered(series, at + 1, entry) })
   }
 
   // The rules found the draft under the number that's returned, and then the register was synced.

@@ -47,7 +47,8 @@ claim never uses file_details.make_hard_link_in except [invoices.add, register.a
 claim never uses invoices.add except [issuing.contend]
 claim never uses issuing.contend except [issuing.issue]
 claim never uses issuing.issue except [issue]
-claim never uses register.add except [ledgers.Ledger.settle]
+claim never uses register.add except [ledgers.Ledger.settle, corrections.check]
+claim never uses corrections.check except [issuing.issue]
 claim never uses ledgers.Ledger.settle except [issuing.issue, closing.close]
 
 // Nothing else closes a series, and the claims on `closing.close` say when it does.

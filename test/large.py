@@ -1,7 +1,7 @@
 #!/usr/bin/env python3
 """A series of 100,000 invoices, or as many as the argument says, a draft of 50 MB, and an order
 with that many documents."""
-import json, os, subprocess, sys, time
+import json, os, shutil, subprocess, sys, time
 
 COUNT = int(sys.argv[1]) if len(sys.argv) > 1 else 100_000
 
@@ -43,6 +43,13 @@ check("a new order in it", issue, draft("d"), 1, "")
 check("a retry in it", issue, draft(7), 0, "7\n")
 report = f"FT: closed, and the last number is {COUNT + 3}\nNC: the last number is 2\nno problems\n"
 check("the audit of it", "audit books", "", 0, report)
+
+shutil.rmtree("books/.register/FT")
+with open(f"books/FT/{COUNT + 4:06}.json", "w") as file:
+    file.write(draft("d"))
+check("a stray in it, with no register", issue, draft("d"), 1, "")
+check("rebuilding that", issue, draft(7), 0, "7\n")
+check("closing it again", "close books FT", "", 0, f"{COUNT + 3}\n")
 
 os.makedirs("chain/FT")
 os.makedirs("chain/NC")

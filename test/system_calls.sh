@@ -37,12 +37,15 @@ sync register
 print
 END
 
-# A credit note's invoice is on the disk before its link.
+# A credit note's invoice is on the disk and in the register before its link.
+rm -f books/.register/FT/000002_*
 echo '{"series":"NC","date":"2025-01-31","order":"b","cancels":"FT/000002.json"}' > refund.json
 strace -y -o calls -e trace=fsync,fdatasync,linkat "$PROGRAM" issue books refund.json > number
 sed -n -e 's|^f.*sync(.*/books/FT>.*|sync invoice|p' \
+  -e 's|^linkat(.*/\.register/FT>.*|link record|p' \
+  -e 's|^f.*sync(.*/books/\.register/FT>.*|sync register|p' \
   -e 's|^linkat(.*/\.pending>.*/NC>, "000001.json".*|link credit note|p' calls > steps
-printf 'sync invoice\nlink credit note\n' | diff - steps
+printf 'sync invoice\nlink record\nsync register\nlink credit note\n' | diff - steps
 
 # A series is marked before its copies are removed, and its number is on the disk when it's printed.
 touch "books/.pending/order_$(printf FT | sha256sum | cut -c -32)_straggler"
