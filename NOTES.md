@@ -106,7 +106,8 @@ None.
   the audit and drafts for that series.
 - Until an interrupted `close` is run again, the series may have no recorded last number, and then a
   file that's put into it counts as an invoice.
-- The audit gives a stray one line, whatever it holds. It names a correction that follows one too.
+- The audit only says of a stray that it was added, whatever it holds. It names a correction that
+  follows one too, which an earlier build may have issued.
 - A stray still counts in the states that `history` shows, and against its order's other corrections:
   a stray credit note blocks a real one, and a stray invoice blocks a replacement, until it's removed.
 - Registered files past the last number only count for `issue` and `close` as far as they run on

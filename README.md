@@ -109,8 +109,9 @@ Its invoices can be cancelled and replaced by documents in an open series.
 
 There's no need to stop the writers: one that's running either has its invoice counted or is refused.
 But a build from before `close` existed doesn't see that a series is closed, so replace those first.
-If `close` is interrupted, run it again, since the series may or may not be closed. Closing it again
-prints the same number. `close` prints no number, and closes nothing, if:
+If `close` is interrupted, run it again, since the series may or may not be closed, and its last
+number may not be recorded yet. Closing it again prints the same number.
+`close` prints no number, and closes nothing, if:
 - the series has never had a document (exit 1).
 - the name can't be a series', or the folder has no register (exit 2).
 - the series has a missing invoice, or has lost its register (exit 4).
@@ -190,8 +191,8 @@ another series.
 
 ## Copying books, and recovering a lost register
 Stop the writers, and copy the folder itself, with `cp -a books new` or `rsync -aH books/ new/`.
-Any other copy that has all of the files will do, such as a git clone, since nothing depends on
-empty folders or hard links.
+Any other copy that has all of the files will do, such as a git clone, even without the empty
+folders or the hard links. But first close again any series that an earlier build closed.
 
 **Don't use `cp -r books/* new`,** which leaves the register behind. Closed series stay closed, but
 such a copy needs `init`, and then fails the audit:
@@ -222,8 +223,8 @@ next new order or retry rebuilds its register from whatever invoices are there. 
   backward, and an order only comes again in a new correction.
 - A credit note is only allowed after the invoice that it names, and a replacement after that
   invoice's credit note. Neither may be dated before what it follows, or name or follow a file that
-  was found past a closed series' last number. The reason for a refusal is
-  true of the document that it names.
+  was found past a closed series' last number. The reason for a refusal is true of the document that
+  it names.
 - A document that's allowed, and clashes with none, never gives an order a second standing invoice,
   or an invoice a second credit note.
 
@@ -293,8 +294,9 @@ number or an earlier one.
   command that always failed would satisfy them.
 - They take on trust what's read from the folder. So these are only tested: reading and hashing a
   draft, telling whether it's a correction, listing the series and their files, finding all of an
-  order's documents and telling which are past a last number, reading a series' mark, and how files are named. That includes that
-  a copy's name shows its order and its series, which is how rivals and `close` find it.
+  order's documents and telling which are past a last number, reading a series' mark, and how files
+  are named. That includes that a copy's name shows its order and its series, which is how rivals and
+  `close` find it.
 
 **Only tested**
 - That the proved steps add up to the promises: races, kills, power cuts and a failing disk leave no
@@ -306,11 +308,14 @@ number or an earlier one.
 - That rival corrections in different series end with one credit note or replacement, that no power
   cut leaves one without what it follows, and that the audit and `history` are right beside writers.
 - That the number which `close` prints stays the last under races, kills, power cuts and a failing
-  disk, in copies and without the register, that other series go on, and what the audit says of a closed series.
+  disk, in copies and without the register, that other series go on, and what the audit says of a
+  closed series.
+- What each command says of a file past a closed series' last number, and that removing it undoes all.
+- That a removed document is missed once a correction follows it, wherever its own writer was killed.
 - What `history` prints, and which corrections the audit names.
 - That a valid draft is issued, that a sound folder passes the audit, and what the audit's report
-  says. Generated histories of drafts, corrections, closings, refusals, removals, repairs and changes of
-  the clock over three series are compared with a plain model after every step.
+  says. Generated histories of drafts, corrections, closings, refusals, removals, repairs, copies and
+  changes of the clock over three series are compared with a plain model after every step.
 - That no kill, power cut or running writer makes a register look lost, and that a lost one is rebuilt.
 - Which folders `init` refuses, and that it's harmless beside writers.
 - That half a surrogate pair is rejected, and that an invoice with a flawed reference can still be read.

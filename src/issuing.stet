@@ -225,8 +225,8 @@ spec fn was_synced_since_judged(series: Series) -> Bool {
   after numbering.judge returned _ { io.Folder.sync(path: series) returned _ }
 }
 
-// Goes on until the ledger has the draft or rules it out, or else until the copy is removed. It
-// doesn't start if the series is being closed, or if another has a conflict, which it returns.
+// Goes on until the ledger has the draft or rules it out, or else until the copy is removed or the
+// series is being closed. It doesn't start if another series has a conflict, which it returns.
 fn contend(
   books: io.Folder,
   edit ledger: Ledger,

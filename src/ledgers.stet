@@ -15,7 +15,8 @@ pub type Ledger {
 }
   claim every record in @unregistered { @entries.get(record.number - 1) == record.entry }
 
-// Fails with Damaged unless the series runs from 1 to the highest number that it has ever had.
+// Fails with Damaged unless the series runs from 1 to the highest number that it has ever had. A
+// file past a closed series' last number doesn't count, unless an earlier build has registered it.
 pub fn load(books: io.Folder, series: Series) -> Ledger {
   claim if succeeds {
     result.series == series and were_found(series, result.entries)

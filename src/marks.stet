@@ -103,6 +103,11 @@ pub fn restore(books: io.Folder, series: Series, last: Number) {
 
 fn put(books: io.Folder, series: Series, place: Place, name: Str) {
   claim if succeeds { was_put(place.folder(series), name) }
+  claim if succeeds {
+    (after io.Folder.create_new returned _ { was_synced(place.folder(series)) })
+      and after io.Folder.create_new failed _ { was_synced(place.folder(series)) }
+  }
+
   claim before io.Folder.create_new(_, path, _, _, _) {
     path == "{series}/.closed/{name}" or path == ".register/{series}/closed/{name}"
   }
@@ -120,10 +125,12 @@ spec fn was_put_twice(series: Series, name: Str) -> Bool {
   was_put("{series}/.closed", name) and was_put(".register/{series}/closed", name)
 }
 
+spec fn was_synced(folder: Str) -> Bool { io.Folder.sync(path: folder) returned _ }
+
 // We made the file, or found that another run had, and its folder has been synced.
 spec fn was_put(folder: Str, name: Str) -> Bool {
   io.Folder.make_folders(path: folder, durable: true) returned _
-    and io.Folder.sync(path: folder) returned _
+    and was_synced(folder)
     and (io.Folder.create_new(path: "{folder}/{name}") returned _
       or any io.Folder.create_new(_, path, _, _, _) failed e {
         path == "{folder}/{name}" and e.reason is :exists
