@@ -1,5 +1,5 @@
 // A closed series in a copy of the books, and in books that have lost its register.
-import server/scenarios { CommandResult }
+import server/scenarios { CommandResult, write_file }
 import ./office {
   all_paths, audit, by_hand, close, closed, draft, failed, init, keep_only_files, printed, submit,
   with_books,
@@ -83,5 +83,15 @@ test "a rebuilt register keeps the series closed, even if its own folder is lost
     lose("FT")
     keep_only_files()
     expect audit().stdout.starts_with(closed_at_two)
+  })
+}
+
+test "the mark in a series' own folder is enough, in books whose register has only other series" {
+  with_books(() => {
+    expect submit(draft("z", series: "FR")) == printed(1)
+    write_file("books/FT/000001.json", draft("a"))
+    for name in ["closing", "01"] { write_file("books/FT/.closed/{name}", "") }
+    expect submit(draft("b")) == closed()
+    expect close() == failed(4, "FT has lost its register; audit the folder")
   })
 }

@@ -7,7 +7,8 @@ import server/scenarios {
   write_file,
 }
 import ./office {
-  all_paths, init, audit, by_hand, draft, failed, issued, names_in, printed, submit, with_books,
+  all_paths, audit, by_hand, draft, failed, history, init, issued, names_in, printed, submit,
+  with_bare_folder, with_books,
 }
 
 with scenarios
@@ -269,5 +270,55 @@ test "a series can be as long as a folder's name, and a longer one is a bad draf
   with_books(() => {
     expect submit(draft("a".repeat(10_000), series: "F".repeat(255))) == printed(1)
     expect submit(draft("b", series: "F".repeat(256))).exit_code == 2
+  })
+}
+
+const first_invoice = `{"series":"FT","date":"2025-01-30","order":"PO-1","total":"123.00"}` + "\n"
+
+// The register's names are spelled out, since they're saved and so can never change.
+fn with_saved_books(scene: fn()) {
+  name = "000001_2025-01-30_515a3e1231a892d0f9ead5f916f7fcb2_68b49721566acbcb52c48f5c3fd77441"
+  with_bare_folder(() => {
+    for path in ["FT/000001.json", ".register/FT/{name}"] {
+      write_file("books/{path}", first_invoice)
+    }
+
+    scene()
+  })
+}
+
+test "saved books turn three drafts away, and then go on from their last number" {
+  second = first_invoice.replace("PO-1", "PO-2")
+  with_saved_books(() => {
+    expect submit(first_invoice.replace("123", "999"))
+      == failed(1, "refused: order PO-1 is already FT/000001.json, with different contents")
+    expect submit(second.replace("01-30", "01-29"))
+      == failed(1, "refused: 2025-01-29 is before 2025-01-30, the latest date in FT")
+    malformed = submit(first_invoice.replace(`"total":"`, `"cancels":"FT/1.json","total":"-`))
+    expect malformed.exit_code == 2 and malformed.stdout == ""
+    expect malformed.stderr.contains("cancels")
+    expect submit(second) == printed(2)
+  })
+}
+
+test "an invoice that saved books have only in their register is missed by the audit and history" {
+  name = "000002_2025-01-30_e4d23f74979529a32e70491fafe44681_10ffb5accb25872a259745485c869996"
+  with_saved_books(() => {
+    write_file("books/.register/FT/{name}", first_invoice.replace("PO-1", "PO-2"))
+    expect audit() == CommandResult {
+      exit_code: 4,
+      stdout: """
+        FT: the last number is 2
+        FT/000002.json is missing
+          order PO-2 of 2025-01-30 is kept as .register/FT/{name}
+        1 problem
+
+        """,
+    }
+
+    expect history("PO-2") == CommandResult {
+      ..failed(4, "FT/000002.json is missing"),
+      stdout: "FT/000002.json 2025-01-30 standing\n",
+    }
   })
 }
