@@ -1,5 +1,9 @@
-// Issues a draft. A writer takes no turn and waits for nobody: it tries for the next number, and if
-// it loses, it reads what the winner issued and asks the rules again.
+// Issues a draft. A writer takes no turn and waits for nobody:
+// 1. It reads its series, and asks the rules whether the draft is new (`admit`).
+// 2. It writes a private copy, and syncs it (`copies.with_copy`).
+// 3. It tries to link that under the next number. If it loses, it reads what the winner issued and
+//    asks the rules again (`contend`).
+// 4. It syncs the folder, and only then gives out the number (`Ledger.confirm`).
 import io
 import tasks
 import time { Date }
@@ -10,7 +14,7 @@ import ./drafts { Draft, Series }
 import ./invoices
 import ./ledgers { Ledger }
 import ./register { Record }
-import ./marks
+import ./marks { Mark }
 import ./numbering { Entry, Number, Verdict }
 import ./slips { Slip }
 
@@ -20,6 +24,15 @@ pub type Refusal = conflict(series: Series, Record) | backdated(latest: Date) | 
 
 // The draft isn't a retry, and its `cancels` or `replaces` can't be understood.
 pub data Malformed {}
+
+// The verdicts that aren't refusals.
+type Allowed = next(Number) | repeat(Number)
+
+// How a try for a number ends, unless the draft is refused.
+type Outcome =
+  | issued(Number)  // by this writer, or by a twin: one whose draft has the same bytes
+  | copy_removed    // by a rival in another series, by `close`, or as a leftover
+  | series_closing
 
 // Returns the draft's number, once its invoice is safely on the disk.
 pub fn issue(books: io.Folder, draft: Draft) -> Number {
@@ -150,7 +163,7 @@ pub fn issue(books: io.Folder, draft: Draft) -> Number {
   claim if fails Slip(_) {
     last numbering.judge(issued, _) returned _
       and (every invoice in issued { not numbering.is_in_the_way(invoice, Entry.of(draft)) })
-      and is_in_no_other_series(draft)
+      and last find_in_another_series(_, draft, _) returned none
   }
 
   // That uses no number, and leaves nothing behind.
@@ -160,82 +173,84 @@ pub fn issue(books: io.Folder, draft: Draft) -> Number {
     last Clock.now returned now and slips.find(draft, time.date(now)) == slip
   }
 
-  entry = Entry.of(draft)
   found_slip = slips.find(draft, time.date(Clock.now()))
   copies.clear_leftovers(books)
   var longest_pause_ms = 10
   loop {
     invariant found_slip is none or has_added_nothing()
 
-    mark = closing.make_final(books, draft.series)
+    // Only a mark from before the listing shows that the ledger has all that the series ever will,
+    // and so that it hasn't missed a twin. The ledger's own mark has to be from after the listing,
+    // to rule out strays, so neither can stand in for the other.
+    mark_before_listing = closing.make_final(books, draft.series)
     var ledger = ledgers.load(books, draft.series)
 
     // Asking first means that a retry or a refusal writes no copy, and works on a full disk.
-    first_verdict = numbering.judge(ledger.entries, entry)
-    if mark is not :open and first_verdict is not :repeat(_) { fail Refusal.closed }
-    if draft.kind is :malformed and first_verdict is not :repeat(_) { fail Malformed {} }
-
-    var conflict_elsewhere: Refusal? = none
-    if first_verdict is :next(_) | :backdated(_) and found_slip is some(slip) {
-      // An order that another series has isn't new, so it's refused as if it had no slip.
-      conflict_elsewhere = find_in_another_series(books, draft, entry)
-      if conflict_elsewhere is none {
-        prove is_in_no_other_series(draft)
-        fail slip
-      }
-    } else if first_verdict is :next(_) {
-      if draft.kind is :correction(correction) { corrections.check(books, draft, correction) }
-      conflict_elsewhere = copies.with_copy(
+    allowed = admit(books, edit ledger, draft, mark_before_listing, found_slip)
+    outcome: Outcome = match allowed {
+      :repeat(number) => :issued(number)
+      :next(_) => copies.with_copy(
         books,
         draft,
         private_copy => contend(books, edit ledger, draft, private_copy),
-      ) else none
+      ) else :copy_removed
     }
 
-    // If that follows a twin of this draft, the twin was issued first, and so is there to be read.
-    if conflict_elsewhere is not none { ledger.catch_up(books) }
-    verdict = numbering.judge(ledger.entries, entry)
-
-    // A refusal rests on an invoice whose writer may have been killed before syncing it.
-    if verdict is :conflict(_) | :backdated(_) { books.sync(draft.series) }
-    match verdict {
-      :repeat(number) => {
+    match outcome {
+      :issued(number) => {
+        prove was_found_under(number, ledger)
         ledger.confirm(books, number, draft)
-        if mark is :closed(last) { marks.restore(books, draft.series, last) }
+        prove after numbering.judge returned _ { register.sync(series: draft.series) returned _ }
+        if mark_before_listing is :closed(last) { marks.restore(books, draft.series, last) }
         return number
       }
-      :conflict(number) =>
-        fail Refusal.conflict(draft.series, Record { number, entry: ledger.entries[number - 1] })
-      :backdated(latest) => fail Refusal.backdated(latest)
-      :next(_) => if conflict_elsewhere is some(conflict) { fail conflict }
+      :copy_removed | :series_closing => pause_before_next_try(edit longest_pause_ms)
     }
-
-    // Someone removed our copy, or has begun to close the series.
-    // Two rivals could remove each other's copies forever, so each waits a random, growing time.
-    _ = tasks.sleep(1ms * Random.below(longest_pause_ms))
-    longest_pause_ms = min(2 * longest_pause_ms, pause_limit_ms)
   }
 }
 
-spec fn has_added_nothing() -> Bool {
-  invoices.add never called and io.Folder.make_folders never called
+// Finds the draft's number if it's a retry. Otherwise it fails with the first rule that the draft
+// breaks, if there is one.
+fn admit(
+  books: io.Folder,
+  edit ledger: Ledger,
+  draft: Draft,
+  mark: Mark,
+  found_slip: Slip?,
+) -> Allowed {
+  claim if succeeds { ledger.follows(old ledger) }
+  claim if succeeds and result is :next(_) { found_slip is none }
+  claim if succeeds and result is :repeat(number) { was_found_under(number, ledger) }
+
+  entry = Entry.of(draft)
+  verdict = numbering.judge(ledger.entries, entry)
+  if verdict is :repeat(number) { return :repeat(number) }
+  if mark is not :open { fail Refusal.closed }
+  if draft.kind is :malformed { fail Malformed {} }
+
+  // An order that any series has isn't new, so it's refused as if it had no slip.
+  if found_slip is some(slip) and verdict is not :conflict(_) {
+    conflict = find_in_another_series(books, draft, entry) else fail slip
+    return :repeat(find_twin(books, edit ledger, entry) else fail conflict)
+  }
+
+  allowed = enforce(books, ledger, verdict)
+  if draft.kind is :correction(correction) { corrections.check(books, draft, correction) }
+  allowed
 }
 
-spec fn was_synced_since_judged(series: Series) -> Bool {
-  after numbering.judge returned _ { io.Folder.sync(path: series) returned _ }
-}
-
-// Goes on until the ledger has the draft or rules it out, or else until the copy is removed or the
-// series is being closed. It doesn't start if another series has a conflict, which it returns.
+// Tries to link the copy under one number after another, for as long as other writers get there
+// first. It fails if one of their invoices, or a document in another series, rules the draft out.
 fn contend(
   books: io.Folder,
   edit ledger: Ledger,
   draft: Draft,
   private_copy: PrivateCopy,
-) -> Refusal? {
+) -> Outcome {
   claim if succeeds { ledger.follows(old ledger) }
-  claim if succeeds and result is not none {
-    last find_in_another_series(_, draft, _) returned result
+  claim if succeeds and result is :issued(number) { was_found_under(number, ledger) }
+  claim if fails Refusal.backdated(latest) {
+    last numbering.judge returned :backdated(latest) and was_synced_since_judged(old ledger.series)
   }
 
   // The copy that it links existed before the other series were searched.
@@ -250,7 +265,7 @@ fn contend(
 
   // Our copy exists, so a `close` that hasn't made its mark by now will find the copy and remove
   // it.
-  if marks.read_mark(books, draft.series) is not :open { return none }
+  if marks.read_mark(books, draft.series) is not :open { return :series_closing }
 
   // Links in different series can't collide, so they don't keep one order out of two series. These
   // two steps do, since our own copy exists. Of two rivals, whichever made its copy second finds
@@ -258,31 +273,66 @@ fn contend(
   // That goes for two credit notes or two replacements too, since they have the same order.
   copies.remove_rivals(books, draft)
   entry = Entry.of(draft)
-  if find_in_another_series(books, draft, entry) is some(conflict) { return conflict }
+  if find_in_another_series(books, draft, entry) is some(conflict) {
+    return :issued(find_twin(books, edit ledger, entry) else fail conflict)
+  }
 
   books.make_folders(draft.series)
   register.make_room(books, draft.series)
-  while numbering.judge(ledger.entries, entry) is :next(number) {
+  loop {
     invariant ledger.follows(old ledger)
 
+    number = match enforce(books, ledger, numbering.judge(ledger.entries, entry)) {
+      :repeat(issued) => return :issued(issued)
+      :next(free) => free
+    }
+
     // The ledger stops at a closed series' last number, so there may be a file that it never gains.
-    if marks.read_mark(books, draft.series) is not :open { break }
+    if marks.read_mark(books, draft.series) is not :open { return :series_closing }
 
     // If the invoices before it weren't on the disk, a power cut could leave a hole behind ours.
     ledger.settle(books)
     match invoices.add(books, draft.series, number, private_copy) {
-      :linked | :name_taken => ledger.catch_up(books)
-      :copy_removed => break
+      :linked | :name_taken => ledger.catch_up(books)  // The rules then say whose invoice it is.
+      :copy_removed => return :copy_removed
     }
   }
+}
 
-  none
+// Fails if the verdict is a refusal.
+fn enforce(books: io.Folder, ledger: Ledger, verdict: Verdict) -> Allowed {
+  refusal: Refusal = match verdict {
+    :next(number) => return :next(number)
+    :repeat(number) => return :repeat(number)
+    :conflict(number) =>
+      :conflict(ledger.series, Record { number, entry: ledger.entries[number - 1] })
+    :backdated(latest) => :backdated(latest)
+  }
+
+  // It rests on an invoice whose writer may have been killed before syncing it.
+  books.sync(ledger.series)
+  fail refusal
+}
+
+// A document in another series may only be in the way because it follows a twin's invoice. That
+// was issued first, and so is there to be read.
+fn find_twin(books: io.Folder, edit ledger: Ledger, entry: Entry) -> Number? {
+  ledger.catch_up(books)
+  match enforce(books, ledger, numbering.judge(ledger.entries, entry)) {
+    :repeat(number) => number
+    :next(_) => none
+  }
 }
 
 fn find_in_another_series(books: io.Folder, draft: Draft, entry: Entry) -> Refusal? {
   proved require entry == Entry.of(draft)
   claim before ledgers.find_conflict(_, _, _) { register.list_series returned _ }
   claim if succeeds and result is none { is_in_no_other_series(draft) }
+  claim if succeeds and result is some(refusal) {
+    refusal is :conflict(series, record)
+      and series != draft.series
+      and ledgers.find_conflict(series: series, draft: entry) returned some(record)
+  }
 
   all_series = register.list_series(books)
   for done, series in all_series {
@@ -294,6 +344,24 @@ fn find_in_another_series(books: io.Folder, draft: Draft, entry: Entry) -> Refus
   }
 
   none
+}
+
+// Two rivals could remove each other's copies forever, so each waits a random, growing time.
+fn pause_before_next_try(edit longest_ms: Int) {
+  _ = tasks.sleep(1ms * Random.below(longest_ms))
+  longest_ms = min(2 * longest_ms, pause_limit_ms)
+}
+
+spec fn has_added_nothing() -> Bool {
+  invoices.add never called and io.Folder.make_folders never called
+}
+
+spec fn was_found_under(number: Number, ledger: Ledger) -> Bool {
+  last numbering.judge(issued, _) returned :repeat(number) and issued == ledger.entries
+}
+
+spec fn was_synced_since_judged(series: Series) -> Bool {
+  after numbering.judge returned _ { io.Folder.sync(path: series) returned _ }
 }
 
 spec fn is_in_no_other_series(draft: Draft) -> Bool {

@@ -9,7 +9,7 @@ import ./register { Record }
 
 pub type Ledger {
   pub readonly series: Series,
-  pub readonly mark: Mark = :open,  // as it was when the ledger was loaded
+  pub readonly mark: Mark = :open,  // as it was just after the series was listed
   pub readonly entries: List<Entry> = [],
   unregistered: List<Record> = [],
 }
