@@ -2,15 +2,12 @@
 // replacement that bills it again, and so on. Nothing here touches a file.
 import time { Date }
 import ./drafts { Action, Series }
+import ./holdings { Trace }
 import ./invoices
 import ./numbering { Entry, Fingerprint, Number, Tie }
 
 // An invoice or a credit note that was issued, whatever has become of its file, or else a stray.
 pub data Document { series: Series, number: Number, entry: Entry, trace: Trace }
-
-// Whether the register has no link under the document's number, one, or several. A stray has none,
-// and is past a closed series' last number, so it was never issued.
-pub type Trace = unregistered | registered | reused | stray
 
 pub data Step { document: Document, fault: Fault? }
 

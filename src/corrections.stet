@@ -4,8 +4,8 @@ import io
 import ./chains { Document, Reason }
 import ./documents
 import ./drafts { Correction, Draft }
+import ./holdings
 import ./invoices { Damaged }
-import ./marks
 import ./numbering { Fingerprint, Tie }
 import ./register { Record }
 
@@ -115,10 +115,9 @@ fn find_order(books: io.Folder, correction: Correction) -> Fingerprint? {
     return record.entry.order
   }
 
-  files = invoices.list(books, series)
-  mark = marks.read_mark(books, series)
-  numbers = records.map(record => record.number) + files.filter(file => not mark.ends_before(file))
-  if mark.ends_before(number) or numbers.all(listed => listed < number) { return none }
+  held = holdings.read(books, series, records)
+  is_reached = held.numbers().any(listed => listed >= number and not held.is_stray(listed))
+  if held.is_stray(number) or not is_reached { return none }
   invoice = invoices.read(books, series, number)
     else fail Damaged { series, number, problem: :missing }
   books.sync(series)
@@ -129,14 +128,19 @@ pub fn Objection.message(self, draft: Draft) -> Text {
   match self {
     :never_issued(path) => "{path} was never issued"
     :another_order(path) => "{path} belongs to another order, and not to {draft.order}"
-    :in_the_way(reason, document) => "{document.path()} " + match reason {
-      :is_stray => "was added after {document.series} was closed"
-      :is_credit_note => "is a credit note, and not an invoice"
-      :not_cancelled => "isn't cancelled, so it can't be replaced"
-      :has_replaced_it => "has replaced that invoice, so it already had a credit note"
-      :still_stands => "still stands for order {draft.order}"
-      :is_dated_later =>
-        "is dated {document.entry.date}, so what follows it can't be dated before, on {draft.date}"
-    }
+    :in_the_way(reason, document) => explain(reason, document, draft)
+  }
+}
+
+fn explain(reason: Reason, document: Document, draft: Draft) -> Text {
+  (path, date) = (document.path(), document.entry.date)
+  match reason {
+    :is_stray => invoices.describe_stray(document.series, document.number)
+    :is_credit_note => "{path} is a credit note, and not an invoice"
+    :not_cancelled => "{path} isn't cancelled, so it can't be replaced"
+    :has_replaced_it => "{path} has replaced that invoice, so it already had a credit note"
+    :still_stands => "{path} still stands for order {draft.order}"
+    :is_dated_later =>
+      "{path} is dated {date}, so what follows it can't be dated before, on {draft.date}"
   }
 }

@@ -1,21 +1,17 @@
 // Finds an order's documents, in whichever series they are. It only reads, and may run beside
 // writers.
 import io
-import ./chains { Document, Step, Trace }
+import ./chains { Document, Step }
 import ./drafts { Series }
+import ./holdings
 import ./invoices { Damaged, Unreadable }
-import ./marks
-import ./numbering { Entry, Fingerprint, Number }
-import ./register
+import ./numbering { Entry, Fingerprint }
+import ./register { Record }
 
 // A file that's unreadable and isn't in the register may be any order's.
 pub data History { steps: List<Step>, unreadable: List<Unreadable> }
 
-data Search {
-  found: List<Document> = [],
-  strays: List<Document> = [],
-  unreadable: List<Unreadable> = [],
-}
+data Search { found: List<Document> = [], unreadable: List<Unreadable> = [] }
 
 // Returns the order as it stood at some moment during the call.
 pub fn history(books: io.Folder, order: Fingerprint) -> History {
@@ -23,9 +19,10 @@ pub fn history(books: io.Folder, order: Fingerprint) -> History {
     every step in result.steps { step.document.entry.order == order }
   }
 
+  Search { found, unreadable } = search(books, Set.of([order]))
+
   // The strays come last, so that none is taken for the original of a document that was issued.
-  Search { found, strays, unreadable } = search(books, Set.of([order]))
-  seen = found + strays
+  seen = found.sorted_by(document => document.trace is :stray)
   steps = chains.arrange(seen)
   if not unreadable.is_empty() or steps.all(step => step.fault is none) {
     return History { steps, unreadable }
@@ -43,14 +40,14 @@ pub fn trace_back(books: io.Folder, seen: [Document]) -> History {
     }
   }
 
-  Search { found, unreadable, .. } =
-    search(books, Set.of(seen.map(document => document.entry.order)))
-  History { steps: chains.arrange(seen, found), unreadable }
+  var again = search(books, Set.of(seen.map(document => document.entry.order)))
+  again.found.retain(document => document.trace is not :stray)
+  History { steps: chains.arrange(seen, again.found), unreadable: again.unreadable }
 }
 
 fn search(books: io.Folder, orders: Set<Fingerprint>) -> Search {
   claim if succeeds {
-    every document in result.found + result.strays { orders.has(document.entry.order) }
+    every document in result.found { orders.has(document.entry.order) }
   }
 
   var so_far = Search {}
@@ -59,32 +56,21 @@ fn search(books: io.Folder, orders: Set<Fingerprint>) -> Search {
 }
 
 fn Search.add_series(edit self, books: io.Folder, series: Series, orders: Set<Fingerprint>) {
-  records = register.list(books, series)
-  var links = Map<Number, Int>()
-  for record in records { links.increment(record.number) }
-  for record in records {
-    if orders.has(record.entry.order) {
-      trace: Trace = if links.get(record.number) == 1 { :registered } else { :reused }
-      @found.push(Document { series, number: record.number, entry: record.entry, trace })
+  held = holdings.read(books, series, register.list(books, series))
+  for Record { number, entry } in held.records {
+    if orders.has(entry.order) {
+      @found.push(Document { series, number, entry, trace: held.trace(number) })
     }
   }
 
-  numbers = invoices.list(books, series)
-  mark = marks.read_mark(books, series)
-  for number in numbers {
-    if links.has(number) { continue }
+  for number in held.files_without_record() {
     invoice = invoices.read(books, series, number) catch e {
       if e is io.Error(cause) { @unreadable.push(Unreadable { series, number, cause }) }
       continue
     }
 
     if invoice is some(found) and orders.has(numbering.fingerprint(found.order)) {
-      entry = Entry.of(found)
-      if mark.ends_before(number) {
-        @strays.push(Document { series, number, entry, trace: :stray })
-      } else {
-        @found.push(Document { series, number, entry, trace: :unregistered })
-      }
+      @found.push(Document { series, number, entry: Entry.of(found), trace: held.trace(number) })
     }
   }
 }

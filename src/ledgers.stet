@@ -2,6 +2,7 @@
 // changes, so a ledger is always a true beginning of its series.
 import io
 import ./drafts { Draft, Series }
+import ./holdings { Holdings }
 import ./invoices { Damaged }
 import ./marks { Mark }
 import ./numbering { Entry, Number, is_in_the_way }
@@ -15,8 +16,8 @@ pub type Ledger {
 }
   claim every record in @unregistered { @entries.get(record.number - 1) == record.entry }
 
-// Fails with Damaged unless the series runs from 1 to the highest number that it has ever had. A
-// file past a closed series' last number doesn't count, unless an earlier build has registered it.
+// Fails with Damaged unless the series runs from 1 to the highest number that it has ever had.
+// Strays don't count.
 pub fn load(books: io.Folder, series: Series) -> Ledger {
   claim if succeeds {
     result.series == series and were_found(series, result.entries)
@@ -51,36 +52,24 @@ pub fn load(books: io.Folder, series: Series) -> Ledger {
       and after invoices.list returned _ { marks.read_mark returned _ }
   }
 
-  var registered = Map<Number, Entry>()
   records = register.list(books, series)
-  registered.reserve(records.size)
-  for done, record in records {
-    invariant every number, entry in registered { was_listed(series, number, entry) }
-    invariant every earlier in records[..done] { registered.has(earlier.number) }
+  if find_reused(records) is some(number) { fail Damaged { series, number, problem: :reused } }
 
-    if registered.has(record.number) {
-      fail Damaged { series, number: record.number, problem: :reused }
-    }
-
-    registered[record.number] = record.entry
-  }
-
-  listed = Set.of(invoices.list(books, series))
-  mark = marks.read_mark(books, series)
-  highest = max(registered.keys().max() else 0, listed.keys().max() else 0)
-  last = max(highest, mark.last() else 0)
-  var ledger = Ledger { series, mark }
-  for number in 1..=last {
-    invariant ledger.series == series and ledger.mark == mark and ledger.entries.size == number - 1
+  held = holdings.read(books, series, records)
+  files = Set.of(held.files)
+  var ledger = Ledger { series, mark: held.mark }
+  for number in 1..=held.highest() {
+    invariant ledger.series == series and ledger.mark == held.mark
+    invariant ledger.entries.size == number - 1
     invariant every earlier in 1..number {
-      not mark.ends_before(earlier) or registered.has(earlier)
+      not held.mark.ends_before(earlier) or has_a_record(series, earlier)
     }
 
     // Each entry so far is from the register, or else was read and is due to be registered.
     invariant were_found(series, ledger.entries) and ledger.follows(Ledger { series })
 
-    if mark.ends_before(number) and not registered.has(number) { break }
-    if listed.has(number) and registered.get(number) is some(entry) {
+    if held.is_stray(number) { break }
+    if files.has(number) and held.entry(number) is some(entry) {
       ledger.entries.push(entry)
     } else if not ledger.read_next(books) {
       fail Damaged { series, number, problem: :missing }
@@ -88,6 +77,16 @@ pub fn load(books: io.Folder, series: Series) -> Ledger {
   }
 
   ledger
+}
+
+fn find_reused(records: [Record]) -> Number? {
+  var seen = Set<Number>()
+  for record in records {
+    if seen.has(record.number) { return record.number }
+    seen.add(record.number)
+  }
+
+  none
 }
 
 spec fn Ledger.accounts_for(self, number: Int) -> Bool {
@@ -124,23 +123,15 @@ pub fn find_conflict(books: io.Folder, series: Series, draft: Entry) -> Record? 
         and after invoices.read returned _ { io.Folder.sync(path: series) returned _ })
   }
 
-  var registered = Set<Number>()
   records = register.list(books, series)
-  for done, record in records {
-    invariant every earlier in records[..done] { not is_in_the_way(earlier.entry, draft) }
-    invariant every number in registered { records.any(each => each.number == number) }
+  if records.first_where(record => record.entry.rules_out(draft)) is some(record) { return record }
 
-    if record.entry.rules_out(draft) { return record }
-    registered.add(record.number)
-  }
-
-  numbers = invoices.list(books, series)
+  // A stray keeps its order out of other series until it's removed, so the mark isn't needed.
+  held = Holdings(series, records, invoices.list(books, series), :open)
+  numbers = held.files_without_record()
   for done, number in numbers {
-    invariant every earlier in numbers[..done] {
-      registered.has(earlier) or is_harmless(series, earlier, draft)
-    }
+    invariant every earlier in numbers[..done] { is_harmless(series, earlier, draft) }
 
-    if registered.has(number) { continue }
     invoice = invoices.read(books, series, number) catch Damaged(_) { continue }
     found = invoice else continue
     if numbering.fingerprint(found.order) == draft.order and Entry.of(found).rules_out(draft) {
