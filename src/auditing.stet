@@ -6,7 +6,8 @@ import ./chains { Document }
 import ./closing
 import ./documents
 import ./drafts { Draft, Order, Series }
-import ./invoices { Damaged, Unreadable }
+import ./holdings { Holdings }
+import ./invoices
 import ./marks
 import ./numbering { Entry, Number }
 import ./register { Record }
@@ -24,7 +25,8 @@ pub fn audit(books: io.Folder) -> Audit {
   claim never uses files except [files.read]
 
   // It only finds no problems if each listed series has no hole, and has every invoice that's in
-  // its register, unaltered.
+  // its register, unaltered. Both claims say `any` and not `last`, since `check_corrections` lists
+  // the series again, and may see one that a writer has begun since.
   claim if succeeds and result.problems == 0 {
     any register.list_series(_) returned all_series {
       every series in all_series { was_whole(series) }
@@ -68,96 +70,136 @@ fn Audit.check_series(edit self, books: io.Folder, series: Series) {
   claim if succeeds and @problems == old @problems { was_whole(series) }
   claim if succeeds and @problems == old @problems { was_empty_or_had_register(series) }
 
-  // This comes first, so that the listings of a closed series have all that it will ever have.
+  // Unlike in `holdings.read`, the mark comes first, so that the listings of a series that's called
+  // closed have all that it will ever have.
   mark = marks.read_mark(books, series)
   is_closed = closing.is_final(books, series, mark)
-
-  var registered = Map<Number, List<Record>>()
   records = register.list(books, series)
-  for done, record in records {
-    invariant every earlier in records[..done] {
-      registered.get(earlier.number) is some(group) and group.has(earlier)
-    }
+  held = Holdings(series, records, invoices.list(books, series), mark)
+  highest = Number.of(held.highest()) else return @mention_if_link(books, series)
 
-    registered.get_or_insert(record.number, []).push(record)
-    if record.entry.tie is not none {
-      @corrections.push(Document {
-        series,
-        number: record.number,
-        entry: record.entry,
-        trace: :registered,
-      })
-    }
-  }
-
-  var numbers = registered.keys() + invoices.list(books, series)
-  if mark is :closed(final) { numbers.push(final) }
-  last = numbers.max() else {
-    // It may be an innocent shortcut, so it doesn't count as a problem.
-    if books.stat(series)?.kind is some(:link) {
-      @lines.push("{series} is a symbolic link, so any invoices behind it weren't checked")
-    }
-
-    return
-  }
-
-  prove every record in records { record.number <= last }
+  // A closed series may have files past its last number.
   state = if is_closed { "closed, and " } else { "" }
-  @lines.push("{series}: {state}the last number is {mark.last() else last}")
+  @lines.push("{series}: {state}the last number is {mark.last() else highest}")
 
   // A writer makes this folder before its link, so look only now that an invoice has been seen.
   if not register.has_series(books, series) { @add_problem("{series} has lost its register") }
 
-  // A listing can miss what's issued while it's made, but this second one has all up to `last`.
-  listed = invoices.list(books, series).filter(number => number <= last)
-  known = Set.of(registered.keys() + listed + [last]).keys().sorted()
-  expected = known.filter(number => not mark.ends_before(number))
-  prove mark.ends_before(last) or expected.has(last)
-  for gap in gaps(expected) { @add_problem(describe_gap(series, gap)) }
-  prove @problems > old @problems
-    or mark.ends_before(last)
-    or every number in 1..=last { known.has(number) }
+  numbers = list_up_to(books, held, highest)
+  @check_gaps(held, numbers)
+  @collect_registered_corrections(held)
+  @check_files(books, held, numbers)
+
+  // With no new problem there was no gap, so every number was read, and every record checked.
+  prove @problems > old @problems or not mark.ends_before(highest)
+  prove @problems > old @problems or every number in 1..=highest { numbers.has(number) }
+  prove @problems > old @problems or every number in numbers { was_read(series, number) }
+  prove @problems > old @problems or were_read(series, highest)
+  prove @problems > old @problems or every record in held.records { was_intact(series, record) }
+}
+
+// It may be an innocent shortcut, so it doesn't count as a problem.
+fn Audit.mention_if_link(edit self, books: io.Folder, series: Series) {
+  if books.stat(series)?.kind is some(:link) {
+    @lines.push("{series} is a symbolic link, so any invoices behind it weren't checked")
+  }
+}
+
+// Returns `highest` and each number before it that has a record or a file, in order. A listing can
+// miss what's issued while it's made, but this second one has all up to the highest in the first.
+fn list_up_to(books: io.Folder, held: Holdings, highest: Number) -> List<Number> {
+  claim if succeeds {
+    result.has(highest) and every record in held.records { result.has(record.number) }
+  }
+
+  files = invoices.list(books, held.series).filter(number => number <= highest)
+  Set.of(held.records.map(record => record.number) + files + [highest]).keys().sorted()
+}
+
+fn Audit.check_gaps(edit self, held: Holdings, numbers: [Number]) {
+  claim @problems >= old @problems
+  claim @problems > old @problems or every last in numbers {
+    held.mark.ends_before(last) or every number in 1..=last { numbers.has(number) }
+  }
+
+  // Nothing is missing between a closed series' last number and a file past it.
+  issued = numbers.filter(number => not held.mark.ends_before(number))
+  for gap in gaps(issued) { @add_problem(describe_gap(held.series, gap)) }
+}
+
+// These count even if their files have been removed or altered.
+fn Audit.collect_registered_corrections(edit self, held: Holdings) {
+  for Record { number, entry } in held.records {
+    if entry.tie is not none {
+      @corrections.push(Document { series: held.series, number, entry, trace: :registered })
+    }
+  }
+}
+
+fn Audit.check_files(edit self, books: io.Folder, held: Holdings, numbers: [Number]) {
+  claim @problems >= old @problems
+  claim @problems > old @problems or every number in numbers { was_sound(held, number) }
 
   var previous_date: Date? = none
-  spec problems_before = @problems
-  for done, number in known {
-    invariant @problems >= problems_before
-    invariant @problems > problems_before or every earlier in known[..done] {
-      was_read(series, earlier)
-        and not mark.ends_before(earlier)
-        and every record in records { record.number != earlier or was_intact(series, record) }
-    }
+  for done, number in numbers {
+    invariant @problems >= old @problems
+    invariant @problems > old @problems
+      or every earlier in numbers[..done] { was_sound(held, earlier) }
 
-    if mark.ends_before(number) and not registered.has(number) {
-      @add_problem(invoices.describe_stray(series, number))
+    if held.is_stray(number) {
+      @add_problem(invoices.describe_stray(held.series, number))
       continue
     }
 
-    invoice = @read_intact(books, series, number, registered.get(number) else []) else continue
-    path = invoices.path(series, number)
-    if mark.ends_before(number) { @add_problem(invoices.describe_stray(series, number)) }
+    invoice = @read_or_report(books, held, number) else continue
+    path = invoices.path(held.series, number)
+
+    // An earlier build has registered it, so it's checked as an invoice too.
+    if held.mark.ends_before(number) { @add_problem(invoices.describe_stray(held.series, number)) }
     if previous_date is some(date) and invoice.date < date {
       @add_problem("{path} is dated {invoice.date}, after an invoice of {date}")
     }
 
     previous_date = invoice.date
-    if registered.get(number) is some([record]) {
-      if record.entry.tie is not none { continue }
-    } else if invoice.kind is :correction(_) {
-      @corrections.push(Document { series, number, entry: Entry.of(invoice), trace: :unregistered })
-      continue
-    }
 
-    first = copy @first_invoices.get_or_insert(invoice.order, path)
-    if first != path {
-      @add_problem("{path} repeats order {invoice.order} of {first}")
+    // The register knows best whether it's a correction, since an old invoice may read as one.
+    match held.entry(number) {
+      some(entry) if entry.tie is not none => {}
+      none if invoice.kind is :correction(_) => @collect_unregistered_correction(number, invoice)
+      else => @check_order_is_new(invoice.order, path)
     }
   }
+}
 
-  // With no new problem there was no gap, so the loop read every number, and checked every record.
-  prove @problems > old @problems or were_read(series, last)
-  prove @problems > old @problems or every record in records { known.has(record.number) }
-  prove @problems > old @problems or every record in records { was_intact(series, record) }
+// Returns the invoice if it's as it was issued, and otherwise adds a problem.
+fn Audit.read_or_report(edit self, books: io.Folder, held: Holdings, number: Number) -> Draft? {
+  claim if result is none {
+    @problems > old @problems
+  } else {
+    @problems == old @problems and was_read_intact(held, number)
+  }
+
+  match documents.inspect(books, held.series, number, held.trace(number), held.entry(number)) {
+    :intact(invoice) => invoice
+    :faulty(problem) => {
+      @add_problem(problem)
+      for record in held.records_of(number) {
+        @lines.push("  {describe_spare(books, held.series, record)}")
+      }
+
+      none
+    }
+  }
+}
+
+fn Audit.collect_unregistered_correction(edit self, number: Number, correction: Draft) {
+  entry = Entry.of(correction)
+  @corrections.push(Document { series: correction.series, number, entry, trace: :unregistered })
+}
+
+fn Audit.check_order_is_new(edit self, order: Order, path: Text) {
+  first = copy @first_invoices.get_or_insert(order, path)
+  if first != path { @add_problem("{path} repeats order {order} of {first}") }
 }
 
 fn Audit.check_corrections(edit self, books: io.Folder) {
@@ -173,43 +215,6 @@ fn Audit.check_corrections(edit self, books: io.Folder) {
   // A plain invoice that repeats an order has been reported with its series.
   for step in traced.steps {
     if step.document.entry.tie is not none and step.problem() is some(line) { @add_problem(line) }
-  }
-}
-
-// Returns the invoice if it's as it was issued, and otherwise adds a problem.
-fn Audit.read_intact(
-  edit self,
-  books: io.Folder,
-  series: Series,
-  number: Number,
-  records: [Record],
-) -> Draft? {
-  claim if result is none {
-    @problems > old @problems
-  } else {
-    @problems == old @problems
-      and was_read(series, number)
-      and every record in records { record.number != number or was_intact(series, record) }
-  }
-
-  {
-    if records.size > 1 { fail Damaged { series, number, problem: :reused } }
-    invoice = invoices.read(books, series, number)
-      else fail Damaged { series, number, problem: :missing }
-    if records.any(record => not record.entry.describes(invoice)) {
-      fail Damaged { series, number, problem: :altered }
-    }
-
-    invoice
-  } catch e {
-    problem = match e {
-      Damaged(damage) => damage.message()
-      io.Error(cause) => Unreadable { series, number, cause }.message()
-    }
-
-    @add_problem(problem)
-    for record in records { @lines.push("  {describe_spare(books, series, record)}") }
-    none
   }
 }
 
@@ -248,6 +253,10 @@ fn gaps(known: [Number]) -> List<Gap> {
 
 // Each invoice in the register was read, and is as it was registered. So was every number up to any
 // that the register or the series' folder has.
+//
+// This is true of a series' first listings, and says `any` since a claim can't name the first. It
+// isn't true of the last: `list_up_to` and `check_corrections` list a series again, and may then
+// see invoices that writers have issued since, which this audit doesn't check.
 spec fn was_whole(series: Series) -> Bool {
   (any register.list(_, listed) returned records {
     listed == series and every record in records {
@@ -259,11 +268,21 @@ spec fn was_whole(series: Series) -> Bool {
     }
 }
 
+// As above, a series may have begun since its first listing.
 spec fn was_empty_or_had_register(series: Series) -> Bool {
   (any invoices.list(_, listed) returned numbers { listed == series and numbers.is_empty() })
     or any io.Folder.stat(_, path) returned some(found) {
       path == ".register/{series}" and found.kind is :folder
     }
+}
+
+spec fn was_sound(held: Holdings, number: Int) -> Bool {
+  was_read_intact(held, number) and not held.mark.ends_before(number)
+}
+
+spec fn was_read_intact(held: Holdings, number: Int) -> Bool {
+  was_read(held.series, number)
+    and every record in held.records { record.number != number or was_intact(held.series, record) }
 }
 
 spec fn was_intact(series: Series, record: Record) -> Bool {

@@ -1,15 +1,17 @@
-// Finds an order's documents, in whichever series they are. It only reads, and may run beside
-// writers.
+// Finds an order's documents, in whichever series they are, and checks that a document is intact.
+// It only reads, and may run beside writers.
 import io
 import ./chains { Document, Step }
-import ./drafts { Series }
-import ./holdings
+import ./drafts { Draft, Series }
+import ./holdings { Trace }
 import ./invoices { Damaged, Unreadable }
-import ./numbering { Entry, Fingerprint }
+import ./numbering { Entry, Fingerprint, Number }
 import ./register { Record }
 
 // A file that's unreadable and isn't in the register may be any order's.
 pub data History { steps: List<Step>, unreadable: List<Unreadable> }
+
+pub type Condition = intact(Draft) | faulty(problem: Text)
 
 data Search { found: List<Document> = [], unreadable: List<Unreadable> = [] }
 
@@ -79,11 +81,43 @@ fn Search.add_series(edit self, books: io.Folder, series: Series, orders: Set<Fi
 pub fn check_intact(books: io.Folder, document: Document) {
   claim if succeeds { was_intact(document) }
 
-  Document { series, number, entry, trace } = document
+  _ = read_intact(books, document.series, document.number, document.trace, document.entry)
+}
+
+// Makes the same check for a report, which goes on after a failure. With no `entry` to compare the
+// file with, any invoice of the series is intact.
+pub fn inspect(
+  books: io.Folder,
+  series: Series,
+  number: Number,
+  trace: Trace,
+  entry: Entry?,
+) -> Condition {
+  invoice = read_intact(books, series, number, trace, entry) catch e {
+    return :faulty(match e {
+      Damaged(damage) => damage.message()
+      io.Error(cause) => Unreadable { series, number, cause }.message()
+    })
+  }
+
+  :intact(invoice)
+}
+
+fn read_intact(
+  books: io.Folder,
+  series: Series,
+  number: Number,
+  trace: Trace,
+  entry: Entry?,
+) -> Draft {
   if trace is :reused { fail Damaged { series, number, problem: :reused } }
   invoice = invoices.read(books, series, number)
     else fail Damaged { series, number, problem: :missing }
-  if not entry.describes(invoice) { fail Damaged { series, number, problem: :altered } }
+  if entry is some(issued) and not issued.describes(invoice) {
+    fail Damaged { series, number, problem: :altered }
+  }
+
+  invoice
 }
 
 pub spec fn was_intact(document: Document) -> Bool {
@@ -104,19 +138,14 @@ pub fn History.find_problems(self, books: io.Folder) -> List<Text> {
 
   var problems = @unreadable.map(file => file.message())
   for step in @steps {
-    Document { series, number, trace, .. } = step.document
+    Document { series, number, entry, trace } = step.document
     if trace is :stray {
       problems.push(invoices.describe_stray(series, number))
       continue
     }
 
     if step.problem() is some(line) { problems.push(line) }
-    check_intact(books, step.document) catch e {
-      problems.push(match e {
-        Damaged(damage) => damage.message()
-        io.Error(cause) => Unreadable { series, number, cause }.message()
-      })
-    }
+    if inspect(books, series, number, trace, entry) is :faulty(line) { problems.push(line) }
   }
 
   problems

@@ -75,7 +75,15 @@ pub fn Holdings.trace(self, number: Number) -> Trace {
 
 // Returns the entry of the number's first record.
 pub fn Holdings.entry(self, number: Number) -> read Entry? {
+  claim @trace(number) is :reused
+    or every record in @records { record.number != number or result == record.entry }
+
   @records[try @first_records.get(number)].entry
+}
+
+pub fn Holdings.records_of(self, number: Number) -> List<Record> {
+  first = @first_records.get(number) else return []
+  [@records[first]] + (@later_records.get(number) else [])
 }
 
 // Only reading one of these can tell whose it is. They include the strays.

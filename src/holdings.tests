@@ -10,6 +10,7 @@ test "a number is only a stray if it's past a recorded last number, and has no r
   held = Holdings("FT", records, [2, 3, 4, 5], mark)
   expect List.filled_by(5, at => held.trace(at + 1))
     == [:registered, :reused, :unregistered, :registered, fifth]
+  expect held.records_of(2) == [record(2, "b"), record(2, "c")] and held.records_of(3).is_empty()
   expect held.files_without_record() == [3, 5]
 }
 
