@@ -70,7 +70,7 @@ fn Audit.check_series(edit self, books: io.Folder, series: Series) {
   claim if succeeds and @problems == old @problems { was_whole(series) }
   claim if succeeds and @problems == old @problems { was_empty_or_had_register(series) }
 
-  // Unlike in `holdings.read`, the mark comes first, so that the listings of a series that's called
+  // Unlike in `read_folder`, the mark comes first, so that the listings of a series that's called
   // closed have all that it will ever have.
   mark = marks.read_mark(books, series)
   is_closed = closing.is_final(books, series, mark)

@@ -110,12 +110,10 @@ spec fn was_guarded(document: Document) -> Bool {
 // Returns the order of the invoice that a correction names, or none if that was never issued.
 fn find_order(books: io.Folder, correction: Correction) -> Fingerprint? {
   Correction { series, number, .. } = correction
-  records = register.list(books, series)
-  if records.first_where(record => record.number == number) is some(record) {
-    return record.entry.order
-  }
+  var held = holdings.read_register(books, series)
+  if held.entry(number) is some(entry) { return entry.order }
 
-  held = holdings.read(books, series, records)
+  held.read_folder(books)
   is_reached = held.numbers().any(listed => listed >= number and not held.is_stray(listed))
   if held.is_stray(number) or not is_reached { return none }
   invoice = invoices.read(books, series, number)

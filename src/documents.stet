@@ -58,7 +58,8 @@ fn search(books: io.Folder, orders: Set<Fingerprint>) -> Search {
 }
 
 fn Search.add_series(edit self, books: io.Folder, series: Series, orders: Set<Fingerprint>) {
-  held = holdings.read(books, series, register.list(books, series))
+  var held = holdings.read_register(books, series)
+  held.read_folder(books)
   for Record { number, entry } in held.records {
     if orders.has(entry.order) {
       @found.push(Document { series, number, entry, trace: held.trace(number) })

@@ -25,11 +25,15 @@ pub type Holdings {
   claim every number, at in @first_records { at < @records.size and @records[at].number == number }
   claim every record in @records { is_indexed(record, @records, @first_records, @later_records) }
 
-// The caller lists the register, since that may already have its answer. The mark is read last, so
-// that it rules out any listed file that came once the series was closed.
-pub fn read(books: io.Folder, series: Series, take records: List<Record>) -> Holdings {
-  files = invoices.list(books, series)
-  Holdings(series, records, files, marks.read_mark(books, series))
+// The register may already have the caller's answer, so the rest is left to `read_folder`.
+pub fn read_register(books: io.Folder, series: Series) -> Holdings {
+  Holdings(series, register.list(books, series), [], :open)
+}
+
+// The mark is read last, so that it rules out any listed file that came once the series was closed.
+pub fn Holdings.read_folder(edit self, books: io.Folder) {
+  @files = invoices.list(books, @series)
+  @mark = marks.read_mark(books, @series)
 }
 
 pub fn Holdings.new(
@@ -46,10 +50,8 @@ pub fn Holdings.new(
       is_indexed(earlier, records, first_records, later_records)
     }
 
-    if first_records.has(record.number) {
+    if first_records.get_or_insert(record.number, done) != done {
       later_records.get_or_insert(record.number, []).push(record)
-    } else {
-      first_records[record.number] = done
     }
   }
 
@@ -72,6 +74,8 @@ pub fn Holdings.trace(self, number: Number) -> Trace {
   if not @has_record(number) { return :unregistered }
   if @later_records.has(number) { :reused } else { :registered }
 }
+
+pub fn Holdings.find_reused(self) -> Number? { @later_records.keys().first() }
 
 // Returns the entry of the number's first record.
 pub fn Holdings.entry(self, number: Number) -> read Entry? {
@@ -100,7 +104,8 @@ pub fn Holdings.highest(self) -> Int {
   claim every number in @files { number <= result }
   claim result >= (@mark.last() else 0)
 
-  max(@numbers().max() else 0, @mark.last() else 0)
+  listed = max(@first_records.keys().max() else 0, @files.max() else 0)
+  max(listed, @mark.last() else 0)
 }
 
 spec fn is_indexed(

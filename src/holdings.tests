@@ -11,7 +11,7 @@ test "a number is only a stray if it's past a recorded last number, and has no r
   expect List.filled_by(5, at => held.trace(at + 1))
     == [:registered, :reused, :unregistered, :registered, fifth]
   expect held.records_of(2) == [record(2, "b"), record(2, "c")] and held.records_of(3).is_empty()
-  expect held.files_without_record() == [3, 5]
+  expect held.files_without_record() == [3, 5] and held.find_reused() == 2
 }
 
 test "the highest number may be a record's, a file's or the mark's" {

@@ -52,10 +52,10 @@ pub fn load(books: io.Folder, series: Series) -> Ledger {
       and after invoices.list returned _ { marks.read_mark returned _ }
   }
 
-  records = register.list(books, series)
-  if find_reused(records) is some(number) { fail Damaged { series, number, problem: :reused } }
+  var held = holdings.read_register(books, series)
+  if held.find_reused() is some(number) { fail Damaged { series, number, problem: :reused } }
 
-  held = holdings.read(books, series, records)
+  held.read_folder(books)
   files = Set.of(held.files)
   var ledger = Ledger { series, mark: held.mark }
   for number in 1..=held.highest() {
@@ -77,16 +77,6 @@ pub fn load(books: io.Folder, series: Series) -> Ledger {
   }
 
   ledger
-}
-
-fn find_reused(records: [Record]) -> Number? {
-  var seen = Set<Number>()
-  for record in records {
-    if seen.has(record.number) { return record.number }
-    seen.add(record.number)
-  }
-
-  none
 }
 
 spec fn Ledger.accounts_for(self, number: Int) -> Bool {
