@@ -2,8 +2,8 @@
 import file_details
 import server/scenarios { CommandResult, run_command, write_file }
 import ./office {
-  audit, by_hand, credit_note, draft, history, init, names_in, printed, replacement, submit,
-  with_bare_folder, with_books,
+  audit, by_hand, credit_note, draft, history, init, names_in, printed, replacement, spare_path,
+  submit, with_bare_folder, with_books,
 }
 
 with scenarios
@@ -14,8 +14,6 @@ fn with_four_invoices(scene: fn()) {
     scene()
   })
 }
-
-fn spare_of(number: Int) -> Text { ".register/FT/{names_in(".register/FT")[number - 1]}" }
 
 fn damage_report(lines: [Str]) -> CommandResult {
   CommandResult { exit_code: 4, stdout: lines.join("\n") + "\n" }
@@ -39,7 +37,7 @@ test "any removed invoice is named, with a copy that puts it right" {
   path = "FT/00000{number}.json"
   with_four_invoices(() => {
     by_hand(books => books.remove(path))
-    spare = spare_of(number)
+    spare = spare_path(number)
     expect audit() == damage_report([
       "FT: the last number is 4",
       "{path} is missing",
@@ -134,7 +132,7 @@ test "a removed invoice is still named if its copy is ruined or can't be read" {
   )
 
   with_four_invoices(() => {
-    spare = spare_of(4)
+    spare = spare_path(4)
     by_hand(books => {
       books.remove("FT/000004.json")
       file_details.set_metadata(books, spare, mode: 0o644)
@@ -175,7 +173,7 @@ test "a series that's behind a link is never passed over in silence" {
   lost = each("nothing", ".register", ".register/FT")
   with_books(() => {
     expect submit(draft("a")) == printed(1)
-    spare = spare_of(1)
+    spare = spare_path(1)
     by_hand(books => {
       books.rename("FT", ".archive")
       file_details.make_symlink_below(books, "FT", ".archive")
@@ -202,7 +200,7 @@ test "a series that's behind a link is never passed over in silence" {
 test "a number that was taken twice is reported with both of its orders" {
   with_four_invoices(() => {
     // Order e takes number 4 as if it had loaded the series before d was issued and removed.
-    first_spare = spare_of(4)
+    first_spare = spare_path(4)
     by_hand(books => {
       books.remove("FT/000004.json")
       books.rename(first_spare, ".aside")

@@ -1,20 +1,11 @@
 // A closed series in a copy of the books, and in books that have lost its register.
 import server/scenarios { CommandResult, write_file }
 import ./office {
-  all_paths, audit, by_hand, close, closed, draft, failed, init, keep_only_files, printed, submit,
-  with_books,
+  all_paths, audit, by_hand, close, closed, closed_at_two, draft, failed, init, keep_only_files,
+  printed, submit, with_books, with_two_invoices,
 }
 
 with scenarios
-
-const closed_at_two = "FT: closed, and the last number is 2\n"
-
-fn with_two_invoices(scene: fn()) {
-  with_books(() => {
-    expect submit(draft("a")) == printed(1) and submit(draft("b")) == printed(2)
-    scene()
-  })
-}
 
 // Without the whole register, the books are as `cp -r books/* new` leaves them.
 fn lose(folder: Str) {

@@ -7,8 +7,8 @@ import server/scenarios {
   write_file,
 }
 import ./office {
-  all_paths, audit, by_hand, draft, failed, history, init, issued, names_in, printed, submit,
-  with_bare_folder, with_books,
+  all_paths, audit, by_hand, draft, failed, history, init, issued, names_in, printed, spare_path,
+  submit, with_bare_folder, with_books,
 }
 
 with scenarios
@@ -152,7 +152,7 @@ test "an invoice that this user may not link is registered as a copy" {
     write_file("books/FT/000001.json", draft("a"))
     FileControl.link_in.answer_next(:failed(:denied))
     expect submit(draft("a")) == printed(1)
-    spare = ".register/FT/{names_in(".register/FT")[0]}"
+    spare = spare_path(1)
     expect by_hand(books => books.read_text(spare)) == draft("a")
     expect by_hand(books => books.stat(spare)?.inode != books.stat("FT/000001.json")?.inode)
     expect names_in(".pending").is_empty()

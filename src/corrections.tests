@@ -2,7 +2,7 @@
 import server/scenarios { CommandResult, write_file }
 import ./office {
   all_paths, audit, by_hand, credit_note, draft, failed, history, init, names_in, postdated,
-  printed, replacement, submit, with_books, with_fields, write_old_invoice,
+  printed, refused, replacement, spare_path, submit, with_books, with_fields, write_old_invoice,
 }
 
 with scenarios
@@ -45,7 +45,7 @@ test "a correction's name in the register says what it does, and to which invoic
   with_books(() => {
     write_file("books/NC/000001.json", credit_note("FT/000001.json"))
     expect submit(credit_note("FT/000001.json")) == printed(1)
-    expect names_in(".register/NC")[0].ends_with("_cancels_d2364857087770174e6ab3d51d315ccb")
+    expect spare_path(1, "NC").ends_with("_cancels_d2364857087770174e6ab3d51d315ccb")
   })
 }
 
@@ -70,8 +70,6 @@ const refund =
 
 const right_invoice =
   `{"series":"FT","date":"2025-01-31","order":"PO-1","replaces":"FT/000001.json","total":"123.00"}`
-
-fn refused(reason: Str) -> CommandResult { failed(1, "refused: {reason}") }
 
 test "a wrong invoice is cancelled once, and its order is billed again" {
   with_books(() => {
@@ -213,7 +211,7 @@ test "an old invoice that's taken for a credit note keeps its order and its retr
     }
 
     expect audit().stdout.contains("FT/000001.json is a credit note that follows nothing")
-    rebuilt = ".register/FT/{names_in(".register/FT")[0]}"
+    rebuilt = spare_path(1)
     by_hand(books => books.rename(rebuilt, spare))
     expect submit(credit_note("FT/000001.json")) == printed(1) and audit().exit_code == 0
   })
@@ -223,7 +221,7 @@ test "a correction that an old build has registered again is still a correction"
   with_books(() => {
     expect submit(draft("a")) == printed(1)
     expect submit(credit_note("FT/000001.json")) == printed(1)
-    spare = ".register/NC/{names_in(".register/NC")[0]}"
+    spare = spare_path(1, "NC")
     write_file("books/{spare.cut_text("_cancels_").0}", credit_note("FT/000001.json"))
     expect submit(draft("b", series: "NC")) == printed(2)
     expect submit(replacement("FT/000001.json")) == printed(2) and audit().exit_code == 0

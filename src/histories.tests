@@ -4,8 +4,8 @@
 import file_details
 import server/scenarios { CommandResult, power_loss }
 import ./office {
-  audit, by_hand, close, draft, failed, init, keep_only_files, names_in, postdated, with_fields,
-  printed, set_clock, submit, with_books,
+  audit, by_hand, close, draft, failed, init, keep_only_files, names_in, postdated, printed,
+  refused, set_clock, spare_path, submit, with_books, with_fields,
 }
 
 with scenarios
@@ -91,13 +91,6 @@ fn Model.is_closed(self, series: Series) -> Bool { @marks[Int(series)] != Marks 
 
 fn path(series: Series, at: Int) -> Text { "{series.folder}/{(at + 1).zero_pad(6)}.json" }
 
-fn spare_path(series: Series, at: Int) -> Text {
-  folder = ".register/{series.folder}"
-  names = names_in(folder).filter(name => name.starts_with("{(at + 1).zero_pad(6)}_"))
-  [name] = names else panic("{path(series, at)} has {names.size} copies")
-  "{folder}/{name}"
-}
-
 data Issued { path: Text, bill: Bill, slot: Slot }
 
 fn Model.documents(self, order: Reference) -> List<Issued> {
@@ -138,8 +131,6 @@ fn Issued.damage(self) -> Text? {
   if @slot.file is none { return "{@path} is missing" }
   if @slot.file == @bill { none } else { "{@path} has been altered since it was issued" }
 }
-
-fn refused(reason: Str) -> CommandResult { failed(1, "refused: {reason}") }
 
 fn conflict(bill: Bill, with_path: Str) -> CommandResult {
   fix = bill.fix
@@ -320,7 +311,8 @@ fn Model.audit(self) -> CommandResult {
       }
 
       report.add("{path(series, at)} {problem}\n")
-      report.add("  order PO-{spare.order} of {spare.date()} is kept as {spare_path(series, at)}\n")
+      kept_as = spare_path(at + 1, series.folder)
+      report.add("  order PO-{spare.order} of {spare.date()} is kept as {kept_as}\n")
       problems += 1
     }
 
@@ -359,7 +351,7 @@ fn Model.damage(edit self, damage: Damage, series: Series, at: Int) {
   }
 
   if damage is :remove_copy | :remove_both and slots[at].spare is not none {
-    spare = spare_path(series, at)
+    spare = spare_path(at + 1, series.folder)
     by_hand(books => books.remove(spare))
     slots[at].spare = none
   }
@@ -395,7 +387,7 @@ fn Model.put_back(edit self, series: Series) {
   for at in 0..@slots[Int(series)].size {
     edit slot = @slots[Int(series)][at]
     if slot.spare is none or slot.file == slot.spare { continue }
-    spare = spare_path(series, at)
+    spare = spare_path(at + 1, series.folder)
     by_hand(books => {
       books.make_folders(series.folder)
       books.remove(path(series, at))

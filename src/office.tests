@@ -3,6 +3,7 @@ import codec
 import io
 import sha256
 import sim
+import tasks
 import time
 import server/scenarios { CommandResult, main_host, read_file, run_command, write_file }
 import ./main
@@ -10,6 +11,13 @@ import ./main
 pub fn with_books(scene: fn()) {
   with_bare_folder(() => {
     expect init() == CommandResult {}
+    scene()
+  })
+}
+
+pub fn with_two_invoices(scene: fn()) {
+  with_books(() => {
+    expect submit(draft("a")) == printed(1) and submit(draft("b")) == printed(2)
     scene()
   })
 }
@@ -45,6 +53,10 @@ pub fn init() -> CommandResult { run_command("init books") }
 
 pub fn submit(text: Str) -> CommandResult { run_command("issue books -", input: text) }
 
+pub fn submit_together(texts: [Text]) -> List<CommandResult> {
+  tasks.map_index(texts.size, at => submit(texts[at]))
+}
+
 pub fn close(series: Str = "FT") -> CommandResult { run_command("close books {series}") }
 
 pub fn audit() -> CommandResult { run_command("audit books") }
@@ -57,11 +69,15 @@ pub fn failed(exit_code: Int, message: Str) -> CommandResult {
   CommandResult { exit_code, stderr: "invoices: {message}\n" }
 }
 
+pub fn refused(reason: Str) -> CommandResult { failed(1, "refused: {reason}") }
+
 pub fn postdated(date: Str, last_allowed: Str) -> CommandResult {
-  failed(1, "refused: {date} is too far in the future; the last date allowed is {last_allowed}")
+  refused("{date} is too far in the future; the last date allowed is {last_allowed}")
 }
 
-pub fn closed(series: Str = "FT") -> CommandResult { failed(1, "refused: {series} is closed") }
+pub fn closed(series: Str = "FT") -> CommandResult { refused("{series} is closed") }
+
+pub const closed_at_two = "FT: closed, and the last number is 2\n"
 
 // This is more file operations than one command makes here.
 pub const operations = 250
@@ -77,6 +93,13 @@ pub fn interleave<R: Owned>(
   (result, meanwhile else others())
 }
 
+// Kills the command at that file operation, or lets it finish if it makes fewer.
+pub fn kill_at(operation: Int, command: fn() -> CommandResult) -> ignorable CommandResult {
+  (result, kill) = sim.pause_at_file_operation(operation, 1m, () => command(), run => sim.kill(run))
+  if operation == operations { expect kill is none }
+  result
+}
+
 // Works in the folder as a person would. The scene's own `read_file` and `remove_file` won't do,
 // since they know a hard-linked file by only one of its names.
 pub fn by_hand<R: Owned>(work: fn(io.Folder) -> R) -> R {
@@ -85,6 +108,14 @@ pub fn by_hand<R: Owned>(work: fn(io.Folder) -> R) -> R {
 
 pub fn names_in(folder: Str) -> List<Text> {
   by_hand(books => books.list_names(folder) catch io.Error { reason: :missing, .. } { [] })
+}
+
+// Returns the path of an invoice's spare, which is its link in the register.
+pub fn spare_path(number: Int, series: Str = "FT") -> Text {
+  folder = ".register/{series}"
+  names = names_in(folder).filter(name => name.starts_with("{number.zero_pad(6)}_"))
+  [name] = names else panic("number {number} of {series} has {names.size} spares")
+  "{folder}/{name}"
 }
 
 pub fn all_paths() -> List<Text> {

@@ -1,8 +1,10 @@
 // Several writers at once, and writers that are killed, lose power or meet a failing disk.
-import sim
 import tasks
 import server/scenarios { CommandResult, check_concurrent, power_loss, write_file }
-import ./office { audit, by_hand, draft, issued, names_in, printed, submit, with_books }
+import ./office {
+  audit, by_hand, draft, interleave, issued, kill_at, names_in, operations, printed, spare_path,
+  submit, submit_together, with_books,
+}
 
 with scenarios
 
@@ -16,10 +18,6 @@ table Rival | order: Str | date: Str    | cents: Int {
 }
 
 fn Rival.draft(self) -> Text { draft(@order, @date, cents: @cents) }
-
-fn submit_together(texts: [Text]) -> List<CommandResult> {
-  tasks.map_index(texts.size, at => submit(texts[at]))
-}
 
 // Reads the date without the program's help. In this form, dates sort as text does.
 fn date_in(text: Str) -> Text {
@@ -176,22 +174,13 @@ test "a dead writer's copy is cleared, and a live writer's is left" {
   })
 }
 
-// This is more file operations than one writer makes.
-const operations = 200
-
 test "a paused writer that two others overtake is held to the latest date, not the first it meets" {
   operation = each(1..=operations)
   texts = drafts_of_january([30, 30, 31])
   with_books(() => {
-    (first, others) = sim.pause_at_file_operation(
-      operation,
-      1m,
-      () => submit(texts[0]),
-      _ => texts[1..].map(text => submit(text)),
-    )
-
-    if operation == operations { expect others is none }
-    results = [first] + (others else texts[1..].map(text => submit(text)))
+    (first, others) =
+      interleave(operation, () => submit(texts[0]), () => texts[1..].map(text => submit(text)))
+    results = [first] + others
     expect_promises_kept(texts, results)
     expect_issued_or_overtaken(texts, results)
   })
@@ -202,10 +191,7 @@ test "a killed writer's date counts from the moment of its link, and not before"
   is_power_cut = each(false, true)
   texts = drafts_of_january([31, 30])
   with_books(() => {
-    (killed, kill) =
-      sim.pause_at_file_operation(operation, 1m, () => submit(texts[0]), writer => sim.kill(writer))
-
-    if operation == operations { expect kill is none }
+    killed = kill_at(operation, () => submit(texts[0]))
     if is_power_cut { power_loss() }
     was_linked = not issued().is_empty()
     earlier = submit(texts[1])
@@ -219,14 +205,7 @@ test "a retry finishes a killed writer's work, so its number outlasts a power cu
   operation = each(1..=operations)
   with_books(() => {
     expect submit(draft("a")) == printed(1)
-    (_, kill) = sim.pause_at_file_operation(
-      operation,
-      1m,
-      () => submit(draft("b")),
-      writer => sim.kill(writer),
-    )
-
-    if operation == operations { expect kill is none }
+    kill_at(operation, () => submit(draft("b")))
     expect submit(draft("b")) == printed(2)
     power_loss()
     expect issued() == [draft("a"), draft("b")]
@@ -239,14 +218,7 @@ test "the invoice behind a refusal outlasts a power cut, even if its writer was 
   operation = each(1..=operations)
   rival = each(draft("a", cents: 999), draft("a", series: "NC"), draft("b", "2027-01-30"))
   with_books(() => {
-    (_, kill) = sim.pause_at_file_operation(
-      operation,
-      1m,
-      () => submit(draft("a")),
-      writer => sim.kill(writer),
-    )
-
-    if operation == operations { expect kill is none }
+    kill_at(operation, () => submit(draft("a")))
     was_linked = not issued().is_empty()
     expect submit(rival).exit_code == if was_linked { 1 } else { 0 }
     power_loss()
@@ -257,16 +229,14 @@ test "the invoice behind a refusal outlasts a power cut, even if its writer was 
 test "a writer whose copy is removed at any moment still issues it, once" {
   operation = each(1..=operations)
   with_books(() => {
-    (result, removal) = sim.pause_at_file_operation(
+    (result, _) = interleave(
       operation,
-      1m,
       () => submit(draft("a")),
-      _ => {
+      () => {
         for name in names_in(".pending") { by_hand(books => books.remove(".pending/{name}")) }
       },
     )
 
-    if operation == operations { expect removal is none }
     expect result == printed(1) and issued() == [draft("a")]
   })
 }
@@ -274,37 +244,32 @@ test "a writer whose copy is removed at any moment still issues it, once" {
 test "a number isn't given out twice, even if its invoice is removed in the middle of a race" {
   operation = each(1..=operations)
   with_books(() => {
-    (first, second) = sim.pause_at_file_operation(
+    (first, second) = interleave(
       operation,
-      1m,
       () => submit(draft("a")),
-      _ => {
+      () => {
         result = submit(draft("b"))
         by_hand(books => books.remove("FT/{result.stdout.trim().pad_start(6, '0')}.json"))
         result
       },
     )
 
-    if operation == operations { expect second is none }
     expect first == printed(1) or first.exit_code == 4
-    if second is some(result) {
-      expect result.exit_code == 0 and result.stdout != first.stdout
-    }
+    expect second.exit_code == 0 and second.stdout != first.stdout
   })
 }
 
 test "an order isn't given a second number, even if its invoice is removed and its place taken" {
   operation = each(1..=operations)
   with_books(() => {
-    (retry, original) = sim.pause_at_file_operation(
+    (retry, original) = interleave(
       operation,
-      1m,
       () => submit(draft("a")),
-      _ => {
+      () => {
         result = submit(draft("a"))
 
         // Order b takes number 1 as if it had loaded the series before a was issued and removed.
-        spare = ".register/FT/{names_in(".register/FT")[0]}"
+        spare = spare_path(1)
         by_hand(books => {
           books.remove("FT/000001.json")
           books.rename(spare, ".aside")
@@ -316,11 +281,8 @@ test "an order isn't given a second number, even if its invoice is removed and i
       },
     )
 
-    if operation == operations { expect original is none }
-    if original is some(result) {
-      expect result == printed(1) and audit().exit_code == 4
-      expect retry == printed(1) or (retry.exit_code == 4 and retry.stdout == "")
-    }
+    expect original == printed(1) and audit().exit_code == 4
+    expect retry == printed(1) or (retry.exit_code == 4 and retry.stdout == "")
   })
 }
 
@@ -332,15 +294,9 @@ fn expect_one_winner(in_ft: CommandResult, in_nc: CommandResult) {
 test "one order in two series is issued once, wherever the first writer is paused" {
   operation = each(1..=operations)
   with_books(() => {
-    (in_ft, in_nc) = sim.pause_at_file_operation(
-      operation,
-      1m,
-      () => submit(draft("a")),
-      _ => submit(draft("a", series: "NC")),
-    )
-
-    if operation == operations { expect in_nc is none }
-    expect_one_winner(in_ft, in_nc else submit(draft("a", series: "NC")))
+    (in_ft, in_nc) =
+      interleave(operation, () => submit(draft("a")), () => submit(draft("a", series: "NC")))
+    expect_one_winner(in_ft, in_nc)
   })
 }
 
@@ -372,13 +328,7 @@ test "an audit beside writers finds nothing wrong" {
 test "a series' first writer never makes its register look lost, wherever it's stopped" {
   operation = each(1..=operations)
   with_books(() => {
-    (_, kill) = sim.pause_at_file_operation(
-      operation,
-      1m,
-      () => submit(draft("a")),
-      writer => sim.kill(writer),
-    )
-    if operation == operations { expect kill is none }
+    kill_at(operation, () => submit(draft("a")))
     expect audit().exit_code == 0
 
     // The kernel may write the series' folder out before anything else.
@@ -392,10 +342,8 @@ test "nor does a series that begins while an audit is paused" {
   operation = each(1..=operations)
   with_books(() => {
     by_hand(books => books.make_folders("FT"))
-    (report, writer) =
-      sim.pause_at_file_operation(operation, 1m, () => audit(), _ => submit(draft("a")))
-    if operation == operations { expect writer is none }
-    if writer is some(result) { expect result == printed(1) }
+    (report, writer) = interleave(operation, () => audit(), () => submit(draft("a")))
+    expect writer == printed(1)
     expect report.exit_code == 0
   })
 }

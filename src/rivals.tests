@@ -1,10 +1,8 @@
 // Credit notes and replacements whose writers race, are killed, lose power or meet a failing disk.
-import sim
-import tasks
 import server/scenarios { CommandResult, power_loss }
 import ./office {
-  audit, by_hand, credit_note, draft, failed, history, interleave, issued, operations, printed,
-  replacement, submit, with_books,
+  audit, by_hand, credit_note, draft, failed, history, interleave, issued, kill_at, operations,
+  printed, replacement, submit, submit_together, with_books,
 }
 
 with scenarios
@@ -37,17 +35,7 @@ fn issue_all(texts: [Text]) {
   for text in texts { expect submit(text) == printed(1) }
 }
 
-fn submit_together(texts: [Text]) -> List<CommandResult> {
-  tasks.map_index(texts.size, at => submit(texts[at]))
-}
-
 fn count_issued() -> Int { ["A", "B", "C", "D", "X"].sum(series => issued(series).size) }
-
-fn kill_at(operation: Int, text: Str) {
-  (_, kill) =
-    sim.pause_at_file_operation(operation, 1m, () => submit(text), writer => sim.kill(writer))
-  if operation == operations { expect kill is none }
-}
 
 fn in_other_series(text: Str) -> Text { text.replace(`"C"`, `"X"`).replace(`"B"`, `"X"`) }
 
@@ -89,7 +77,7 @@ test "a correction outlasts a power cut with what it follows, even if that one's
   at = each(0, 1)
   with_books(() => {
     issue_all(chain()[..at])
-    kill_at(each(1..=operations), chain()[at])
+    kill_at(each(1..=operations), () => submit(chain()[at]))
     was_linked = count_issued() > at
     expect submit(chain()[at + 1]).exit_code == if was_linked { 0 } else { 1 }
     power_loss()
@@ -103,7 +91,7 @@ test "what a correction follows is missed if it's removed, wherever its own writ
   missing = "{series}/000001.json is missing"
   with_books(() => {
     issue_all(chain()[..at])
-    kill_at(each(1..=operations), chain()[at])
+    kill_at(each(1..=operations), () => submit(chain()[at]))
     if count_issued() == at { return }
     expect submit(chain()[at + 1]) == printed(1)
     power_loss()
@@ -123,7 +111,7 @@ test "the document behind a correction's refusal outlasts a power cut" {
 
   with_books(() => {
     issue_all(chain()[..at])
-    kill_at(each(1..=operations), chain()[at])
+    kill_at(each(1..=operations), () => submit(chain()[at]))
     if count_issued() == at { return }
     expect submit(refused).exit_code == 1
     power_loss()

@@ -5,8 +5,8 @@ import sim
 import tasks
 import server/scenarios { CommandResult, main_host, power_loss, run_command, write_file }
 import ./office {
-  all_paths, audit, by_hand, draft, failed, init, issued, names_in, printed, submit,
-  with_bare_folder, with_books,
+  all_paths, audit, by_hand, draft, failed, init, names_in, printed, submit, with_bare_folder,
+  with_books,
 }
 
 with scenarios

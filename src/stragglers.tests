@@ -1,10 +1,9 @@
 // Closing a series beside running writers, and under kills, power cuts and a failing disk.
-import sim
 import tasks
 import server/scenarios { CommandResult, check_all_or_nothing, power_loss }
 import ./office {
   audit, by_hand, close, closed, credit_note, draft, init, interleave, issued, keep_only_files,
-  names_in, operations, printed, submit, with_books,
+  kill_at, names_in, operations, printed, submit, submit_together, with_books,
 }
 
 with scenarios
@@ -14,11 +13,6 @@ fn with_one_invoice(scene: fn()) {
     expect submit(draft("a")) == printed(1)
     scene()
   })
-}
-
-fn kill_at(operation: Int, command: fn() -> CommandResult) {
-  (_, kill) = sim.pause_at_file_operation(operation, 1m, () => command(), run => sim.kill(run))
-  if operation == operations { expect kill is none }
 }
 
 // Leaves what a `close` does if it's killed just after making its mark.
@@ -192,7 +186,7 @@ test "whatever fails under two writers and two closes, a printed number is the l
   with_one_invoice(() => {
     (writers, closers) = simulate(
       () => tasks.all(
-        () => tasks.map_index(2, at => submit(texts[at])),
+        () => submit_together(texts),
         () => tasks.map_index(2, _ => {
           _ = tasks.sleep(delay)
           close()

@@ -1,13 +1,11 @@
 // Files that are put into a closed series after its last number.
 import server/scenarios { CommandResult, write_file }
 import ./office {
-  all_paths, audit, by_hand, close, closed, credit_note, draft, failed, history, interleave,
-  names_in, operations, printed, replacement, submit, with_books, write_old_invoice,
+  all_paths, audit, by_hand, close, closed, closed_at_two, credit_note, draft, failed, history,
+  interleave, names_in, operations, printed, replacement, submit, with_books, write_old_invoice,
 }
 
 with scenarios
-
-const closed_at_two = "FT: closed, and the last number is 2\n"
 
 // Orders b and c are in FT, which leaves order a for a stray file.
 fn with_closed_series(scene: fn()) {

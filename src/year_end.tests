@@ -4,29 +4,19 @@ import server/scenarios {
   CommandResult, main_host, power_loss, run_command, set_disk_fault, write_file,
 }
 import ./office {
-  all_paths, audit, by_hand, close, closed, credit_note, draft, failed, history, issued, names_in,
-  printed, replacement, submit, with_bare_folder, with_books,
+  all_paths, audit, by_hand, close, closed, closed_at_two, credit_note, draft, failed, history,
+  issued, printed, replacement, spare_path, submit, with_bare_folder, with_books, with_two_invoices,
 }
 
 with scenarios
 
-fn with_two_invoices(scene: fn()) {
-  with_books(() => {
-    expect submit(draft("a")) == printed(1) and submit(draft("b")) == printed(2)
-    scene()
-  })
-}
-
-fn remove_record(number: Int) {
-  name = names_in(".register/FT")[number - 1]
-  by_hand(books => books.remove(".register/FT/{name}"))
+fn remove_spare(number: Int) {
+  spare = spare_path(number)
+  by_hand(books => books.remove(spare))
 }
 
 fn one_problem(line: Str) -> CommandResult {
-  CommandResult {
-    exit_code: 4,
-    stdout: "FT: closed, and the last number is 2\n{line}\n1 problem\n",
-  }
+  CommandResult { exit_code: 4, stdout: "{closed_at_two}{line}\n1 problem\n" }
 }
 
 test "the ticket's year ends, and its invoice is cancelled in the next" {
@@ -147,7 +137,7 @@ test "a stray file in the mark's place closes nothing, and stops close" {
 
 test "close counts and registers an invoice whose writer didn't" {
   with_two_invoices(() => {
-    remove_record(2)
+    remove_spare(2)
     expect close() == printed(2)
     by_hand(books => books.remove("FT/000002.json"))
     expect audit().stdout.contains("FT/000002.json is missing\n  order b of 2027-01-31 ")
@@ -158,7 +148,7 @@ test "the last number doesn't go down when both links of its invoice are removed
   missing = failed(4, "FT/000002.json is missing; audit the folder")
   with_two_invoices(() => {
     expect close() == printed(2)
-    remove_record(2)
+    remove_spare(2)
     by_hand(books => books.remove("FT/000002.json"))
     expect close() == missing and submit(draft("b")) == missing
     expect audit() == one_problem("FT/000002.json is missing")
@@ -189,7 +179,7 @@ test "a disk that fails stops close with 3, and it can be run again" {
 test "a series stays closed after a power cut, even in books that were only just copied" {
   with_books(() => {
     expect submit(draft("a")) == printed(1)
-    record = names_in(".register/FT")[0]
+    spare = spare_path(1)
     main_host().run_function(() => {
       io.remove_tree("books")
       io.make_folders("books/FT", durable: false)
@@ -197,7 +187,7 @@ test "a series stays closed after a power cut, even in books that were only just
     })
 
     by_hand(books => {
-      for path in ["FT/000001.json", ".register/FT/{record}"] {
+      for path in ["FT/000001.json", spare] {
         file = books.create_new(path, none)
         file.add(draft("a"))
         file.sync()
