@@ -275,7 +275,7 @@ fn add_by_hand(series: Str, text: Str) {
   expect submit(text) == printed(1)
 }
 
-fn with_correction(scene: fn()) {
+fn with_chain_added_by_hand(scene: fn()) {
   with_books(() => {
     add_by_hand("FT", draft("a", "2027-01-29"))
     add_by_hand("NC", credit_note("FT/000001.json", "2027-01-30"))
@@ -289,7 +289,7 @@ fn problems_found() -> List<Text> {
 }
 
 test "a corrected order passes the audit, and losing its register is its only problem" {
-  with_correction(() => {
+  with_chain_added_by_hand(() => {
     expect audit().exit_code == 0
     series = each("FR", "FT", "NC")
     by_hand(books => books.remove_tree(".register/{series}"))
@@ -313,7 +313,7 @@ test "a correction that breaks a rule is named, by the audit and by history" {
     (replacement("FR/000001.json", series: "X"), "is a replacement {stray}"),
   )
 
-  with_correction(() => {
+  with_chain_added_by_hand(() => {
     add_by_hand("B", draft("b", series: "B"))
     write_file("books/X/000001.json", text)
     by_hand(books => books.make_folders(".register/X"))
@@ -349,7 +349,7 @@ test "documents that only follow each other don't pass" {
 
 test "a removed document was still issued, so those that follow it aren't blamed" {
   path = "{each("FR", "FT", "NC")}/000001.json"
-  with_correction(() => {
+  with_chain_added_by_hand(() => {
     by_hand(books => books.remove(path))
     problems = problems_found()
     expect problems.size == 3 and problems[0] == "{path} is missing" and problems[2] == "1 problem"
@@ -357,7 +357,7 @@ test "a removed document was still issued, so those that follow it aren't blamed
 }
 
 test "a file that can't be read is reported once, and corrections are still checked" {
-  with_correction(() => {
+  with_chain_added_by_hand(() => {
     write_file("books/FT/000002.json", draft("b"))
     by_hand(books => file_details.set_metadata(books, "FT/000002.json", mode: 0))
     write_file("books/NC/000002.json", credit_note("FT/000001.json"))

@@ -104,7 +104,7 @@ test "an invoice that was removed can't be cancelled" {
 }
 
 // Order a has been corrected once, and order b is FT/000003.json.
-fn with_correction(scene: fn()) {
+fn with_replaced_invoice(scene: fn()) {
   with_books(() => {
     expect submit(draft("a", "2027-01-28")) == printed(1)
     expect submit(credit_note("FT/000001.json", "2027-01-29", "CN")) == printed(1)
@@ -145,7 +145,7 @@ test "each refusal names the file in the way and uses no number, with or without
     ),
   )
 
-  with_correction(() => {
+  with_replaced_invoice(() => {
     if each(false, true) { lose_register() }
     paths = all_paths()
     expect submit(text) == refused(reason)
@@ -154,7 +154,7 @@ test "each refusal names the file in the way and uses no number, with or without
 }
 
 test "the old rules on dates hold for corrections" {
-  with_correction(() => {
+  with_replaced_invoice(() => {
     expect submit(credit_note("FT/000002.json", "2072-01-31"))
       == postdated("2072-01-31", "2027-02-07")
     expect submit(draft("c", series: "NC")) == printed(1)
@@ -164,7 +164,7 @@ test "the old rules on dates hold for corrections" {
 }
 
 test "an invoice's credit note counts after it's removed, and so does a replacement without one" {
-  with_correction(() => {
+  with_replaced_invoice(() => {
     by_hand(books => books.remove("CN/000001.json"))
     expect submit(credit_note("FT/000001.json"))
       == refused("FT/000001.json already has a different credit note, CN/000001.json")
@@ -175,7 +175,7 @@ test "an invoice's credit note counts after it's removed, and so does a replacem
 }
 
 test "a hole isn't taken for an invoice that was never issued" {
-  with_correction(() => {
+  with_replaced_invoice(() => {
     lose_register()
     by_hand(books => books.remove("FT/000002.json"))
     expect submit(credit_note("FT/000002.json"))
@@ -239,7 +239,7 @@ test "an order that was billed twice by hand can lose one invoice, and not get i
 }
 
 test "a replacement that has left no trace isn't made again while a later one stands" {
-  with_correction(() => {
+  with_replaced_invoice(() => {
     expect submit(credit_note("FT/000002.json")) == printed(1)
     expect submit(replacement("FT/000002.json", series: "FR")) == printed(1)
     lose_register()

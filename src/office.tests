@@ -49,6 +49,34 @@ pub fn replacement(invoice: Str, date: Str = "2027-01-31", series: Str = "FT") -
   with_fields(draft("a", date, series), "\"replaces\":\"{invoice}\"")
 }
 
+// A draft, and the number that it's due to get.
+pub data Planned { series: Text, text: Text, number: Int }
+
+// An order's invoice, credit note, replacement and so on, with a letter for the series of each.
+pub fn chain(layout: Str) -> List<Planned> {
+  var documents = List<Planned>(), invoice = ""
+  for at, letter in layout.char_list() {
+    series = "{letter}"
+    number = documents.count(earlier => earlier.series == series) + 1
+    text = if at == 0 {
+      draft("a", series: series)
+    } else if at % 2 == 1 {
+      credit_note(invoice, series: series)
+    } else {
+      replacement(invoice, series: series)
+    }
+
+    if at % 2 == 0 { invoice = "{series}/00000{number}.json" }
+    documents.push(Planned { series, text, number })
+  }
+
+  documents
+}
+
+pub fn issue_all(documents: [Planned]) {
+  for document in documents { expect submit(document.text) == printed(document.number) }
+}
+
 pub fn init() -> CommandResult { run_command("init books") }
 
 pub fn submit(text: Str) -> CommandResult { run_command("issue books -", input: text) }

@@ -1,24 +1,19 @@
 // Credit notes and replacements whose writers race, are killed, lose power or meet a failing disk.
 import server/scenarios { CommandResult, power_loss }
 import ./office {
-  audit, by_hand, credit_note, draft, failed, history, interleave, issued, kill_at, operations,
-  printed, replacement, submit, submit_together, with_books,
+  audit, by_hand, chain, credit_note, draft, failed, history, interleave, issue_all, issued,
+  kill_at, operations, printed, replacement, submit, submit_together, with_books,
 }
 
 with scenarios
 
-// Each goes to a series of its own, whose name sorts before that of the one that it follows.
-fn chain() -> List<Text> {
-  [
-    draft("a", series: "D"),
-    credit_note("D/000001.json", series: "C"),
-    replacement("D/000001.json", series: "B"),
-    credit_note("B/000001.json", series: "A"),
-  ]
-}
+// Each document has a series of its own, whose name sorts before that of the one that it follows.
+const spread = "DCBA"
+
+fn nth(at: Int) -> Text { chain(spread)[at].text }
 
 // What `history` prints once that many of the chain have been issued.
-fn history_after(count: Int) -> CommandResult {
+fn history_after(count: Int, layout: Str = spread) -> CommandResult {
   states = [
     if count > 1 { "cancelled" } else { "standing" },
     "credit note",
@@ -26,13 +21,10 @@ fn history_after(count: Int) -> CommandResult {
     "credit note",
   ]
 
+  documents = chain(layout)
   lines =
-    List.filled_by(count, at => "{["D", "C", "B", "A"][at]}/000001.json 2027-01-31 {states[at]}\n")
+    List.filled_by(count, at => "{documents[at].series}/000001.json 2027-01-31 {states[at]}\n")
   CommandResult { exit_code: if count == 0 { 1 } else { 0 }, stdout: lines.join("") }
-}
-
-fn issue_all(texts: [Text]) {
-  for text in texts { expect submit(text) == printed(1) }
 }
 
 fn count_issued() -> Int { ["A", "B", "C", "D", "X"].sum(series => issued(series).size) }
@@ -42,11 +34,10 @@ fn in_other_series(text: Str) -> Text { text.replace(`"C"`, `"X"`).replace(`"B"`
 test "of two corrections to one invoice, one is issued, wherever the first writer is paused" {
   set_time_limit(120s)
   at = each(1, 2)
-  rival = each(in_other_series(chain()[at]), chain()[at].replace("100", "999"))
+  rival = each(in_other_series(nth(at)), nth(at).replace("100", "999"))
   with_books(() => {
-    issue_all(chain()[..at])
-    (first, second) =
-      interleave(each(1..=operations), () => submit(chain()[at]), () => submit(rival))
+    issue_all(chain(spread)[..at])
+    (first, second) = interleave(each(1..=operations), () => submit(nth(at)), () => submit(rival))
     expect (first.exit_code, second.exit_code) is (0, 1) | (1, 0)
     expect count_issued() == at + 1 and audit().exit_code == 0
   })
@@ -56,9 +47,9 @@ test "a paused correction gets its twin's number, whatever has followed that mea
   set_time_limit(120s)
   at = each(1, 2)
   with_books(() => {
-    issue_all(chain()[..at])
+    issue_all(chain(spread)[..at])
     (result, _) =
-      interleave(each(1..=operations), () => submit(chain()[at]), () => issue_all(chain()[at..]))
+      interleave(each(1..=operations), () => submit(nth(at)), () => issue_all(chain(spread)[at..]))
     expect result == printed(1) and count_issued() == 4
   })
 }
@@ -67,7 +58,7 @@ test "a paused invoice gets its twin's number, though that's been cancelled in a
   set_time_limit(120s)
   with_books(() => {
     (result, _) =
-      interleave(each(1..=operations), () => submit(chain()[0]), () => issue_all(chain()[..2]))
+      interleave(each(1..=operations), () => submit(nth(0)), () => issue_all(chain(spread)[..2]))
     expect result == printed(1) and count_issued() == 2
   })
 }
@@ -76,10 +67,10 @@ test "a correction outlasts a power cut with what it follows, even if that one's
   set_time_limit(120s)
   at = each(0, 1)
   with_books(() => {
-    issue_all(chain()[..at])
-    kill_at(each(1..=operations), () => submit(chain()[at]))
+    issue_all(chain(spread)[..at])
+    kill_at(each(1..=operations), () => submit(nth(at)))
     was_linked = count_issued() > at
-    expect submit(chain()[at + 1]).exit_code == if was_linked { 0 } else { 1 }
+    expect submit(nth(at + 1)).exit_code == if was_linked { 0 } else { 1 }
     power_loss()
     expect history() == history_after(if was_linked { at + 2 } else { at })
   })
@@ -90,10 +81,10 @@ test "what a correction follows is missed if it's removed, wherever its own writ
   (at, series) = each((0, "D"), (1, "C"), (2, "B"))
   missing = "{series}/000001.json is missing"
   with_books(() => {
-    issue_all(chain()[..at])
-    kill_at(each(1..=operations), () => submit(chain()[at]))
+    issue_all(chain(spread)[..at])
+    kill_at(each(1..=operations), () => submit(nth(at)))
     if count_issued() == at { return }
-    expect submit(chain()[at + 1]) == printed(1)
+    expect submit(nth(at + 1)) == printed(1)
     power_loss()
     by_hand(books => books.remove("{series}/000001.json"))
     expect audit().stdout.contains("{missing}\n  order a of ")
@@ -106,12 +97,12 @@ test "the document behind a correction's refusal outlasts a power cut" {
   (at, refused) = each(
     (0, replacement("D/000001.json", series: "X")),
     (0, credit_note("D/000001.json", series: "X").replace(`"a"`, `"b"`)),
-    (1, in_other_series(chain()[1])),
+    (1, in_other_series(nth(1))),
   )
 
   with_books(() => {
-    issue_all(chain()[..at])
-    kill_at(each(1..=operations), () => submit(chain()[at]))
+    issue_all(chain(spread)[..at])
+    kill_at(each(1..=operations), () => submit(nth(at)))
     if count_issued() == at { return }
     expect submit(refused).exit_code == 1
     power_loss()
@@ -121,11 +112,11 @@ test "the document behind a correction's refusal outlasts a power cut" {
 
 test "whatever fails under rival corrections, the order has one chain, and retries finish it" {
   set_time_limit(300s)
-  credit_notes: List<Text> = [chain()[1], in_other_series(chain()[1])]
-  replacements: List<Text> = [chain()[2], replacement("D/000001.json", series: "A")]
+  credit_notes: List<Text> = [nth(1), in_other_series(nth(1))]
+  replacements: List<Text> = [nth(2), replacement("D/000001.json", series: "A")]
   texts = credit_notes + replacements
   with_books(() => {
-    issue_all(chain()[..1])
+    issue_all(chain(spread)[..1])
     results = simulate(() => submit_together(texts))
     power_loss()
     expect audit().exit_code == 0 and history().exit_code == 0
@@ -140,37 +131,23 @@ test "whatever fails under rival corrections, the order has one chain, and retri
   })
 }
 
-// Here the series' names sort in the chain's order, or against it, or neither.
-fn renamed(text: Str, names: [Str]) -> Text {
-  var result = copy text
-  for at, name in ["D", "C", "B", "A"] {
-    result = result.replace("\"{name}\"", "\"{names[at]}\"").replace("{name}/", "{names[at]}/")
-  }
-
-  result
-}
-
 test "a paused audit finds nothing wrong, and a paused history shows a moment that there was" {
   set_time_limit(120s)
-  names: List<Str> = each(["p", "q", "r", "s"], ["s", "r", "q", "p"], ["r", "p", "s", "q"])
-  texts = chain().map(text => renamed(text, names))
+
+  // The series' names sort in the chain's order, or against it, or neither.
+  layout = each("pqrs", "srqp", "rpsq")
+  documents = chain(layout)
   (before, is_audit) = (each(0, 1), each(false, true))
   with_books(() => {
-    by_hand(books => for name in names { books.make_folders(name) })
-    issue_all(texts[..before])
+    by_hand(books => for document in documents { books.make_folders(document.series) })
+    issue_all(documents[..before])
     (result, _) = interleave(
       each(1..=operations),
       () => if is_audit { audit() } else { history() },
-      () => issue_all(texts[before..]),
+      () => issue_all(documents[before..]),
     )
 
-    moments = List.filled_by(5 - before, more => history_after(before + more))
-    if is_audit {
-      expect result.exit_code == 0
-    } else {
-      expect moments.any(
-        moment => result == CommandResult { ..moment, stdout: renamed(moment.stdout, names) }
-      )
-    }
+    moments = List.filled_by(5 - before, more => history_after(before + more, layout))
+    if is_audit { expect result.exit_code == 0 } else { expect moments.has(result) }
   })
 }

@@ -1,38 +1,11 @@
 // However long a writer is held up, it gets the number that the same bytes were given meanwhile.
 import server/scenarios
 import ./office {
-  audit, close, credit_note, draft, interleave, operations, postdated, printed, replacement,
-  set_clock, submit, with_books,
+  audit, chain, close, interleave, issue_all, operations, postdated, printed, set_clock, submit,
+  with_books,
 }
 
 with scenarios
-
-data Document { series: Text, text: Text, number: Int }
-
-// An order's invoice, credit note, replacement and so on, with a letter for the series of each.
-fn chain(layout: Str) -> List<Document> {
-  var documents = List<Document>(), invoice = ""
-  for at, letter in layout.char_list() {
-    series = "{letter}"
-    number = documents.count(earlier => earlier.series == series) + 1
-    text = if at == 0 {
-      draft("a", series: series)
-    } else if at % 2 == 1 {
-      credit_note(invoice, series: series)
-    } else {
-      replacement(invoice, series: series)
-    }
-
-    if at % 2 == 0 { invoice = "{series}/00000{number}.json" }
-    documents.push(Document { series, text, number })
-  }
-
-  documents
-}
-
-fn issue_all(documents: [Document]) {
-  for document in documents { expect submit(document.text) == printed(document.number) }
-}
 
 test "any held document gets its twin's number, whatever follows it in any series, closed or not" {
   set_time_limit(300s)
