@@ -233,8 +233,8 @@ fn describe_gap(series: Series, gap: Gap) -> Text {
   "{which} missing, with no copy in the register"
 }
 
-// Returns the runs of numbers that a rising list skips. They're runs, so that one stray file with a
-// huge number doesn't make a huge report.
+// Returns the runs of numbers that a rising list skips. They're runs, so that one file with a huge
+// number doesn't make a huge report.
 fn gaps(known: [Number]) -> List<Gap> {
   claim if result.is_empty() {
     every last in known {

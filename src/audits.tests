@@ -298,7 +298,7 @@ test "a corrected order passes the audit, and losing its register is its only pr
 }
 
 test "a correction that breaks a rule is named, by the audit and by history" {
-  stray = "that follows nothing that was issued for its order"
+  follows_nothing = "that follows nothing that was issued for its order"
   (text, problem) = each(
     (credit_note("FT/000001.json", series: "X"), "repeats the credit note NC/000001.json"),
     (replacement("FT/000001.json", series: "X"), "repeats the replacement FR/000001.json"),
@@ -306,11 +306,11 @@ test "a correction that breaks a rule is named, by the audit and by history" {
       credit_note("FR/000001.json", "2027-01-30", "X"),
       "is dated before FR/000001.json, which it follows",
     ),
-    (credit_note("FT/000002.json", series: "X"), "is a credit note {stray}"),
-    (credit_note("NC/000001.json", series: "X"), "is a credit note {stray}"),
-    (credit_note("B/000001.json", series: "X"), "is a credit note {stray}"),
-    (credit_note("X/000001.json", series: "X"), "is a credit note {stray}"),
-    (replacement("FR/000001.json", series: "X"), "is a replacement {stray}"),
+    (credit_note("FT/000002.json", series: "X"), "is a credit note {follows_nothing}"),
+    (credit_note("NC/000001.json", series: "X"), "is a credit note {follows_nothing}"),
+    (credit_note("B/000001.json", series: "X"), "is a credit note {follows_nothing}"),
+    (credit_note("X/000001.json", series: "X"), "is a credit note {follows_nothing}"),
+    (replacement("FR/000001.json", series: "X"), "is a replacement {follows_nothing}"),
   )
 
   with_chain_added_by_hand(() => {

@@ -180,7 +180,7 @@ test "other files in the folder, and damage in another series, hold nobody up" {
   })
 }
 
-test "a stray file in the register stops neither a writer nor the audit" {
+test "an unrelated file in the register stops neither a writer nor the audit" {
   with_books(() => {
     expect submit(draft("a")) == printed(1)
     write_file("books/.register/{each("README.txt", "FT/README.txt")}", "Don't remove these.")
@@ -189,7 +189,7 @@ test "a stray file in the register stops neither a writer nor the audit" {
   })
 }
 
-test "a stray file where a new series' register belongs uses up no number" {
+test "an unrelated file where a new series' register belongs uses up no number" {
   with_books(() => {
     write_file("books/.register/FT", "")
     expect submit(draft("a")).stdout == ""

@@ -17,7 +17,7 @@ pub type Series = Text
   where is_series(it),
     "must be 1 to 255 ASCII letters, digits, '-', '_' or '.', and not begin with '.'"
 
-// A stray space or newline would make a retry look like a new order.
+// An extra space or newline would make a retry look like a new order.
 pub type Order = Text
   where is_order(it), "can't be blank, have control characters, or begin or end with a space"
 

@@ -23,12 +23,12 @@ pub fn Mark.last(self) -> Number? {
 // A file under such a number was never issued.
 pub fn Mark.ends_before(self, number: Int) -> Bool { self is :closed(last) and last < number }
 
-type Place = own | spare
+type Place = in_series | in_register
 
 fn Place.folder(self, series: Series) -> Text {
   match self {
-    :own => "{series}/.closed"
-    :spare => "{register.folder(series)}/closed"
+    :in_series => "{series}/.closed"
+    :in_register => "{register.folder(series)}/closed"
   }
 }
 
@@ -40,13 +40,13 @@ fn last_in(names: [Text]) -> Number? {
 }
 
 pub fn read_mark(books: io.Folder, series: Series) -> Mark {
-  (own, spare) = (list_own(books, series), list_spare(books, series))
-  if last_in(own + (spare else [])) is some(last) { return :closed(last) }
-  if own.has("closing") or spare is not none { :closing } else { :open }
+  (in_series, in_register) = (list_in_series(books, series), list_in_register(books, series))
+  if last_in(in_series + (in_register else [])) is some(last) { return :closed(last) }
+  if in_series.has("closing") or in_register is not none { :closing } else { :open }
 }
 
-fn list_own(books: io.Folder, series: Series) -> List<Text> {
-  books.list_names(Place.own.folder(series)) catch io.Error {
+fn list_in_series(books: io.Folder, series: Series) -> List<Text> {
+  books.list_names(Place.in_series.folder(series)) catch io.Error {
     reason: :missing | :not_folder | :link,
     ..,
   } {
@@ -54,8 +54,8 @@ fn list_own(books: io.Folder, series: Series) -> List<Text> {
   }
 }
 
-fn list_spare(books: io.Folder, series: Series) -> List<Text>? {
-  books.list_names(Place.spare.folder(series)) catch io.Error {
+fn list_in_register(books: io.Folder, series: Series) -> List<Text>? {
+  books.list_names(Place.in_register.folder(series)) catch io.Error {
     reason: :missing | :not_folder,
     ..,
   } {
@@ -67,22 +67,24 @@ pub fn mark_closing(books: io.Folder, series: Series) {
   claim if succeeds { was_put_twice(series, "closing") }
 
   // The register's folder counts even while it's empty, so it mustn't be the only sign.
-  claim before put(_, _, place, _) { place is :own or was_put("{series}/.closed", "closing") }
-
-  // There's no reopening, so don't begin what a stray file would keep us from finishing.
-  spare = Place.spare.folder(series)
-  if books.stat(spare) is some(found) and found.kind is not :folder {
-    fail books.error(spare, :not_folder)
+  claim before put(_, _, place, _) {
+    place is :in_series or was_put("{series}/.closed", "closing")
   }
 
-  put(books, series, :own, "closing")
+  // There's no reopening, so don't begin what an unrelated file would keep us from finishing.
+  folder = Place.in_register.folder(series)
+  if books.stat(folder) is some(found) and found.kind is not :folder {
+    fail books.error(folder, :not_folder)
+  }
+
+  put(books, series, :in_series, "closing")
   register.make_room(books, series)
-  put(books, series, :spare, "closing")
+  put(books, series, :in_register, "closing")
 }
 
 // Syncing a folder that's missing does nothing.
 pub fn sync_mark(books: io.Folder, series: Series) {
-  books.sync(Place.own.folder(series))
+  books.sync(Place.in_series.folder(series))
   books.sync(register.folder(series))
 }
 
@@ -90,14 +92,14 @@ pub fn sync_mark(books: io.Folder, series: Series) {
 pub fn mark_closed(books: io.Folder, series: Series, last: Number) {
   claim if succeeds { was_put_twice(series, "0{last}") }
 
-  put(books, series, :own, name_for(last))
-  put(books, series, :spare, name_for(last))
+  put(books, series, :in_series, name_for(last))
+  put(books, series, :in_register, name_for(last))
 }
 
 // Gives a register that has been rebuilt its mark back.
 pub fn restore(books: io.Folder, series: Series, last: Number) {
-  if last_in(list_spare(books, series) else []) is none {
-    put(books, series, :spare, name_for(last))
+  if last_in(list_in_register(books, series) else []) is none {
+    put(books, series, :in_register, name_for(last))
   }
 }
 

@@ -171,6 +171,9 @@ pub fn issued(series: Str = "FT") -> List<Text> {
   names.map(name => by_hand(books => books.read_text("{series}/{name}")))
 }
 
+// Counts the documents in the series that chains and their rivals go to.
+pub fn count_issued() -> Int { ["A", "B", "C", "D", "X"].sum(series => issued(series).size) }
+
 // Leaves an invoice of order a as the build from before corrections did, and returns its copy's
 // path.
 pub fn write_old_invoice(series: Str, number: Str, text: Str) -> Text {

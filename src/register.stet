@@ -1,4 +1,4 @@
-// A second hard link to each invoice, in a hidden folder, under a name that holds its entry:
+// Each invoice's spare: a second hard link, in a hidden folder, under a name that holds its entry,
 // .register/SERIES/NUMBER_DATE_ORDER_CONTENTS. It shows that a number was issued even after the
 // invoice is removed, which nothing else can for the latest one. It also keeps the bytes, and lets
 // a writer learn a whole series from a listing. A correction's name goes on with its tie, as
@@ -74,8 +74,8 @@ pub fn list_series(books: io.Folder) -> List<Series> {
   names.filter_map(name => Series.of(name))
 }
 
-// A stray file in the register may be named like a series, and holds no records. A symbolic link is
-// still an error, since there may be records behind it.
+// An unrelated file in the register may be named like a series, and holds no records. A symbolic
+// link is still an error, since there may be records behind it.
 pub fn list(books: io.Folder, series: Series) -> List<Record> {
   names = books.list_names(folder(series)) catch io.Error { reason: :missing | :not_folder, .. } {
     return []

@@ -7,7 +7,7 @@ import ./office {
 
 with scenarios
 
-test "a mistyped year doesn't close a series" {
+test "a mistyped year is refused, so it doesn't hold up the drafts that come after it" {
   with_books(() => {
     set_clock("2027-01-06T12:00:00Z")
     expect submit(draft("a", "2072-01-04")) == postdated("2072-01-04", "2027-01-13")

@@ -1,4 +1,4 @@
-// Files that are put into a closed series after its last number.
+// Strays: files that are put into a closed series after its last number.
 import server/scenarios { CommandResult, write_file }
 import ./office {
   all_paths, audit, by_hand, close, closed, closed_at_two, credit_note, draft, failed, history,
@@ -18,7 +18,7 @@ fn with_closed_series(scene: fn()) {
 
 fn added(path: Str) -> Text { "{path} was added after {path.cut('/').0} was closed" }
 
-test "the ticket's two files are never issued, and all is as before once they're removed" {
+test "two strays are never issued, and all is as before once they're removed" {
   with_closed_series(() => {
     paths = all_paths()
     write_file("books/FT/000003.json", draft("a"))

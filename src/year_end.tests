@@ -19,7 +19,7 @@ fn one_problem(line: Str) -> CommandResult {
   CommandResult { exit_code: 4, stdout: "{closed_at_two}{line}\n1 problem\n" }
 }
 
-test "the ticket's year ends, and its invoice is cancelled in the next" {
+test "a year's series is closed, and its invoice is cancelled in the next year's" {
   text = `{"series":"FT2025","date":"2025-12-30","order":"PO-1","total":"123.00"}` + "\n"
   record = "000001_2025-12-30_515a3e1231a892d0f9ead5f916f7fcb2_fc229a036d2524f34f6d723aff391659"
   late = `{"series":"FT2025","date":"2026-01-05","order":"PO-2","total":"123.00"}` + "\n"
@@ -118,17 +118,17 @@ test "a series with a missing invoice isn't closed, and goes on once that's put 
 test "a series that has lost its register isn't closed, and the loss isn't hidden" {
   with_two_invoices(() => {
     by_hand(books => books.remove_tree(".register/FT"))
-    if each(false, true) { write_file("books/.register/FT", "a stray file") }
+    if each(false, true) { write_file("books/.register/FT", "an unrelated file") }
     paths = all_paths()
     expect close() == failed(4, "FT has lost its register; audit the folder")
     expect all_paths() == paths
   })
 }
 
-test "a stray file in the mark's place closes nothing, and stops close" {
+test "an unrelated file in the mark's place closes nothing, and stops close" {
   place = each(".register/FT/closed", "FT/.closed")
   with_two_invoices(() => {
-    write_file("books/{place}", "a stray file")
+    write_file("books/{place}", "an unrelated file")
     result = close()
     expect result.exit_code == 4 and result.stdout == "" and result.stderr.contains(place)
     expect submit(draft("c")) == printed(3)

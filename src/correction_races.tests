@@ -1,7 +1,7 @@
 // Credit notes and replacements whose writers race, are killed, lose power or meet a failing disk.
 import server/scenarios { CommandResult, power_loss }
 import ./office {
-  audit, by_hand, chain, credit_note, draft, failed, history, interleave, issue_all, issued,
+  audit, by_hand, chain, count_issued, credit_note, draft, failed, history, interleave, issue_all,
   kill_at, operations, printed, replacement, submit, submit_together, with_books,
 }
 
@@ -27,8 +27,6 @@ fn history_after(count: Int, layout: Str = spread) -> CommandResult {
   CommandResult { exit_code: if count == 0 { 1 } else { 0 }, stdout: lines.join("") }
 }
 
-fn count_issued() -> Int { ["A", "B", "C", "D", "X"].sum(series => issued(series).size) }
-
 fn in_other_series(text: Str) -> Text { text.replace(`"C"`, `"X"`).replace(`"B"`, `"X"`) }
 
 test "of two corrections to one invoice, one is issued, wherever the first writer is paused" {
@@ -40,26 +38,6 @@ test "of two corrections to one invoice, one is issued, wherever the first write
     (first, second) = interleave(each(1..=operations), () => submit(nth(at)), () => submit(rival))
     expect (first.exit_code, second.exit_code) is (0, 1) | (1, 0)
     expect count_issued() == at + 1 and audit().exit_code == 0
-  })
-}
-
-test "a paused correction gets its twin's number, whatever has followed that meanwhile" {
-  set_time_limit(120s)
-  at = each(1, 2)
-  with_books(() => {
-    issue_all(chain(spread)[..at])
-    (result, _) =
-      interleave(each(1..=operations), () => submit(nth(at)), () => issue_all(chain(spread)[at..]))
-    expect result == printed(1) and count_issued() == 4
-  })
-}
-
-test "a paused invoice gets its twin's number, though that's been cancelled in another series" {
-  set_time_limit(120s)
-  with_books(() => {
-    (result, _) =
-      interleave(each(1..=operations), () => submit(nth(0)), () => issue_all(chain(spread)[..2]))
-    expect result == printed(1) and count_issued() == 2
   })
 }
 

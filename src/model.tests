@@ -62,7 +62,7 @@ type History = List<Step> where it.size <= 30
 data Slot { file: Bill?, spare: Bill? }
 
 // Whether a series' own folder says that it's closed, and whether its register does.
-data Marks { own: Bool = false, spare: Bool = false }
+data Marks { in_series: Bool = false, in_register: Bool = false }
 
 data Model {
   slots: [List<Slot>; 3] = [[], [], []],
@@ -204,7 +204,7 @@ fn Model.submit(edit self, bill: Bill) -> CommandResult {
   if slots.find_where(slot => slot.bill() == bill) is some(at) {
     @register_all(bill.series)
     if slots[at].file == bill {
-      @marks[Int(bill.series)].spare = @is_closed(bill.series)
+      @marks[Int(bill.series)].in_register = @is_closed(bill.series)
       return printed(at + 1)
     }
 
@@ -257,7 +257,7 @@ fn Model.close(edit self, series: Series) -> CommandResult {
   }
 
   @register_all(series)
-  @marks[Int(series)] = Marks { own: true, spare: true }
+  @marks[Int(series)] = Marks { in_series: true, in_register: true }
   printed(slots.size)
 }
 
@@ -368,14 +368,14 @@ fn Model.damage(edit self, damage: Damage, series: Series, at: Int) {
   if damage is :remove_series {
     by_hand(books => books.remove_tree(series.folder))
     for edit slot in slots { slot.file = none }
-    @marks[Int(series)].own = false
+    @marks[Int(series)].in_series = false
   }
 
   if damage is :remove_register {
     by_hand(books => books.remove_tree(".register/{series.folder}"))
     for edit slot in slots { slot.spare = none }
     @has_register[Int(series)] = false
-    @marks[Int(series)].spare = false
+    @marks[Int(series)].in_register = false
   }
 
   // The latest invoices leave no trace once both of their links are gone, unless they were counted.
@@ -404,7 +404,7 @@ fn Model.back_up(edit self) {
   keep_only_files()
   expect init() == CommandResult {}
   for at, slots in @slots {
-    @has_register[at] = @marks[at].spare or slots.any(slot => slot.spare is not none)
+    @has_register[at] = @marks[at].in_register or slots.any(slot => slot.spare is not none)
   }
 }
 
@@ -464,9 +464,9 @@ fn Model.expect_same_folder(self) {
   for series in Series.all {
     slots = @slots[Int(series)]
     marks = @marks[Int(series)]
-    expect contents_of(series.folder, if marks.own { ".closed" } else { none })
+    expect contents_of(series.folder, if marks.in_series { ".closed" } else { none })
       == slots.filter_map(slot => slot.file?.text())
-    expect contents_of(".register/{series.folder}", if marks.spare { "closed" } else { none })
+    expect contents_of(".register/{series.folder}", if marks.in_register { "closed" } else { none })
       == slots.filter_map(slot => slot.spare?.text())
   }
 }
