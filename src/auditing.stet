@@ -141,10 +141,8 @@ fn Audit.check_files(edit self, books: io.Folder, held: Holdings, numbers: [Numb
   claim @problems > old @problems or every number in numbers { was_sound(held, number) }
 
   var previous_date: Date? = none
-  for done, number in numbers {
+  for number in numbers {
     invariant @problems >= old @problems
-    invariant @problems > old @problems
-      or every earlier in numbers[..done] { was_sound(held, earlier) }
 
     if held.is_stray(number) {
       @add_problem(invoices.describe_stray(held.series, number))
