@@ -32,7 +32,7 @@ test "a sound folder has no problems, and a mistyped one isn't called sound" {
   })
 }
 
-test "any removed invoice is named, with a copy that puts it right" {
+test "any removed invoice is named, with a spare that puts it right" {
   (number, order) = each((1, "a"), (2, "b"), (4, "d"))
   path = "FT/00000{number}.json"
   with_four_invoices(() => {
@@ -75,7 +75,7 @@ test "holes are reported without the register, however wide" {
   })
 }
 
-test "an invoice that was edited in place has no good copy" {
+test "an invoice that was edited in place has no good spare" {
   with_four_invoices(() => {
     by_hand(books => {
       file_details.set_metadata(books, "FT/000003.json", mode: 0o644)
@@ -125,7 +125,7 @@ test "an invoice that can't be read doesn't end the audit" {
   })
 }
 
-test "a removed invoice is still named if its copy is ruined or can't be read" {
+test "a removed invoice is still named if its spare is ruined or can't be read" {
   (mode, remark) = each(
     (0o644, "  it was dated 2027-01-31, and its copy has been altered\n"),
     (0, "  its copy can't be read: "),

@@ -49,7 +49,7 @@ test "a correction's name in the register says what it does, and to which invoic
   })
 }
 
-test "an old invoice that looks like a correction keeps its order, its retry and its copy" {
+test "an old invoice that looks like a correction keeps its order, its retry and its spare" {
   invoice = each(credit_note("FR/000009.json", series: "FT"), replacement("FT/000001.json"))
   with_books(() => {
     spare = write_old_invoice("FT", "000001", invoice)
@@ -62,7 +62,7 @@ test "an old invoice that looks like a correction keeps its order, its retry and
 
 const wrong_invoice = `{"series":"FT","date":"2025-01-30","order":"PO-1","total":"1230.00"}` + "\n"
 
-const its_copy =
+const its_spare =
   ".register/FT/000001_2025-01-30_515a3e1231a892d0f9ead5f916f7fcb2_d1dd52c91d17231e7b50f9a9a52d90e6"
 
 const refund =
@@ -73,7 +73,7 @@ const right_invoice =
 
 test "a wrong invoice is cancelled once, and its order is billed again" {
   with_books(() => {
-    for path in ["FT/000001.json", its_copy] { write_file("books/{path}", wrong_invoice) }
+    for path in ["FT/000001.json", its_spare] { write_file("books/{path}", wrong_invoice) }
     expect submit(right_invoice)
       == refused("FT/000001.json isn't cancelled, so it can't be replaced")
     expect submit(refund) == printed(1)
@@ -98,7 +98,7 @@ test "a wrong invoice is cancelled once, and its order is billed again" {
 
 test "an invoice that was removed can't be cancelled" {
   with_books(() => {
-    write_file("books/{its_copy}", wrong_invoice)
+    write_file("books/{its_spare}", wrong_invoice)
     expect submit(refund) == failed(4, "FT/000001.json is missing; audit the folder")
   })
 }

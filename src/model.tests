@@ -1,4 +1,4 @@
-// Generated histories of drafts, corrections, closings and damage done by hand, over three series.
+// Generated runs of drafts, corrections, closings and damage done by hand, over three series.
 // After each step, the program has to agree with a plain model that's written from SPEC.md and
 // NOTES.md.
 import file_details
@@ -35,8 +35,8 @@ data Fix { cancels: Bool, invoice: Text }
 type Position = Int where 0 <= it <= 4
 
 type Damage =
-  | remove       // the invoice, and not its copy
-  | remove_copy  // its link in the register, which is also how a killed writer leaves it
+  | remove        // the invoice, and not its spare
+  | remove_spare  // which is also how a killed writer leaves it
   | remove_both
   | replace        // with a file that has another amount
   | remove_series  // the series' folder
@@ -50,15 +50,15 @@ type Step =
   | resubmit(back: u8)
   | correct(back: u8)  // an earlier draft, with another amount
   | damage(Damage, Series, back: u8)
-  | put_back(Series)  // every invoice that has a copy, as README.md says to
+  | put_back(Series)  // every invoice that has a spare, as README.md says to
   | close(Series)
   | back_up  // and go on in a copy that has only the files
   | cut_power
   | change_day(Today)
 
-type History = List<Step> where it.size <= 30
+type Steps = List<Step> where it.size <= 30
 
-// What's left under one number: the invoice, and its copy in the register.
+// What's left under one number: the invoice, and its spare.
 data Slot { file: Bill?, spare: Bill? }
 
 // Whether a series' own folder says that it's closed, and whether its register does.
@@ -335,7 +335,7 @@ fn Model.would_break_a_chain(self, damage: Damage, series: Series, at: Int) -> B
     bill = slot.bill() else return false
     @documents(bill.order).size > 1 and match damage {
       :remove | :remove_series => slot.spare is none
-      :remove_copy | :remove_register => slot.file is none
+      :remove_spare | :remove_register => slot.file is none
       :remove_both => true
       :replace => false
     }
@@ -350,7 +350,7 @@ fn Model.damage(edit self, damage: Damage, series: Series, at: Int) {
     slots[at].file = none
   }
 
-  if damage is :remove_copy | :remove_both and slots[at].spare is not none {
+  if damage is :remove_spare | :remove_both and slots[at].spare is not none {
     spare = spare_path(at + 1, series.folder)
     by_hand(books => books.remove(spare))
     slots[at].spare = none
@@ -471,14 +471,14 @@ fn Model.expect_same_folder(self) {
   }
 }
 
-test "any history of drafts, refusals and removals agrees with a plain model" (
-  history: History,
+test "any run of drafts, refusals and removals agrees with a plain model" (
+  steps: Steps,
   corrections: Position,
   has_closings: Bool,
 ) {
   set_time_limit(120s)
   with_books(() => {
-    // Even a short history then has something to repeat, to backdate and to remove.
+    // Even a short run then has something to repeat, to backdate and to remove.
     var model = Model {}
     for at, series in [Series.invoices, :credits, :invoices, :invoices, :credits] {
       model.expect_same_answer(Bill { series, day: 28 + at / 2, order: 12 - at })
@@ -489,8 +489,8 @@ test "any history of drafts, refusals and removals agrees with a plain model" (
       model.take_step(:go_on(if at % 2 == 0 { :credits } else { :invoices }, 30, 0))
     }
 
-    for step in history {
-      // Otherwise most long histories would soon have no series left to issue in.
+    for step in steps {
+      // Otherwise most long runs would soon have no series left to issue in.
       if step is :close(_) and not has_closings { continue }
       model.take_step(step)
       model.expect_same_folder()

@@ -174,8 +174,7 @@ pub fn issued(series: Str = "FT") -> List<Text> {
 // Counts the documents in the series that chains and their rivals go to.
 pub fn count_issued() -> Int { ["A", "B", "C", "D", "X"].sum(series => issued(series).size) }
 
-// Leaves an invoice of order a as the build from before corrections did, and returns its copy's
-// path.
+// Leaves an invoice of order a as the build from before corrections did. Returns its spare's path.
 pub fn write_old_invoice(series: Str, number: Str, text: Str) -> Text {
   hashes = ["a", text].map(part => codec.hex(sha256.sha256(part)[..16]))
   spare = ".register/{series}/{number}_2027-01-31_{hashes.join("_")}"
