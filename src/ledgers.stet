@@ -38,7 +38,12 @@ pub fn load(books: io.Folder, series: Series) -> Ledger {
     }
   }
 
-  // It ends at that last number, unless the register already has more.
+  // Each of its numbers has a file. A link in the register isn't enough.
+  claim if succeeds {
+    every number in 1..=result.entries.size { has_a_file(series, number) }
+  }
+
+  // It ends at a closed series' last number, unless the register already has more.
   claim if succeeds and result.mark is :closed(last) {
     last <= result.entries.size
       and every number in last + 1..=result.entries.size { has_a_record(series, number) }
@@ -61,6 +66,7 @@ pub fn load(books: io.Folder, series: Series) -> Ledger {
   for number in 1..=held.highest() {
     invariant ledger.series == series and ledger.mark == held.mark
     invariant ledger.entries.size == number - 1
+    invariant every earlier in 1..number { has_a_file(series, earlier) }
     invariant every earlier in 1..number {
       not held.mark.ends_before(earlier) or has_a_record(series, earlier)
     }
@@ -88,6 +94,13 @@ spec fn has_a_record(series: Series, number: Int) -> Bool {
   any register.list(_, listed) returned records {
     listed == series and any record in records { record.number == number }
   }
+}
+
+spec fn has_a_file(series: Series, number: Int) -> Bool {
+  (any invoices.list(_, listed) returned numbers { listed == series and numbers.has(number) })
+    or any invoices.read(_, read_series, read_number) returned some(_) {
+      read_series == series and read_number == number
+    }
 }
 
 // Looks for a document that rules out a draft, in a series that we won't add to. Damage there
